@@ -1,0 +1,60 @@
+// A recycling plant's mass balance, as an HTTP service on Postgres. Any number of copies can share
+// the database. NOTES.md lists the rules that must always hold.
+
+import cores
+import settings
+import system
+import server/config
+import server/db { Db }
+import server/http
+import server/members
+import server/members_sql
+import server/session
+import server/session_sql
+import ./access { Role }
+import ./accounts
+import ./database
+
+fn add_routes(edit router: http.Router<Text>) {
+  accounts.add_routes(edit router)
+  router.health("/healthz", () => true)
+}
+
+fn main() {
+  system.private_file_modes()
+  session.bearer_only()
+  host = settings.host("HOST") else "127.0.0.1"
+  port = settings.port("PORT") else 8080
+
+  // Everyone but an auditor is staff.
+  http_config = http.Config { max_body: 65_536, staff_role: Role.operator.rank }
+
+  // Check the settings first, since a migration can't be undone.
+  http_config.validate(host)
+
+  // Transactions behave as if they ran one at a time, across all copies of the server. So what a
+  // handler has read is still true when it commits.
+  var opened = db.open_from_settings(db.all_serializable())
+  opened.migrate<database.Migrations>()
+  with Db = opened {
+    members.add_admin_from_env(
+      "MANAGER_NAME",
+      "MANAGER_PASSWORD",
+      access.accounts,
+      Role.manager.rank,
+    )
+  }
+
+  cores.each(config.core_count(port), _ => {
+    with Db = opened, session.Sessions = session_sql.in_db() {
+      http.serve(
+        host,
+        port,
+        http_config,
+        request => members_sql.identify_caller(request, access.accounts),
+        http.json_errors,
+        add_routes,
+      )
+    }
+  })
+}

@@ -1,7 +1,10 @@
 // Who is calling, and what they may do.
+import error
 import json { Json }
+import server/http { SignedIn, Staff }
 import server/members
 import server/members_sql
+import server/verbs
 
 // A session lasts for a long shift.
 pub const accounts = members_sql.Accounts { options: members.Options { lifetime: 16h } }
@@ -18,4 +21,37 @@ pub Role is Json
 
 pub fn role_with_rank(rank: Int) -> Role {
   Role.all.first_where(role => role.rank == rank) else panic("every saved rank is a role's")
+}
+
+// ## Callers
+// Any route that changes something takes one of these. The roles aren't a ladder: whoever closes
+// the books can't also write the weights in them.
+
+fn check_role(rank: Int, needed: Role) {
+  claim fails == (rank != needed.rank)
+
+  if rank != needed.rank {
+    fail error.forbidden("that's the {needed}'s job", code: "wrong_role")
+  }
+}
+
+pub check Manager { pub readonly staff: Staff<Text> }
+
+pub Manager is verbs.Caller<Text> {
+  checks = ["manager"]
+  fn admit(take by: Staff<Text>, _given: (), edit _tx: verbs.NoDatabase) -> Manager {
+    check_role(by.role, :manager)
+    Manager { staff: by }
+  }
+}
+
+pub fn may_list_accounts(caller: SignedIn<Text>) -> Bool {
+  role_with_rank(caller.role) is :manager | :auditor
+}
+
+// The library's own permission leaves out a caller's peers, but a manager who leaves has to be shut
+// out by another. Nobody may do that to themselves, so that one manager is left.
+pub fn permission_over(manager: Manager, account_id: Str) -> members.Permission {
+  if account_id == manager.staff.id { fail error.forbidden("that's your own account") }
+  members.allowed_by_app()
 }

@@ -1,13 +1,26 @@
-// Signing in.
+// Signing in, and the accounts that managers give out.
+import error
 import json { Json }
-import server/http { Anyone, NoLimit, Request, Response }
+import server/account
+import server/db { Tx }
+import server/http { Anyone, Created, NoLimit, Request, Response, SignedIn }
 import server/members
+import server/members_sql
 import server/verbs { Verbs }
-import ./access { Role, accounts }
+import ./access { Manager, Role, accounts }
 
 pub fn add_routes(edit router: http.Router<Text>) {
+  router.write("POST /logout", log_out)
+  router.read("GET /accounts", list_accounts)
+  router.change("POST /accounts/:id/disable", disable)
+  router.change("POST /accounts/:id/enable", enable)
+
   // These hash a password, so they get a longer time limit.
-  router.with(members.slow, group => { group.write("POST /login", log_in) })
+  router.with(members.slow, group => {
+    group.write("POST /login", log_in)
+    group.write("POST /password", change_password)
+    group.write("POST /accounts", add_account)
+  })
 }
 
 data Account is Json { id: Text, name: Text, role: Role, is_disabled: Bool }
@@ -26,4 +39,47 @@ fn log_in(_: Anyone<NoLimit>, request: Request) -> Response {
   members.log_in(request, members.login_in(request, "name"), accounts, (_, member) => {
     http.json(200, json.encode(Account.of(member)))
   })
+}
+
+fn log_out(caller: SignedIn<Text>, request: Request) -> Response {
+  members.log_out(request, caller, accounts)
+}
+
+data NewPassword is Json { old_password: account.Password, new_password: account.Password }
+
+// This ends the caller's sessions, and replies with a new token.
+fn change_password(caller: SignedIn<Text>, request: Request, form: NewPassword) -> Response {
+  members.new_password(
+    request,
+    caller,
+    form.old_password,
+    form.new_password,
+    accounts,
+    (_, member) => { http.json(200, json.encode(Account.of(member))) },
+  )
+}
+
+fn list_accounts(caller: SignedIn<Text>) -> List<Account> {
+  if not access.may_list_accounts(caller) { fail error.forbidden(code: "wrong_role") }
+  members_sql.list().items.map(member => Account.of(member))
+}
+
+data NewAccount is Json { name: Text, password: account.Password, role: Role }
+
+fn add_account(manager: Manager, request: Request, new: NewAccount) -> Response {
+  members.sign_up(request, members.Login(new.name, new.password), accounts, (tx, member) => {
+    permission = access.permission_over(manager, member.id)
+    members.set_role(edit tx, member.id, new.role.rank, permission, accounts)
+    added = Account { id: member.id, name: member.name, role: new.role, is_disabled: false }
+    http.json(201, json.encode(added))
+  })
+}
+
+// An account is never removed, since the books say who recorded each line.
+fn disable(manager: Manager, edit tx: Tx, id: Text) {
+  members.disable(edit tx, id, access.permission_over(manager, id), accounts)
+}
+
+fn enable(manager: Manager, edit tx: Tx, id: Text) {
+  members.enable(edit tx, id, access.permission_over(manager, id), accounts)
 }

@@ -1,28 +1,29 @@
-// These tests run the real server beside an empty database, on a simulated network and clock.
+// Helpers for the tests that run the real server beside an empty database, on a simulated network
+// and clock. The clock starts on Monday 2027-03-01, just after 09:00 UTC.
 import json
-import keys { FakeKeys }
 import server/db { Schema }
-import server/scenarios { Reply, anonymous }
+import server/scenarios { Reply, TestClient, anonymous, as_user }
 import server/test_db
 
-with scenarios
-
-// The test database accepts any client, so its password is empty.
-with Keys, KeyChecks = FakeKeys.with_keys([("DATABASE_URL", "".bytes)])
-
-fn with_server(scene: fn()) {
+pub fn with_server(scene: fn()) {
   settings: [Str] = ["MANAGER_NAME=meg", "MANAGER_PASSWORD=meg's password"]
   test_db.run(main, database.Migrations.steps, settings: settings, scene)
 }
 
-fn log_in(name: Str, password: Str) -> Reply {
+pub fn log_in(name: Str, password: Str) -> Reply {
   anonymous().post("/login", json.object().put("name", name).put("password", password).finish())
 }
 
-test "the first manager comes from the settings" {
-  with_server(() => {
-    expect log_in("meg", "meg's password").text_at("role") == "manager"
-    expect log_in("meg", "a wrong guess").status() == 401
-    expect log_in("nobody", "meg's password").status() == 401
-  })
+pub fn signed_in(name: Str) -> TestClient {
+  as_user(name).with_login(log_in(name, "{name}'s password"))
+}
+
+pub fn add_account(by: TestClient, name: Str, role: Str) -> Reply {
+  body = json.object().put("name", name).put("password", "{name}'s password").put("role", role)
+  by.post("/accounts", body.finish())
+}
+
+pub fn hire(manager: TestClient, name: Str, role: Str) -> TestClient {
+  expect add_account(manager, name, role).status() == 201
+  signed_in(name)
 }

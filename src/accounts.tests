@@ -1,0 +1,69 @@
+import server/scenarios { anonymous, as_user, move_clock }
+import ./main { hire, signed_in, with_server }
+
+with scenarios
+
+test "the first manager comes from the settings" {
+  with_server(() => {
+    expect main.log_in("meg", "meg's password").text_at("role") == "manager"
+    expect main.log_in("meg", "a wrong guess").status() == 401
+    expect main.log_in("nobody", "meg's password").status() == 401
+  })
+}
+
+test "only a manager adds accounts, and only a manager or an auditor lists them" {
+  with_server(() => {
+    meg = signed_in("meg")
+    for (role, adds, lists) in [
+      ("auditor", 403, 200),
+      ("operator", 403, 403),
+      ("grader", 403, 403),
+      ("manager", 201, 200),
+    ] {
+      person = hire(meg, role, role)
+      expect main.log_in(role, "{role}'s password").text_at("role") == role
+      expect main.add_account(person, "friend", "manager").status() == adds
+      expect person.get("/accounts").status() == lists
+    }
+
+    expect main.add_account(anonymous(), "stranger", "auditor").status() == 401
+    expect main.add_account(meg, "grader", "auditor").status() == 409
+    expect main.add_account(meg, "mayor", "mayor").status() == 400
+    expect meg.get("/accounts").int_at("size") == 6
+  })
+}
+
+test "a manager shuts out anyone but themselves" {
+  with_server(() => {
+    meg = signed_in("meg")
+    id = main.add_account(meg, "max", "manager").text_at("id")
+    max = signed_in("max")
+    expect max.post("/accounts/{id}/disable", "").status() == 403
+    expect meg.post("/accounts/nobody/disable", "").status() == 404
+
+    expect meg.post("/accounts/{id}/disable", "").status() == 204
+    expect max.get("/accounts").status() == 401
+    expect main.log_in("max", "max's password").status() == 403
+
+    expect meg.post("/accounts/{id}/enable", "").status() == 204
+    expect signed_in("max").get("/accounts").status() == 200
+  })
+}
+
+test "a session ends with a logout, a new password or 16 hours" {
+  with_server(() => {
+    (first, second) = (signed_in("meg"), signed_in("meg"))
+    expect first.post("/logout", "").status() == 204
+    expect first.get("/accounts").status() == 401
+
+    changed =
+      second.post("/password", `{"old_password":"meg's password","new_password":"a newer secret"}`)
+    third = as_user("meg").with_login(changed)
+    expect second.get("/accounts").status() == 401
+    expect third.get("/accounts").status() == 200
+    expect main.log_in("meg", "a newer secret").status() == 200
+
+    move_clock(17h)
+    expect third.get("/accounts").status() == 401
+  })
+}

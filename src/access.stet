@@ -1,9 +1,12 @@
 // Who is calling, and what they may do.
 import error
 import json { Json }
+import sql
 import server/http { SignedIn, Staff }
 import server/members
 import server/members_sql
+import server/row_ids
+import server/tables
 import server/verbs
 
 // A session lasts for a long shift.
@@ -55,3 +58,21 @@ pub fn permission_over(manager: Manager, account_id: Str) -> members.Permission 
   if account_id == manager.staff.id { fail error.forbidden("that's your own account") }
   members.allowed_by_app()
 }
+
+// ## Tables
+// Anyone who is signed in may read every row.
+
+pub type Materials {}
+
+Materials is tables.Shared {
+  name = "material"
+  fixed = ["name"]
+}
+
+pub Materials is row_ids.Table {
+  fn column() -> row_ids.Column { Materials.whole().ids_in("name") }
+}
+
+pub fn materials() -> sql.Rows<Materials> { Materials.rows().read_only() }
+
+pub fn materials_to_change(_: Manager) -> sql.Writable<Materials, sql.Everyone> { Materials.rows() }

@@ -14,5 +14,14 @@ pub Migrations is db.Schema {
     idempotency_sql.create_table,
     members_sql.create_table,
     session_sql.create_table,
+    db.step(
+      "create_material",
+      """
+        create table material (
+          name text primary key,
+          first_week date not null check (extract(isodow from first_week) = 1),
+          opening_stock_kg bigint not null check (opening_stock_kg >= 0))
+        """,
+    ),
   ]
 }

@@ -1,0 +1,44 @@
+import json
+import server/scenarios { Reply, TestClient, anonymous }
+import ./main { hire, signed_in, with_server }
+
+pub fn add(by: TestClient, name: Str, first_week: Str = "2027-02-15", stock_kg: Int = 0) -> Reply {
+  body = json.object().put("name", name).put("first_week", first_week)
+  by.post("/materials", body.put("opening_stock_kg", stock_kg).finish())
+}
+
+test "a manager adds a material, and anyone who is signed in sees it" with scenarios {
+  with_server(() => {
+    meg = signed_in("meg")
+    abe = hire(meg, "abe", "auditor")
+    expect add(meg, "pet", stock_kg: 500).status() == 201
+    expect add(meg, "pet").text_at("code") == "name_taken"
+    expect add(abe, "glass").status() == 403
+    expect anonymous().get("/materials").status() == 401
+    expect abe.get("/materials").body
+      == `[{"name":"pet","first_week":"2027-02-15","opening_stock_kg":500}]`
+  })
+}
+
+test "a material needs a plain name, a Monday and a possible stock" with scenarios {
+  with_server(() => {
+    meg = signed_in("meg")
+    for name in ["", "PET", "a/b", "a b"] { expect add(meg, name).status() == 400 }
+    for week in ["2027-02-16", "0000-01-03", "9999-12-27", "soon"] {
+      expect add(meg, "pet", week).status() == 400
+    }
+
+    expect add(meg, "pet", stock_kg: -1).status() == 400
+  })
+}
+
+test "a manager mends a material's opening" with scenarios {
+  with_server(() => {
+    meg = signed_in("meg")
+    _ = add(meg, "pet")
+    opening = `{"first_week":"2027-02-22","opening_stock_kg":70}`
+    expect meg.put("/materials/pet", opening).int_at("opening_stock_kg") == 70
+    expect meg.get("/materials").text_at("0.first_week") == "2027-02-22"
+    expect meg.put("/materials/glass", opening).status() == 404
+  })
+}

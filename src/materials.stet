@@ -8,6 +8,7 @@ import server/row_ids { Id }
 import server/verbs { Verbs }
 import ./access { Manager, Materials }
 import ./calendar { Monday }
+import ./week { StockKg }
 
 pub fn add_routes(edit router: http.Router<Text>) {
   router.query("GET /materials", list_materials)
@@ -21,8 +22,6 @@ pub type Name = Text where is_name(it), "must be 1 to 40 lower-case letters, dig
 fn is_name(text: Str) -> Bool {
   1 <= text.size <= 40 and text.bytes.all(byte => byte is 'a'..='z' | '0'..='9' | '-')
 }
-
-pub type StockKg = Int where 0 <= it <= 1_000_000_000
 
 // Its books begin in `first_week`, with `opening_stock_kg` on the floor.
 pub data Material is Json, Row {

@@ -1,0 +1,196 @@
+// One material's books for one week, as a plain value, and the ways in which they may change.
+import error
+import json { Json }
+import maps
+import sql { Row }
+import ./calendar { Day }
+
+// Both limits are far beyond any truck or sorting floor.
+pub type Kg = Int where 0 <= it <= 1_000_000
+pub type StockKg = Int where 0 <= it <= 1_000_000_000
+
+// A whole week is loaded for each change to it, so it has a quota of tickets and deductions.
+const max_lines = 20_000
+
+// A truck's load on its way in, or a bale or a load of residue on its way out.
+pub type Kind = inbound | bale | residue
+pub Kind is Json
+pub Kind is Row
+
+// A correction is a line too. It has the original's id in `corrects`, and in `replaced_kg` the
+// weight that had been counted until then. An original replaces 0 kg.
+pub data Ticket {
+  kind: Kind,
+  day: Day,
+  label: Text,
+  grade: Text?,
+  gross_kg: Kg,
+  tare_kg: Kg,
+  recorded_by: Text,
+  corrects: Int? = none,
+  replaced_kg: Kg = 0,
+  reason: Text? = none,
+}
+
+pub Ticket is Row
+
+// Contamination in an inbound ticket's load. It's corrected in the same way as a ticket.
+pub data Deduction {
+  ticket_id: Int,
+  kg: Kg,
+  reason: Text,
+  recorded_by: Text,
+  corrects: Int? = none,
+  replaced_kg: Kg = 0,
+}
+
+pub Deduction is Row
+
+// A total can be negative, if the week corrects an earlier one downward.
+pub data Totals { inbound_kg: Int, deducted_kg: Int, bales_kg: Int, residue_kg: Int }
+pub Totals is Row
+
+pub data Stock { opening_stock_kg: StockKg, closing_stock_kg: StockKg }
+pub Stock is Row
+
+pub data Closing { totals: Totals, stock: Stock, tolerance_kg: Kg, closed_by: Text }
+pub Closing is Row
+
+pub data Week {
+  tickets: Map<Int, Ticket> = Map(),
+  deductions: Map<Int, Deduction> = Map(),
+  closing: Closing? = none,
+}
+
+// ## The balance
+
+pub fn Ticket.net_kg(self) -> Int { @gross_kg - @tare_kg }
+
+// What this line adds to its week's total.
+pub fn Ticket.counted_kg(self) -> Int { @net_kg() - @replaced_kg }
+
+pub fn Deduction.counted_kg(self) -> Int { @kg - @replaced_kg }
+
+fn Week.weighed_kg(self, kind: Kind) -> i128 {
+  maps.sum(@tickets, ticket => if ticket.kind == kind { ticket.counted_kg() } else { 0 })
+}
+
+fn Week.deducted_kg(self) -> i128 { maps.sum(@deductions, deduction => deduction.counted_kg()) }
+
+pub fn Week.totals(self) -> Totals {
+  Totals {
+    inbound_kg: Int(@weighed_kg(:inbound)),
+    deducted_kg: Int(@deducted_kg()),
+    bales_kg: Int(@weighed_kg(:bale)),
+    residue_kg: Int(@weighed_kg(:residue)),
+  }
+}
+
+// It's positive if material is missing, and negative if there's more than came in.
+pub fn imbalance_kg(totals: Totals, stock: Stock) -> i128 {
+  accepted = i128(totals.inbound_kg) - totals.deducted_kg
+  shipped = i128(totals.bales_kg) + totals.residue_kg
+  accepted - shipped - (stock.closing_stock_kg - stock.opening_stock_kg)
+}
+
+fn Closing.is_within_tolerance(self) -> Bool {
+  -@tolerance_kg <= imbalance_kg(@totals, @stock) <= @tolerance_kg
+}
+
+// What has to be true of every stored week.
+pub fn Week.is_valid(self) -> Bool {
+  if @tickets.any((_, ticket) => ticket.tare_kg > ticket.gross_kg) { return false }
+  closing = @closing else return true
+  closing.is_within_tolerance()
+    and closing.totals.inbound_kg == @weighed_kg(:inbound)
+    and closing.totals.deducted_kg == @deducted_kg()
+    and closing.totals.bales_kg == @weighed_kg(:bale)
+    and closing.totals.residue_kg == @weighed_kg(:residue)
+}
+
+// The kilograms that came in or were on the floor, and that nothing accounts for. This is for
+// claims, so it's worked out from the scale's own readings, with none of the functions above.
+pub spec fn unaccounted_kg(week: Week, stock: Stock) -> Int {
+  had = stock.opening_stock_kg + scale_kg(week, :inbound)
+  deducted = maps.sum(week.deductions, deduction => deduction.kg - deduction.replaced_kg)
+  had - deducted - scale_kg(week, :bale) - scale_kg(week, :residue) - stock.closing_stock_kg
+}
+
+spec fn scale_kg(week: Week, kind: Kind) -> Int {
+  maps.sum(week.tickets, ticket => {
+    if ticket.kind == kind { ticket.gross_kg - ticket.tare_kg - ticket.replaced_kg } else { 0 }
+  })
+}
+
+// ## Changes
+
+fn Week.check_open(self) {
+  if @closing is not none {
+    fail error.conflict("that week is closed", code: "week_closed")
+  }
+}
+
+fn Week.check_room(self) {
+  if @tickets.size + @deductions.size >= max_lines {
+    fail error.conflict("that week has all the lines that it can hold", code: "week_full")
+  }
+}
+
+spec fn takes_lines(week: Week) -> Bool {
+  week.closing is none and week.tickets.size + week.deductions.size < 20_000
+}
+
+pub fn Week.add_ticket(edit self, ticket: Ticket) {
+  claim succeeds == (ticket.tare_kg <= ticket.gross_kg and takes_lines(old self))
+
+  // The ticket counts once, toward its own kind alone.
+  claim every kind: Kind {
+    added = if succeeds and kind == ticket.kind {
+      ticket.gross_kg - ticket.tare_kg - ticket.replaced_kg
+    } else {
+      0
+    }
+
+    scale_kg(self, kind) == scale_kg(old self, kind) + added
+  }
+
+  if ticket.tare_kg > ticket.gross_kg {
+    fail error.new(422, "the tare is more than the gross", code: "tare_exceeds_gross")
+  }
+
+  @check_open()
+  @check_room()
+  maps.add(edit @tickets, ticket)
+}
+
+pub fn Week.add_deduction(edit self, deduction: Deduction) {
+  claim succeeds == takes_lines(old self)
+  claim every stock: Stock {
+    taken = if succeeds { deduction.kg - deduction.replaced_kg } else { 0 }
+    unaccounted_kg(self, stock) == unaccounted_kg(old self, stock) - taken
+  }
+
+  @check_open()
+  @check_room()
+  maps.add(edit @deductions, deduction)
+}
+
+pub fn Week.close(edit self, stock: Stock, tolerance_kg: Kg, closed_by: Str) {
+  claim succeeds
+    == ((old @closing) is none and -tolerance_kg <= unaccounted_kg(old self, stock) <= tolerance_kg)
+  claim if succeeds {
+    @closing is some(closed) and closed.stock == stock and closed.tolerance_kg == tolerance_kg
+  }
+
+  @check_open()
+  closing = Closing { totals: @totals(), stock, tolerance_kg, closed_by }
+  if not closing.is_within_tolerance() {
+    imbalance = Int(imbalance_kg(closing.totals, stock))
+    fail error.conflict(
+      "the imbalance is {imbalance} kg, and the tolerance is {tolerance_kg} kg",
+      code: "out_of_tolerance",
+    )
+  }
+
+  @closing = closing
+}

@@ -1,0 +1,65 @@
+import time { Date }
+
+fn ticket(kind: Kind, gross_kg: Kg, tare_kg: Kg = 0) -> Ticket {
+  day = Date.of(2027, 2, 15) else panic("that's a date")
+  Ticket { kind, day, label: "T-1", grade: none, gross_kg, tare_kg, recorded_by: "olga" }
+}
+
+fn stock(opening_stock_kg: StockKg, closing_stock_kg: StockKg) -> Stock {
+  Stock { opening_stock_kg, closing_stock_kg }
+}
+
+// 10,000 kg came in, and 8,500 kg were deducted or went out.
+fn busy_week() -> Week {
+  var week = Week {}
+  week.add_ticket(ticket(:inbound, 14_000, 8_000))
+  week.add_ticket(ticket(:inbound, 12_000, 8_000))
+  week.add_ticket(ticket(:bale, 7_020, 20))
+  week.add_ticket(ticket(:residue, 3_200, 2_000))
+  week.add_deduction(Deduction { ticket_id: 1, kg: 300, reason: "wet", recorded_by: "gus" })
+  week
+}
+
+expect busy_week().totals()
+  == Totals { inbound_kg: 10_000, deducted_kg: 300, bales_kg: 7_000, residue_kg: 1_200 }
+
+expect imbalance_kg(busy_week().totals(), stock(500, 2_000)) == 0
+expect imbalance_kg(busy_week().totals(), stock(500, 1_900)) == 100
+
+test "a tare may equal the gross, but not exceed it" {
+  var week = Week {}
+  week.add_ticket(ticket(:inbound, 8_000, 8_000))
+  expect week.add_ticket(ticket(:inbound, 8_000, 8_001)) fails error.Error { status: 422, .. }
+  expect week.tickets.size == 1
+}
+
+test "a week closes at the tolerance in either direction, and not a kilogram past it" {
+  var week = busy_week()
+  (counted_kg, closes) = each((1_949, false), (1_950, true), (2_050, true), (2_051, false))
+  week.close(stock(500, StockKg(counted_kg)), 50, "meg") catch _ {}
+  expect (week.closing is not none) == closes and week.is_valid()
+}
+
+test "a week with no lines closes if the stock hasn't moved" {
+  var week = Week {}
+  expect week.close(stock(500, 499), 0, "meg") fails error.Error { status: 409, .. }
+  week.close(stock(500, 500), 0, "meg")
+}
+
+test "a correction counts its difference, even if that makes a total negative" {
+  var week = Week {}
+  week.add_ticket(Ticket { ..ticket(:bale, 400), corrects: 1, replaced_kg: 450 })
+  expect week.totals().bales_kg == -50
+  week.close(stock(0, 50), 0, "meg")
+}
+
+test "a closed week takes nothing more" {
+  var week = busy_week()
+  week.close(stock(500, 2_000), 50, "meg")
+  closed = copy week
+  deduction = Deduction { ticket_id: 1, kg: 0, reason: "wet", recorded_by: "gus" }
+  expect week.add_ticket(ticket(:bale, 0)) fails error.Error { status: 409, .. }
+  expect week.add_deduction(deduction) fails error.Error { status: 409, .. }
+  expect week.close(stock(500, 2_001), 50, "meg") fails error.Error { status: 409, .. }
+  expect week == closed
+}

@@ -38,13 +38,23 @@ fn check_role(rank: Int, needed: Role) {
   }
 }
 
-pub check Manager { pub readonly staff: Staff<Text> }
+pub check Operator { pub readonly id: Text }
+
+pub Operator is verbs.Caller<Text> {
+  checks = ["operator"]
+  fn admit(take by: Staff<Text>, _given: (), edit _tx: verbs.NoDatabase) -> Operator {
+    check_role(by.role, :operator)
+    Operator { id: by.id }
+  }
+}
+
+pub check Manager { pub readonly id: Text }
 
 pub Manager is verbs.Caller<Text> {
   checks = ["manager"]
   fn admit(take by: Staff<Text>, _given: (), edit _tx: verbs.NoDatabase) -> Manager {
     check_role(by.role, :manager)
-    Manager { staff: by }
+    Manager { id: by.id }
   }
 }
 
@@ -55,12 +65,12 @@ pub fn may_list_accounts(caller: SignedIn<Text>) -> Bool {
 // The library's own permission leaves out a caller's peers, but a manager who leaves has to be shut
 // out by another. Nobody may do that to themselves, so that one manager is left.
 pub fn permission_over(manager: Manager, account_id: Str) -> members.Permission {
-  if account_id == manager.staff.id { fail error.forbidden("that's your own account") }
+  if account_id == manager.id { fail error.forbidden("that's your own account") }
   members.allowed_by_app()
 }
 
 // ## Tables
-// Anyone who is signed in may read every row.
+// Anyone who is signed in may read every row. Only books.stet writes a week's tables.
 
 pub type Materials {}
 
@@ -76,3 +86,13 @@ pub Materials is row_ids.Table {
 pub fn materials() -> sql.Rows<Materials> { Materials.rows().read_only() }
 
 pub fn materials_to_change(_: Manager) -> sql.Writable<Materials, sql.Everyone> { Materials.rows() }
+
+pub type Tickets {}
+Tickets is tables.Shared { name = "ticket" }
+
+pub Tickets is row_ids.Table {
+  Key = Int
+  fn column() -> row_ids.Column { Tickets.whole().ids_in("id") }
+}
+
+pub fn tickets() -> sql.Rows<Tickets> { Tickets.rows().read_only() }

@@ -1,5 +1,7 @@
 // The tables, and the rules that the database keeps about them.
 import server/db
+import server/db_group
+import server/db_rules
 import server/idempotency_sql
 import server/members_sql
 import server/session_sql
@@ -22,6 +24,64 @@ pub Migrations is db.Schema {
           first_week date not null check (extract(isodow from first_week) = 1),
           opening_stock_kg bigint not null check (opening_stock_kg >= 0))
         """,
+    ),
+    db_group.create_table,
+    db.step(
+      "create_weeks",
+      """
+        create table ticket (
+          id bigserial primary key,
+          material text not null references material,
+          week date not null check (extract(isodow from week) = 1),
+          kind text not null check (kind in ('inbound', 'bale', 'residue')),
+          day date not null,
+          label text,
+          grade text,
+          gross_kg bigint not null,
+          tare_kg bigint not null,
+          corrects bigint references ticket,
+          replaced_kg bigint not null,
+          reason text,
+          recorded_by text not null references st_member,
+          recorded_at timestamptz not null default now(),
+          constraint tare_within_gross check (0 <= tare_kg and tare_kg <= gross_kg),
+          constraint only_corrections_replace check (corrects is not null or replaced_kg = 0));
+        create index ticket_by_week on ticket (material, week, id);
+
+        create table deduction (
+          id bigserial primary key,
+          material text not null references material,
+          week date not null check (extract(isodow from week) = 1),
+          ticket_id bigint not null references ticket,
+          kg bigint not null check (kg >= 0),
+          corrects bigint references deduction,
+          replaced_kg bigint not null,
+          reason text not null,
+          recorded_by text not null references st_member,
+          recorded_at timestamptz not null default now(),
+          constraint only_corrections_replace check (corrects is not null or replaced_kg = 0));
+        create index deduction_by_week on deduction (material, week, id);
+
+        create table closing (
+          material text not null references material,
+          week date not null check (extract(isodow from week) = 1),
+          inbound_kg bigint not null,
+          deducted_kg bigint not null,
+          bales_kg bigint not null,
+          residue_kg bigint not null,
+          opening_stock_kg bigint not null,
+          closing_stock_kg bigint not null,
+          tolerance_kg bigint not null,
+          closed_by text not null references st_member,
+          closed_at timestamptz not null default now(),
+          primary key (material, week))
+        """,
+    ),
+    db_rules.on_update(
+      "first_week_has_every_ticket",
+      "material",
+      "not exists (select 1 from ticket where material = new.name and week < new.first_week)",
+      message: "there are tickets before that week",
     ),
   ]
 }

@@ -13,12 +13,19 @@ import server/session
 import server/session_sql
 import ./access { Role }
 import ./accounts
+import ./books
 import ./database
 import ./materials
+import ./plant
+import ./tickets
+
+// Nothing else writes to the app's tables.
+claim never uses Db.write except [books.update, materials.add_material, materials.set_opening]
 
 fn add_routes(edit router: http.Router<Text>) {
   accounts.add_routes(edit router)
   materials.add_routes(edit router)
+  tickets.add_routes(edit router)
   router.health("/healthz", () => true)
 }
 
@@ -27,6 +34,7 @@ fn main() {
   session.bearer_only()
   host = settings.host("HOST") else "127.0.0.1"
   port = settings.port("PORT") else 8080
+  given = settings.give(plant.from_settings())
 
   // Everyone but an auditor is staff.
   http_config = http.Config { max_body: 65_536, staff_role: Role.operator.rank }
@@ -48,7 +56,7 @@ fn main() {
   }
 
   cores.each(config.core_count(port), _ => {
-    with Db = opened, session.Sessions = session_sql.in_db() {
+    with Db = opened, session.Sessions = session_sql.in_db(), settings.Given = given {
       http.serve(
         host,
         port,

@@ -27,3 +27,25 @@ pub fn hire(manager: TestClient, name: Str, role: Str) -> TestClient {
   expect add_account(manager, name, role).status() == 201
   signed_in(name)
 }
+
+pub data People {
+  manager: TestClient,
+  operator: TestClient,
+  grader: TestClient,
+  auditor: TestClient,
+}
+
+// The plant has one person in each role. Its books for pet begin on 2027-02-15 with 500 kg in
+// stock.
+pub fn open_plant() -> People {
+  manager = signed_in("meg")
+  expect materials.add(manager, "pet", stock_kg: 500).status() == 201
+  People {
+    manager,
+    operator: hire(manager, "olga", "operator"),
+    grader: hire(manager, "gus", "grader"),
+    auditor: hire(manager, "abe", "auditor"),
+  }
+}
+
+pub fn with_plant(scene: fn(People)) { with_server(() => scene(open_plant())) }

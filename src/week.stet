@@ -22,7 +22,7 @@ pub Kind is Row
 pub data Ticket {
   kind: Kind,
   day: Day,
-  label: Text,
+  label: Text?,
   grade: Text?,
   gross_kg: Kg,
   tare_kg: Kg,

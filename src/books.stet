@@ -1,0 +1,62 @@
+// Keeps each material's weeks in the database. Every change to a week goes through `update`.
+import error
+import server/db { Tx }
+import server/db_group
+import ./calendar { Monday }
+import ./materials { Material }
+import ./week { Week }
+
+fn tables(edit stored: Week, edit group: db_group.Tables) {
+  group.row("closing (material, week)", edit stored.closing)
+  group.rows("ticket (material, week, id)", edit stored.tickets)
+  group.rows("deduction (material, week, id)", edit stored.deductions)
+}
+
+// These claims are proved for each change that any route passes to `update`.
+fn keep_rules(edit stored: Week, change: pure fn(edit Week) fails error.Error) {
+  claim if succeeds and (old stored).is_valid() { stored.is_valid() }
+
+  // A closed week never changes.
+  claim if succeeds and (old stored).closing is not none { stored == old stored }
+
+  // A week closes only within the tolerance that it records.
+  claim if succeeds and (old stored).closing is none and stored.closing is some(closing) {
+    -closing.tolerance_kg <= week.unaccounted_kg(stored, closing.stock) <= closing.tolerance_kg
+  }
+
+  // No line is edited or removed, even in an open week.
+  claim every id: Int {
+    if succeeds and (old stored).tickets.get(id) is some(ticket) {
+      stored.tickets.get(id) == some(ticket)
+    }
+  }
+
+  claim every id: Int {
+    if succeeds and (old stored).deductions.get(id) is some(deduction) {
+      stored.deductions.get(id) == some(deduction)
+    }
+  }
+
+  // A new table won't compile until it's listed here. Decide what its rules are then.
+  Week { tickets: _, deductions: _, closing: _ } = stored
+  change(edit stored)
+}
+
+// Locks one material's week, changes it, and returns it as it's now stored.
+pub fn update(
+  edit tx: Tx,
+  material: Material,
+  monday: Monday,
+  change: pure fn(edit Week) fails error.Error,
+) -> Week {
+  if monday < material.first_week {
+    fail error.conflict("that's before the material's first week", code: "before_first_week")
+  }
+
+  key = db_group.key([material.name.value, "{monday}"])
+  (_, saved) = db_group.update(edit tx, key, Week {}, tables, Week.is_valid, stored => {
+    keep_rules(edit stored, change)
+  })
+
+  saved
+}

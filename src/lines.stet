@@ -1,0 +1,73 @@
+// Reads stored tickets, as callers see them.
+import error
+import json { Json }
+import sql { Row }
+import server/db { Tx }
+import server/members_sql
+import server/row_ids { Id }
+import ./access { Tickets }
+import ./calendar { Day, Monday }
+import ./week { Kind, Ticket }
+
+pub data StoredTicket {
+  id: Id<Tickets>,
+  material: Text,
+  week: Monday,
+  ticket: Ticket,
+  recorder_name: Text,
+  recorded_at: Moment,
+}
+
+pub StoredTicket is Row
+
+fn tickets() -> sql.Rows<StoredTicket> {
+  """
+    select ticket.*, recorder.name as recorder_name from {access.tickets()}
+    join {members_sql.member_names()} recorder on recorder.id = ticket.recorded_by
+    """
+}
+
+pub fn find_ticket(edit tx: Tx, id: Int) -> StoredTicket {
+  tx.find<StoredTicket>(tickets(), id) else fail error.not_found("there's no such ticket")
+}
+
+// This has nothing that a later line could change, so a closed week always reads the same.
+pub data TicketLine {
+  id: Id<Tickets>,
+  material: Text,
+  week: Monday,
+  day: Day,
+  kind: Kind,
+  label: Text?,
+  grade: Text?,
+  gross_kg: Int,
+  tare_kg: Int,
+  net_kg: Int,
+  counted_kg: Int,
+  corrects: Int?,
+  reason: Text?,
+  recorded_by: Text,
+  recorded_at: Moment,
+}
+
+pub TicketLine is Json { writes_null = true }
+
+pub fn StoredTicket.line(self) -> TicketLine {
+  TicketLine {
+    id: @id,
+    material: @material,
+    week: @week,
+    day: @ticket.day,
+    kind: @ticket.kind,
+    label: @ticket.label,
+    grade: @ticket.grade,
+    gross_kg: @ticket.gross_kg,
+    tare_kg: @ticket.tare_kg,
+    net_kg: @ticket.net_kg(),
+    counted_kg: @ticket.counted_kg(),
+    corrects: @ticket.corrects,
+    reason: @ticket.reason,
+    recorded_by: @recorder_name,
+    recorded_at: @recorded_at,
+  }
+}

@@ -1,0 +1,85 @@
+import json
+import server/scenarios { Reply, TestClient, anonymous, kill, move_clock, start }
+import server/test_db
+import ./main { with_plant }
+
+pub fn weigh(
+  by: TestClient,
+  kind: Str,
+  gross_kg: Int,
+  tare_kg: Int = 0,
+  day: Str? = "2027-02-16",
+  material: Str = "pet",
+) -> Reply {
+  var body = json.object().put("material", material).put("kind", kind)
+  body = body.put("gross_kg", gross_kg).put("tare_kg", tare_kg)
+  if day is some(given) { body = body.put("day", given) }
+  if kind == "bale" { body = body.put("grade", "A") }
+  by.post("/tickets", body.finish())
+}
+
+test "a ticket has its net weight, its week and its operator, and outlasts a kill" with scenarios {
+  with_plant(people => {
+    id = weigh(people.operator, "inbound", 14_000, 8_000).int_at("id")
+    kill()
+    start([])
+    shown = people.auditor.get("/tickets/{id}")
+    expect shown.int_at("net_kg") == 6_000 and shown.text_at("week") == "2027-02-15"
+    expect shown.text_at("recorded_by") == "olga"
+    expect people.auditor.get("/tickets/{id + 1}").status() == 404
+  })
+}
+
+test "a refused ticket isn't saved" with scenarios {
+  with_plant(people => {
+    olga = people.operator
+    expect weigh(olga, "inbound", 8_000, 8_001).text_at("code") == "tare_exceeds_gross"
+    expect weigh(olga, "inbound", 8_000, -1).status() == 400
+    expect weigh(olga, "inbound", 1_000_001).status() == 400
+    expect weigh(olga, "inbound", 10, material: "gold").status() == 404
+    expect weigh(olga, "inbound", 10, day: "2027-03-02").text_at("code") == "future_day"
+    expect weigh(olga, "inbound", 10, day: "2027-02-14").text_at("code") == "before_first_week"
+    for (rest, status) in [
+      (`"kind":"inbound","gross_kg":10.5`, 400),
+      (`"kind":"bale","gross_kg":10`, 422),
+      (`"kind":"residue","gross_kg":10,"grade":"A"`, 422),
+      (`"kind":"inbound","gross_kg":10,"label":"a\u0000b"`, 400),
+    ] {
+      expect olga.post("/tickets", `{"material":"pet","tare_kg":0,` + rest + "}").status() == status
+    }
+
+    for other in [people.manager, people.grader, people.auditor] {
+      expect weigh(other, "inbound", 10).status() == 403
+    }
+
+    expect weigh(anonymous(), "inbound", 10).status() == 401
+    expect test_db.rows("select id from ticket").is_empty()
+  })
+}
+
+test "a ticket with no day is dated by the plant's clock" with scenarios {
+  with_plant(people => {
+    kill()
+    start(["TIME_ZONE=Pacific/Honolulu"])  // It's just after 23:00 on Sunday there.
+    expect weigh(people.operator, "inbound", 10, day: none).text_at("week") == "2027-02-22"
+    move_clock(1h)
+    expect weigh(people.operator, "inbound", 10, day: none).text_at("week") == "2027-03-01"
+  })
+}
+
+test "a material's first week can't move past a ticket" with scenarios {
+  with_plant(people => {
+    _ = weigh(people.operator, "inbound", 10)
+    opening = `{"first_week":"2027-02-22","opening_stock_kg":0}`
+    expect people.manager.put("/materials/pet", opening).status() == 409
+  })
+}
+
+test "a retry doesn't weigh a truck twice, even if a reply is lost" with scenarios {
+  with_plant(people => {
+    olga = people.operator.with_header("idempotency-key", "truck-1")
+    _ = simulate(only: [:lost_reply], () => weigh(olga, "inbound", 10))
+    expect weigh(olga, "inbound", 10).status() == 201
+    expect test_db.rows("select id from ticket").size == 1
+  })
+}

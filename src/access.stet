@@ -96,3 +96,13 @@ pub Tickets is row_ids.Table {
 }
 
 pub fn tickets() -> sql.Rows<Tickets> { Tickets.rows().read_only() }
+
+pub type Deductions {}
+Deductions is tables.Shared { name = "deduction" }
+
+pub fn deductions() -> sql.Rows<Deductions> { Deductions.rows().read_only() }
+
+pub type Closings {}
+Closings is tables.Shared { name = "closing" }
+
+pub fn closings() -> sql.Rows<Closings> { Closings.rows().read_only() }

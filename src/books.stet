@@ -1,10 +1,12 @@
 // Keeps each material's weeks in the database. Every change to a week goes through `update`.
 import error
+import sql { Row }
 import server/db { Tx }
 import server/db_group
 import ./calendar { Monday }
 import ./materials { Material }
-import ./week { Week }
+import ./week { Deduction, StockKg, Ticket, Totals, Week }
+import ./access
 
 fn tables(edit stored: Week, edit group: db_group.Tables) {
   group.row("closing (material, week)", edit stored.closing)
@@ -59,4 +61,33 @@ pub fn update(
   })
 
   saved
+}
+
+data TicketRow is Row { id: Int, ticket: Ticket }
+data DeductionRow is Row { id: Int, deduction: Deduction }
+
+// Adds up a week's lines so far, without locking it.
+pub fn totals(edit tx: Tx, material: Material, monday: Monday) -> Totals {
+  tickets = tx.all<TicketRow>(
+    "select * from {access.tickets()} where material = {material.name} and week = {monday}"
+  )
+  deductions = tx.all<DeductionRow>(
+    "select * from {access.deductions()} where material = {material.name} and week = {monday}"
+  )
+  Week {
+    tickets: Map.of(tickets, row => (row.id, row.ticket)),
+    deductions: Map.of(deductions, row => (row.id, row.deduction)),
+  }.totals()
+}
+
+pub data OpenWeek is Row { monday: Monday, opening_stock_kg: StockKg }
+
+// A material's weeks close in order, so all before this one are closed, and none after it is.
+pub fn first_open_week(edit tx: Tx, material: Material) -> OpenWeek {
+  after_last_closed = tx.one<OpenWeek>("""
+    select week + 7 as monday, closing_stock_kg as opening_stock_kg from {access.closings()}
+    where material = {material.name} order by week desc limit 1
+    """)
+  after_last_closed
+    else OpenWeek { monday: material.first_week, opening_stock_kg: material.opening_stock_kg }
 }

@@ -83,5 +83,23 @@ pub Migrations is db.Schema {
       "not exists (select 1 from ticket where material = new.name and week < new.first_week)",
       message: "there are tickets before that week",
     ),
+    db_rules.on_insert(
+      "stock_carries_over",
+      "closing",
+      """
+        exists (
+          select 1 from material where name = new.material
+          and first_week = new.week and opening_stock_kg = new.opening_stock_kg)
+        or exists (
+          select 1 from closing earlier where earlier.material = new.material
+          and earlier.week = new.week - 7 and earlier.closing_stock_kg = new.opening_stock_kg)
+        """,
+    ),
+    db_rules.on_update(
+      "opening_is_final_once_closed",
+      "material",
+      "not exists (select 1 from closing where material = new.name)",
+      message: "the material's first week is closed",
+    ),
   ]
 }

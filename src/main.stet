@@ -13,6 +13,7 @@ import server/session
 import server/session_sql
 import ./access { Role }
 import ./accounts
+import ./balances
 import ./books
 import ./database
 import ./materials
@@ -26,6 +27,7 @@ fn add_routes(edit router: http.Router<Text>) {
   accounts.add_routes(edit router)
   materials.add_routes(edit router)
   tickets.add_routes(edit router)
+  balances.add_routes(edit router)
   router.health("/healthz", () => true)
 }
 

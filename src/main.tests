@@ -6,7 +6,7 @@ import server/scenarios { Reply, TestClient, anonymous, as_user }
 import server/test_db
 
 pub fn with_server(scene: fn()) {
-  settings: [Str] = ["MANAGER_NAME=meg", "MANAGER_PASSWORD=meg's password"]
+  settings: [Str] = ["MANAGER_NAME=meg", "MANAGER_PASSWORD=meg's password", "TOLERANCE_KG=50"]
   test_db.run(main, database.Migrations.steps, settings: settings, scene)
 }
 

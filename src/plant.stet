@@ -3,13 +3,20 @@ import settings
 import tzdata
 import zone { Zone }
 import ./calendar { Day }
+import ./week { Kg }
 
-pub type Plant { zone: Zone }
+pub type Plant { zone: Zone, tolerance_kg: Kg }
 
 pub fn from_settings() -> Plant {
   zone_found = settings.parsed("TIME_ZONE", name => tzdata.load(name), "a name like Europe/Oslo")
-  Plant { zone: zone_found else Zone.new_utc() }
+  stated = settings.parsed("TOLERANCE_KG", text => Kg.of(try text.to_int()), "0 to 1000000")
+  Plant {
+    zone: zone_found else Zone.new_utc(),
+    tolerance_kg: stated else fail settings.invalid("TOLERANCE_KG", "it isn't set"),
+  }
 }
+
+pub fn tolerance_kg() -> Kg { settings.Given<Plant>.get().tolerance_kg }
 
 pub fn today() -> Day {
   date = settings.Given<Plant>.get().zone.to_local(Clock.now()).date

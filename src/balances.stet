@@ -1,0 +1,133 @@
+// A material's balance for a week, and closing it.
+import error
+import json { Json }
+import sql { Row }
+import server/db { Tx }
+import server/http { SignedIn }
+import server/members_sql
+import server/row_ids { Id }
+import server/verbs { Verbs }
+import ./access { Manager, Materials }
+import ./books
+import ./calendar { Monday }
+import ./materials { Material }
+import ./plant
+import ./week { Closing, Stock, StockKg, Totals }
+
+pub fn add_routes(edit router: http.Router<Text>) {
+  router.query("GET /weeks/:monday/balances", list_balances)
+  router.change("POST /weeks/:monday/balances/:name/close", close)
+}
+
+pub type Status = open | closed
+
+// An open week has no closing stock or imbalance yet, and no opening stock until the week before
+// it has closed.
+pub data Balance {
+  material: Id<Materials>,
+  week: Monday,
+  status: Status,
+  inbound_kg: Int,
+  deducted_kg: Int,
+  bales_kg: Int,
+  residue_kg: Int,
+  opening_stock_kg: Int? = none,
+  closing_stock_kg: Int? = none,
+  imbalance_kg: Int? = none,
+  tolerance_kg: Int,
+  closed_by: Text? = none,
+  closed_at: Moment? = none,
+}
+
+pub Balance is Json { writes_null = true }
+
+fn open_balance(material: Material, monday: Monday, totals: Totals) -> Balance {
+  Balance {
+    material: material.name,
+    week: monday,
+    status: :open,
+    inbound_kg: totals.inbound_kg,
+    deducted_kg: totals.deducted_kg,
+    bales_kg: totals.bales_kg,
+    residue_kg: totals.residue_kg,
+    tolerance_kg: plant.tolerance_kg(),
+  }
+}
+
+data StoredClosing is Row { closing: Closing, closer_name: Text, closed_at: Moment }
+
+fn balance(edit tx: Tx, material: Material, monday: Monday) -> Balance {
+  found = tx.one<StoredClosing>("""
+    select closing.*, closer.name as closer_name from {access.closings()}
+    join {members_sql.member_names()} closer on closer.id = closing.closed_by
+    where closing.material = {material.name} and closing.week = {monday}
+    """)
+
+  if found is some(StoredClosing { closing, closer_name, closed_at }) {
+    return Balance {
+      ..open_balance(material, monday, closing.totals),
+      status: :closed,
+      opening_stock_kg: closing.stock.opening_stock_kg,
+      closing_stock_kg: closing.stock.closing_stock_kg,
+      imbalance_kg: Int(week.imbalance_kg(closing.totals, closing.stock)),
+      tolerance_kg: closing.tolerance_kg,
+      closed_by: closer_name,
+      closed_at,
+    }
+  }
+
+  var so_far = open_balance(material, monday, books.totals(edit tx, material, monday))
+  open = books.first_open_week(edit tx, material)
+  if open.monday == monday { so_far.opening_stock_kg = open.opening_stock_kg }
+  so_far
+}
+
+// One for each material whose books had begun by then.
+pub fn of_week(edit tx: Tx, monday: Monday) -> List<Balance> {
+  var balances = List<Balance>()
+  for material in materials.list(edit tx) {
+    if material.first_week <= monday { balances.push(balance(edit tx, material, monday)) }
+  }
+
+  balances
+}
+
+fn list_balances(_: SignedIn<Text>, edit tx: Tx, monday: Monday) -> List<Balance> {
+  of_week(edit tx, monday)
+}
+
+data StockCount is Json { closing_stock_kg: StockKg }
+
+fn close(
+  manager: Manager,
+  edit tx: Tx,
+  monday: Monday,
+  name: materials.Name,
+  count: StockCount,
+) -> Balance {
+  material = materials.find(edit tx, name)
+
+  // If a week could close early, the trucks that came later in it would have nowhere to go.
+  if monday >= calendar.week_of(plant.today()) {
+    fail error.conflict("that week isn't over", code: "week_not_over")
+  }
+
+  open = books.first_open_week(edit tx, material)
+  if monday > open.monday {
+    fail error.conflict("an earlier week has to close first", code: "earlier_week_open")
+  }
+
+  stock = Stock {
+    opening_stock_kg: open.opening_stock_kg,
+    closing_stock_kg: count.closing_stock_kg,
+  }
+
+  tolerance_kg = plant.tolerance_kg()
+  _ = books.update(
+    edit tx,
+    material,
+    monday,
+    stored => stored.close(stock, tolerance_kg, manager.id),
+  )
+  balance(edit tx, material, monday)
+}

@@ -1,0 +1,88 @@
+import tasks
+import server/scenarios { Reply, TestClient, kill, start, wait }
+import ./main { with_plant }
+import ./tickets { weigh }
+
+pub fn close_week(by: TestClient, stock_kg: Int, monday: Str = "2027-02-15") -> Reply {
+  by.post("/weeks/{monday}/balances/pet/close", "\{\"closing_stock_kg\":{stock_kg}}")
+}
+
+test "a week closes only within the tolerance, and then takes no ticket" with scenarios {
+  with_plant(people => {
+    (meg, olga) = (people.manager, people.operator)
+    _ = weigh(olga, "inbound", 14_000, 8_000, day: "2027-02-15")
+    _ = weigh(olga, "bale", 4_000)
+    _ = weigh(olga, "residue", 3_000, 2_000, day: "2027-02-21")
+
+    // Neither another week nor another material counts.
+    _ = materials.add(meg, "steel")
+    _ = weigh(olga, "inbound", 900, material: "steel")
+    _ = weigh(olga, "inbound", 700, day: "2027-02-22")
+
+    open = people.auditor.get("/weeks/2027-02-15/balances")
+    expect open.json_at("0")
+      == `{"material":"pet","week":"2027-02-15","status":"open",`
+        + `"inbound_kg":6000,"deducted_kg":0,"bales_kg":4000,"residue_kg":1000,`
+        + `"opening_stock_kg":500,"closing_stock_kg":null,"imbalance_kg":null,"tolerance_kg":50,`
+        + `"closed_by":null,"closed_at":null}`
+
+    expect close_week(meg, 1_449).text_at("error")
+      == "the imbalance is 51 kg, and the tolerance is 50 kg"
+    expect close_week(meg, 1_551).text_at("code") == "out_of_tolerance"
+    for other in [olga, people.grader, people.auditor] {
+      expect close_week(other, 1_500).status() == 403
+    }
+
+    closed = close_week(meg, 1_550)
+    expect closed.text_at("status") == "closed" and closed.text_at("closed_by") == "meg"
+    expect closed.int_at("imbalance_kg") == -50 and closed.int_at("closing_stock_kg") == 1_550
+    expect close_week(meg, 1_500).text_at("code") == "week_closed"
+    expect weigh(olga, "inbound", 1).text_at("code") == "week_closed"
+    expect weigh(olga, "inbound", 1, material: "steel").status() == 201
+  })
+}
+
+test "weeks close in order once they're over, and the stock carries over" with scenarios {
+  with_plant(people => {
+    meg = people.manager
+    expect meg.get("/weeks/2027-02-08/balances").body == "[]"
+    expect meg.get("/weeks/2027-02-22/balances").json_at("0.opening_stock_kg") == "null"
+    expect close_week(meg, 500, "2027-02-08").text_at("code") == "before_first_week"
+    expect close_week(meg, 500, "2027-02-16").status() == 404
+    expect close_week(meg, 500, "2027-02-22").text_at("code") == "earlier_week_open"
+    expect close_week(meg, 540).status() == 200
+    expect close_week(meg, 580, "2027-02-22").int_at("opening_stock_kg") == 540
+    expect close_week(meg, 580, "2027-03-01").text_at("code") == "week_not_over"
+  })
+}
+
+test "neither a new tolerance nor a new opening stock changes a closed week" with scenarios {
+  with_plant(people => {
+    meg = people.manager
+    closed = close_week(meg, 540).body
+    expect meg.put("/materials/pet", `{"first_week":"2027-02-15","opening_stock_kg":0}`).status()
+      == 409
+
+    kill()
+    start(["TOLERANCE_KG=0"])
+    expect meg.get("/weeks/2027-02-15/balances").json_at("0") == closed
+    expect close_week(meg, 541, "2027-02-22").text_at("code") == "out_of_tolerance"
+  })
+}
+
+test "a ticket that races a closing is either counted or refused" with scenarios {
+  with_plant(people => {
+    simulate(only: [], () => {
+      wait(1s)
+      statuses = tasks.map_index(4, i => {
+        if i < 2 { return weigh(people.operator, "inbound", 10).status() }
+        close_week(people.manager, 500).status()
+      })
+
+      expect statuses[..2].all(status => status is 201 | 409)
+      expect statuses[2..].has(200) and statuses[2..].has(409)
+      shown = people.auditor.get("/weeks/2027-02-15/balances")
+      expect shown.int_at("0.inbound_kg") == 10 * statuses.count(status => status == 201)
+    })
+  })
+}

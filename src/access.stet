@@ -48,6 +48,16 @@ pub Operator is verbs.Caller<Text> {
   }
 }
 
+pub check Grader { pub readonly id: Text }
+
+pub Grader is verbs.Caller<Text> {
+  checks = ["grader"]
+  fn admit(take by: Staff<Text>, _given: (), edit _tx: verbs.NoDatabase) -> Grader {
+    check_role(by.role, :grader)
+    Grader { id: by.id }
+  }
+}
+
 pub check Manager { pub readonly id: Text }
 
 pub Manager is verbs.Caller<Text> {
@@ -99,6 +109,11 @@ pub fn tickets() -> sql.Rows<Tickets> { Tickets.rows().read_only() }
 
 pub type Deductions {}
 Deductions is tables.Shared { name = "deduction" }
+
+pub Deductions is row_ids.Table {
+  Key = Int
+  fn column() -> row_ids.Column { Deductions.whole().ids_in("id") }
+}
 
 pub fn deductions() -> sql.Rows<Deductions> { Deductions.rows().read_only() }
 

@@ -91,3 +91,10 @@ pub fn first_open_week(edit tx: Tx, material: Material) -> OpenWeek {
   after_last_closed
     else OpenWeek { monday: material.first_week, opening_stock_kg: material.opening_stock_kg }
 }
+
+// Where a line about a ticket goes: in the ticket's own week, or if that's closed, the next open
+// one.
+pub fn week_for_amending(edit tx: Tx, material: Material, ticket_week: Monday) -> Monday {
+  open = first_open_week(edit tx, material).monday
+  if ticket_week < open { open } else { ticket_week }
+}

@@ -101,5 +101,23 @@ pub Migrations is db.Schema {
       "not exists (select 1 from closing where material = new.name)",
       message: "the material's first week is closed",
     ),
+    db.step(
+      "index_by_ticket",
+      """
+        create index ticket_by_original on ticket (corrects);
+        create index deduction_by_ticket on deduction (ticket_id)
+        """,
+    ),
+    db_rules.always(
+      "deductions_within_net",
+      "ticket",
+      """
+        (select coalesce(sum(kg - replaced_kg), 0) from deduction where ticket_id = ticket.id)
+        <= gross_kg - tare_kg + (
+          select coalesce(sum(later.gross_kg - later.tare_kg - later.replaced_kg), 0)
+          from ticket later where later.corrects = ticket.id)
+        """,
+      message: "the load's deductions would come to more than its net weight",
+    ),
   ]
 }

@@ -1,13 +1,15 @@
-// Reads stored tickets, as callers see them.
+// Reads stored tickets and deductions, as callers see them.
 import error
 import json { Json }
 import sql { Row }
 import server/db { Tx }
 import server/members_sql
 import server/row_ids { Id }
-import ./access { Tickets }
+import ./access { Deductions, Tickets }
 import ./calendar { Day, Monday }
-import ./week { Kind, Ticket }
+import ./week { Deduction, Kind, Ticket }
+
+// ## Tickets
 
 pub data StoredTicket {
   id: Id<Tickets>,
@@ -67,6 +69,66 @@ pub fn StoredTicket.line(self) -> TicketLine {
     counted_kg: @ticket.counted_kg(),
     corrects: @ticket.corrects,
     reason: @ticket.reason,
+    recorded_by: @recorder_name,
+    recorded_at: @recorded_at,
+  }
+}
+
+// ## Deductions
+
+pub data StoredDeduction {
+  id: Id<Deductions>,
+  material: Text,
+  week: Monday,
+  deduction: Deduction,
+  recorder_name: Text,
+  recorded_at: Moment,
+}
+
+pub StoredDeduction is Row
+
+fn deductions() -> sql.Rows<StoredDeduction> {
+  """
+    select deduction.*, recorder.name as recorder_name from {access.deductions()}
+    join {members_sql.member_names()} recorder on recorder.id = deduction.recorded_by
+    """
+}
+
+pub fn find_deduction(edit tx: Tx, id: Int) -> StoredDeduction {
+  tx.find<StoredDeduction>(deductions(), id) else fail error.not_found("there's no such deduction")
+}
+
+pub fn deductions_from(edit tx: Tx, ticket_id: Int) -> List<StoredDeduction> {
+  tx.all<StoredDeduction>(
+    "select * from {deductions()} found where ticket_id = {ticket_id} order by id"
+  )
+}
+
+pub data DeductionLine {
+  id: Id<Deductions>,
+  material: Text,
+  week: Monday,
+  ticket_id: Int,
+  kg: Int,
+  counted_kg: Int,
+  corrects: Int?,
+  reason: Text,
+  recorded_by: Text,
+  recorded_at: Moment,
+}
+
+pub DeductionLine is Json { writes_null = true }
+
+pub fn StoredDeduction.line(self) -> DeductionLine {
+  DeductionLine {
+    id: @id,
+    material: @material,
+    week: @week,
+    ticket_id: @deduction.ticket_id,
+    kg: @deduction.kg,
+    counted_kg: @deduction.counted_kg(),
+    corrects: @deduction.corrects,
+    reason: @deduction.reason,
     recorded_by: @recorder_name,
     recorded_at: @recorded_at,
   }

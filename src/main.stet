@@ -16,6 +16,7 @@ import ./accounts
 import ./balances
 import ./books
 import ./database
+import ./deductions
 import ./materials
 import ./plant
 import ./tickets
@@ -27,6 +28,7 @@ fn add_routes(edit router: http.Router<Text>) {
   accounts.add_routes(edit router)
   materials.add_routes(edit router)
   tickets.add_routes(edit router)
+  deductions.add_routes(edit router)
   balances.add_routes(edit router)
   router.health("/healthz", () => true)
 }

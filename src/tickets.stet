@@ -8,7 +8,7 @@ import server/verbs { Verbs }
 import ./access { Operator }
 import ./books
 import ./calendar { Day, Monday }
-import ./lines { TicketLine }
+import ./lines { DeductionLine, TicketLine }
 import ./materials { Material }
 import ./plant
 import ./week { Kg, Kind, Ticket }
@@ -59,6 +59,11 @@ fn enter(edit tx: Tx, material: Material, monday: Monday, ticket: Ticket) -> Cre
   Created(lines.find_ticket(edit tx, maps.last_key(saved.tickets)).line())
 }
 
-fn show_ticket(_: SignedIn<Text>, edit tx: Tx, id: Int) -> TicketLine {
-  lines.find_ticket(edit tx, id).line()
+data History is Json { ticket: TicketLine, deductions: List<DeductionLine> }
+
+fn show_ticket(_: SignedIn<Text>, edit tx: Tx, id: Int) -> History {
+  History {
+    ticket: lines.find_ticket(edit tx, id).line(),
+    deductions: lines.deductions_from(edit tx, id).map(stored => stored.line()),
+  }
 }

@@ -24,8 +24,8 @@ test "a ticket has its net weight, its week and its operator, and outlasts a kil
     kill()
     start([])
     shown = people.auditor.get("/tickets/{id}")
-    expect shown.int_at("net_kg") == 6_000 and shown.text_at("week") == "2027-02-15"
-    expect shown.text_at("recorded_by") == "olga"
+    expect shown.int_at("ticket.net_kg") == 6_000 and shown.text_at("ticket.week") == "2027-02-15"
+    expect shown.text_at("ticket.recorded_by") == "olga"
     expect people.auditor.get("/tickets/{id + 1}").status() == 404
   })
 }

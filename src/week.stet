@@ -9,6 +9,8 @@ import ./calendar { Day }
 pub type Kg = Int where 0 <= it <= 1_000_000
 pub type StockKg = Int where 0 <= it <= 1_000_000_000
 
+pub type Reason = Text where not it.is_blank() and it.size <= 500, "must be 1 to 500 bytes of text"
+
 // A whole week is loaded for each change to it, so it has a quota of tickets and deductions.
 const max_lines = 20_000
 

@@ -1,0 +1,45 @@
+// Graders deduct contamination from inbound loads.
+import error
+import json { Json }
+import maps
+import server/db { Tx }
+import server/http { Created }
+import server/verbs { Verbs }
+import ./access { Grader }
+import ./books
+import ./lines { DeductionLine, StoredTicket }
+import ./materials
+import ./week { Deduction, Kg, Reason }
+
+pub fn add_routes(edit router: http.Router<Text>) {
+  router.change("POST /tickets/:id/deductions", record_deduction)
+}
+
+data Finding is Json { kg: Kg, reason: Reason }
+
+fn record_deduction(
+  grader: Grader,
+  edit tx: Tx,
+  id: Int,
+  finding: Finding,
+) -> Created<DeductionLine> {
+  load = lines.find_ticket(edit tx, id)
+  if load.ticket.kind is not :inbound {
+    fail error.new(422, "only an inbound load has deductions", code: "not_inbound")
+  }
+
+  enter(edit tx, load, Deduction {
+    ticket_id: load.id.value,
+    kg: finding.kg,
+    reason: finding.reason,
+    recorded_by: grader.id,
+  })
+}
+
+// The database refuses deductions that come to more than their load, in whichever weeks they are.
+fn enter(edit tx: Tx, load: StoredTicket, deduction: Deduction) -> Created<DeductionLine> {
+  material = materials.find(edit tx, load.material)
+  monday = books.week_for_amending(edit tx, material, load.week)
+  saved = books.update(edit tx, material, monday, stored => stored.add_deduction(deduction))
+  Created(lines.find_deduction(edit tx, maps.last_key(saved.deductions)).line())
+}

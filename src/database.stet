@@ -119,5 +119,38 @@ pub Migrations is db.Schema {
         """,
       message: "the load's deductions would come to more than its net weight",
     ),
+    db.step(
+      "index_deduction_corrections",
+      "create index deduction_by_original on deduction (corrects)",
+    ),
+
+    // A correction names an original, and replaces exactly what had been counted for it. So a
+    // ticket's lines add up to its latest net weight, and likewise a deduction's.
+    db_rules.on_insert(
+      "ticket_is_counted_once",
+      "ticket",
+      """
+        new.corrects is null or new.replaced_kg = (
+          select original.gross_kg - original.tare_kg from ticket original
+          where original.id = new.corrects and original.corrects is null
+          and original.material = new.material and original.kind = new.kind
+        ) + (
+          select coalesce(sum(earlier.gross_kg - earlier.tare_kg - earlier.replaced_kg), 0)
+          from ticket earlier where earlier.corrects = new.corrects and earlier.id < new.id)
+        """,
+    ),
+    db_rules.on_insert(
+      "deduction_is_counted_once",
+      "deduction",
+      """
+        new.corrects is null or new.replaced_kg = (
+          select original.kg from deduction original
+          where original.id = new.corrects and original.corrects is null
+          and original.ticket_id = new.ticket_id
+        ) + (
+          select coalesce(sum(earlier.kg - earlier.replaced_kg), 0)
+          from deduction earlier where earlier.corrects = new.corrects and earlier.id < new.id)
+        """,
+    ),
   ]
 }

@@ -13,6 +13,7 @@ import ./week { Deduction, Kg, Reason }
 
 pub fn add_routes(edit router: http.Router<Text>) {
   router.change("POST /tickets/:id/deductions", record_deduction)
+  router.change("POST /deductions/:id/corrections", correct_deduction)
 }
 
 data Finding is Json { kg: Kg, reason: Reason }
@@ -23,7 +24,7 @@ fn record_deduction(
   id: Int,
   finding: Finding,
 ) -> Created<DeductionLine> {
-  load = lines.find_ticket(edit tx, id)
+  load = lines.ticket_versions(edit tx, id).original
   if load.ticket.kind is not :inbound {
     fail error.new(422, "only an inbound load has deductions", code: "not_inbound")
   }
@@ -33,6 +34,24 @@ fn record_deduction(
     kg: finding.kg,
     reason: finding.reason,
     recorded_by: grader.id,
+  })
+}
+
+fn correct_deduction(
+  grader: Grader,
+  edit tx: Tx,
+  id: Int,
+  finding: Finding,
+) -> Created<DeductionLine> {
+  latest = lines.latest_deduction(edit tx, id)
+  load = lines.find_ticket(edit tx, latest.deduction.ticket_id)
+  enter(edit tx, load, Deduction {
+    ticket_id: load.id.value,
+    kg: finding.kg,
+    reason: finding.reason,
+    recorded_by: grader.id,
+    corrects: latest.original_id(),
+    replaced_kg: latest.deduction.kg,
   })
 }
 

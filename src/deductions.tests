@@ -61,3 +61,26 @@ test "graders who act at once can't deduct more than a load" with scenarios {
     })
   })
 }
+
+pub fn revise(by: TestClient, id: Int, kg: Int) -> Reply {
+  body = json.object().put("kg", kg).put("reason", "looked again").finish()
+  by.post("/deductions/{id}/corrections", body)
+}
+
+test "a deduction is corrected in the open week, by the difference" with scenarios {
+  with_plant(people => {
+    gus = people.grader
+    load = weigh(people.operator, "inbound", 900).int_at("id")
+    id = deduct(gus, load, 300).int_at("id")
+    expect close_week(people.manager, 1_100).status() == 200
+
+    first = revise(gus, id, 900)
+    expect first.text_at("week") == "2027-02-22" and first.int_at("counted_kg") == 600
+    expect revise(gus, id, 901).status() == 409
+    expect revise(people.operator, id, 0).status() == 403
+
+    withdrawn = revise(gus, first.int_at("id"), 0)
+    expect withdrawn.int_at("corrects") == id and withdrawn.int_at("counted_kg") == -900
+    expect gus.get("/weeks/2027-02-22/balances").int_at("0.deducted_kg") == -300
+  })
+}

@@ -33,6 +33,21 @@ pub fn find_ticket(edit tx: Tx, id: Int) -> StoredTicket {
   tx.find<StoredTicket>(tickets(), id) else fail error.not_found("there's no such ticket")
 }
 
+// A ticket as it was first recorded, and its corrections, oldest first.
+pub data TicketVersions { original: StoredTicket, corrections: List<StoredTicket> }
+
+// `id` may be the original's or a correction's.
+pub fn ticket_versions(edit tx: Tx, id: Int) -> TicketVersions {
+  var original = find_ticket(edit tx, id)
+  if original.ticket.corrects is some(first_id) { original = find_ticket(edit tx, first_id) }
+  corrections = tx.all<StoredTicket>(
+    "select * from {tickets()} found where corrects = {original.id} order by id"
+  )
+  TicketVersions { original, corrections }
+}
+
+pub fn TicketVersions.latest(self) -> Ticket { (@corrections.last() else @original).ticket }
+
 // This has nothing that a later line could change, so a closed week always reads the same.
 pub data TicketLine {
   id: Id<Tickets>,
@@ -97,6 +112,18 @@ fn deductions() -> sql.Rows<StoredDeduction> {
 pub fn find_deduction(edit tx: Tx, id: Int) -> StoredDeduction {
   tx.find<StoredDeduction>(deductions(), id) else fail error.not_found("there's no such deduction")
 }
+
+// The deduction as it now stands. `id` may be the original's or a correction's.
+pub fn latest_deduction(edit tx: Tx, id: Int) -> StoredDeduction {
+  named = find_deduction(edit tx, id)
+  corrected = tx.one<StoredDeduction>("""
+    select * from {deductions()} found where corrects = {named.original_id()}
+    order by id desc limit 1
+    """)
+  corrected else named
+}
+
+pub fn StoredDeduction.original_id(self) -> Int { @deduction.corrects else @id.value }
 
 pub fn deductions_from(edit tx: Tx, ticket_id: Int) -> List<StoredDeduction> {
   tx.all<StoredDeduction>(

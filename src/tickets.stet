@@ -1,4 +1,4 @@
-// Scale operators record weigh tickets.
+// Scale operators record weigh tickets, and correct them.
 import error
 import json { Json }
 import maps
@@ -11,10 +11,11 @@ import ./calendar { Day, Monday }
 import ./lines { DeductionLine, TicketLine }
 import ./materials { Material }
 import ./plant
-import ./week { Kg, Kind, Ticket }
+import ./week { Kg, Kind, Reason, Ticket }
 
 pub fn add_routes(edit router: http.Router<Text>) {
   router.change("POST /tickets", record_ticket)
+  router.change("POST /tickets/:id/corrections", correct_ticket)
   router.query("GET /tickets/:id", show_ticket)
 }
 
@@ -50,6 +51,41 @@ fn record_ticket(operator: Operator, edit tx: Tx, new: NewTicket) -> Created<Tic
   enter(edit tx, materials.find(edit tx, new.material), calendar.week_of(day), ticket)
 }
 
+// These are the weights as they should have been, and not the differences.
+data Correction is Json {
+  gross_kg: Kg,
+  tare_kg: Kg,
+  reason: Reason,
+  label: Label? = none,
+  grade: Label? = none,
+}
+
+fn correct_ticket(
+  operator: Operator,
+  edit tx: Tx,
+  id: Int,
+  new: Correction,
+) -> Created<TicketLine> {
+  versions = lines.ticket_versions(edit tx, id)
+  latest = versions.latest()
+  correction = Ticket {
+    kind: latest.kind,
+    day: latest.day,
+    label: new.label else latest.label,
+    grade: new.grade else latest.grade,
+    gross_kg: new.gross_kg,
+    tare_kg: new.tare_kg,
+    recorded_by: operator.id,
+    corrects: versions.original.id.value,
+    replaced_kg: Kg(latest.net_kg()),
+    reason: new.reason,
+  }
+
+  material = materials.find(edit tx, versions.original.material)
+  monday = books.week_for_amending(edit tx, material, versions.original.week)
+  enter(edit tx, material, monday, correction)
+}
+
 fn enter(edit tx: Tx, material: Material, monday: Monday, ticket: Ticket) -> Created<TicketLine> {
   if (ticket.kind is :bale) != (ticket.grade is not none) {
     fail error.new(422, "a bale needs a grade, and nothing else has one", code: "bad_grade")
@@ -59,11 +95,18 @@ fn enter(edit tx: Tx, material: Material, monday: Monday, ticket: Ticket) -> Cre
   Created(lines.find_ticket(edit tx, maps.last_key(saved.tickets)).line())
 }
 
-data History is Json { ticket: TicketLine, deductions: List<DeductionLine> }
+data History is Json {
+  ticket: TicketLine,
+  corrections: List<TicketLine>,
+  deductions: List<DeductionLine>,
+}
 
 fn show_ticket(_: SignedIn<Text>, edit tx: Tx, id: Int) -> History {
+  versions = lines.ticket_versions(edit tx, id)
   History {
-    ticket: lines.find_ticket(edit tx, id).line(),
-    deductions: lines.deductions_from(edit tx, id).map(stored => stored.line()),
+    ticket: versions.original.line(),
+    corrections: versions.corrections.map(stored => stored.line()),
+    deductions: lines.deductions_from(edit tx, versions.original.id.value)
+      .map(stored => stored.line()),
   }
 }

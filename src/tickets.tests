@@ -1,7 +1,10 @@
 import json
-import server/scenarios { Reply, TestClient, anonymous, kill, move_clock, start }
+import tasks
+import server/scenarios { Reply, TestClient, anonymous, kill, move_clock, start, wait }
 import server/test_db
+import ./deductions
 import ./main { with_plant }
+import ./balances
 
 pub fn weigh(
   by: TestClient,
@@ -81,5 +84,81 @@ test "a retry doesn't weigh a truck twice, even if a reply is lost" with scenari
     _ = simulate(only: [:lost_reply], () => weigh(olga, "inbound", 10))
     expect weigh(olga, "inbound", 10).status() == 201
     expect test_db.rows("select id from ticket").size == 1
+  })
+}
+
+pub fn correct(by: TestClient, id: Int, gross_kg: Int, tare_kg: Int = 0) -> Reply {
+  body = json.object().put("gross_kg", gross_kg).put("tare_kg", tare_kg).put("reason", "misread")
+  by.post("/tickets/{id}/corrections", body.finish())
+}
+
+test "a closed week's ticket is corrected in the open week, by the difference" with scenarios {
+  with_plant(people => {
+    (olga, abe) = (people.operator, people.auditor)
+    original = weigh(olga, "inbound", 9_000, 8_000)
+    id = original.int_at("id")
+    closed = balances.close_week(people.manager, 1_500).body
+
+    first = correct(olga, id, 9_000, 8_100)
+    expect first.text_at("week") == "2027-02-22" and first.int_at("corrects") == id
+    expect first.int_at("net_kg") == 900 and first.int_at("counted_kg") == -100
+
+    // A correction of a correction names the original too.
+    second = correct(olga, first.int_at("id"), 9_030, 8_100)
+    expect second.int_at("corrects") == id and second.int_at("counted_kg") == 30
+
+    history = abe.get("/tickets/{id}")
+    expect history.json_at("ticket") == original.body and history.int_at("corrections.size") == 2
+    expect abe.get("/weeks/2027-02-15/balances").json_at("0") == closed
+    expect abe.get("/weeks/2027-02-22/balances").int_at("0.inbound_kg") == -70
+  })
+}
+
+test "a slip in an open week is corrected there, so that the week can close" with scenarios {
+  with_plant(people => {
+    olga = people.operator
+    id = weigh(olga, "bale", 4_000).int_at("id")
+    expect balances.close_week(people.manager, 100).text_at("code") == "out_of_tolerance"
+    expect correct(olga, id, 400).text_at("grade") == "A"
+    regraded = `{"gross_kg":400,"tare_kg":0,"grade":"B","reason":"regraded"}`
+    expect olga.post("/tickets/{id}/corrections", regraded).text_at("grade") == "B"
+    expect balances.close_week(people.manager, 100).int_at("bales_kg") == 400
+  })
+}
+
+test "a correction follows a ticket's rules, and leaves room for its deductions" with scenarios {
+  with_plant(people => {
+    olga = people.operator
+    id = weigh(olga, "inbound", 1_000).int_at("id")
+    _ = deductions.deduct(people.grader, id, 300)
+    expect correct(olga, id, 1_000, 1_001).text_at("code") == "tare_exceeds_gross"
+    expect correct(olga, id, 299).status() == 409
+    expect correct(olga, id + 9, 299).status() == 404
+    for other in [people.manager, people.grader, people.auditor] {
+      expect correct(other, id, 900).status() == 403
+    }
+
+    expect correct(olga, id, 300).status() == 201
+    expect deductions.deduct(people.grader, id, 1).status() == 409
+  })
+}
+
+test "corrections that race each other and a closing count the ticket once" with scenarios {
+  with_plant(people => {
+    id = weigh(people.operator, "inbound", 100).int_at("id")
+    simulate(only: [], () => {
+      wait(1s)
+      statuses = tasks.map_index(3, i => {
+        if i == 2 { return balances.close_week(people.manager, 600).status() }
+        correct(people.operator, id, 110 + 10 * i).status()
+      })
+
+      expect statuses == [201, 201, 200]
+      counted = ["2027-02-15", "2027-02-22"].map(monday => {
+        people.auditor.get("/weeks/{monday}/balances").int_at("0.inbound_kg")
+      })
+
+      expect counted.sum() == people.auditor.get("/tickets/{id}").int_at("corrections.1.net_kg")
+    })
   })
 }

@@ -1,4 +1,5 @@
 // A material's balance for a week, and closing it.
+import csv { Csv }
 import error
 import json { Json }
 import sql { Row }
@@ -40,6 +41,7 @@ pub data Balance {
 }
 
 pub Balance is Json { writes_null = true }
+pub Balance is Csv
 
 fn open_balance(material: Material, monday: Monday, totals: Totals) -> Balance {
   Balance {

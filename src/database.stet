@@ -152,5 +152,12 @@ pub Migrations is db.Schema {
           from deduction earlier where earlier.corrects = new.corrects and earlier.id < new.id)
         """,
     ),
+    db.step(
+      "index_by_week",
+      """
+        create index ticket_across_materials on ticket (week, id);
+        create index deduction_across_materials on deduction (week, id)
+        """,
+    ),
   ]
 }

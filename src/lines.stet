@@ -1,4 +1,5 @@
 // Reads stored tickets and deductions, as callers see them.
+import csv { Csv }
 import error
 import json { Json }
 import sql { Row }
@@ -27,6 +28,11 @@ fn tickets() -> sql.Rows<StoredTicket> {
     select ticket.*, recorder.name as recorder_name from {access.tickets()}
     join {members_sql.member_names()} recorder on recorder.id = ticket.recorded_by
     """
+}
+
+pub fn tickets_in(monday: Monday, material: Str?) -> sql.Rows<StoredTicket> {
+  rows = tickets().where("week = {monday}")
+  if material is some(name) { rows.where("material = {name}") } else { rows }
 }
 
 pub fn find_ticket(edit tx: Tx, id: Int) -> StoredTicket {
@@ -68,6 +74,7 @@ pub data TicketLine {
 }
 
 pub TicketLine is Json { writes_null = true }
+pub TicketLine is Csv
 
 pub fn StoredTicket.line(self) -> TicketLine {
   TicketLine {
@@ -109,6 +116,11 @@ fn deductions() -> sql.Rows<StoredDeduction> {
     """
 }
 
+pub fn deductions_in(monday: Monday, material: Str?) -> sql.Rows<StoredDeduction> {
+  rows = deductions().where("week = {monday}")
+  if material is some(name) { rows.where("material = {name}") } else { rows }
+}
+
 pub fn find_deduction(edit tx: Tx, id: Int) -> StoredDeduction {
   tx.find<StoredDeduction>(deductions(), id) else fail error.not_found("there's no such deduction")
 }
@@ -145,6 +157,7 @@ pub data DeductionLine {
 }
 
 pub DeductionLine is Json { writes_null = true }
+pub DeductionLine is Csv
 
 pub fn StoredDeduction.line(self) -> DeductionLine {
   DeductionLine {

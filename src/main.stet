@@ -19,6 +19,7 @@ import ./database
 import ./deductions
 import ./materials
 import ./plant
+import ./reports
 import ./tickets
 
 // Nothing else writes to the app's tables.
@@ -30,6 +31,7 @@ fn add_routes(edit router: http.Router<Text>) {
   tickets.add_routes(edit router)
   deductions.add_routes(edit router)
   balances.add_routes(edit router)
+  reports.add_routes(edit router)
   router.health("/healthz", () => true)
 }
 

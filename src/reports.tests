@@ -1,0 +1,83 @@
+import server/scenarios { TestClient, anonymous }
+import ./balances { close_week }
+import ./deductions { deduct, revise }
+import ./main { with_plant }
+import ./tickets { correct, weigh }
+
+// Returns each row's cells with commas between them, since a sheet may quote a row that has a sign.
+fn download(by: TestClient, name: Str) -> List<Text> {
+  reply = by.get("/weeks/2027-02-15/{name}")
+  expect reply.header("content-type") == sheets.content_type
+  csv.rows(reply.body, ',').map(cells => cells.join(","))
+}
+
+test "an auditor downloads a week's tickets, deductions and balances" with scenarios {
+  with_plant(people => {
+    (olga, abe) = (people.operator, people.auditor)
+    _ = materials.add(people.manager, "steel")
+    load = weigh(olga, "inbound", 9_000, 8_000).int_at("id")
+    _ = weigh(olga, "bale", 400, material: "steel")
+    _ = correct(olga, load, 8_900, 8_000)
+    _ = deduct(people.grader, load, 30)
+    _ = deduct(people.grader, weigh(olga, "inbound", 70, day: "2027-02-22").int_at("id"), 5)
+    _ = close_week(people.manager, 1_380)
+
+    tickets_sheet = download(abe, "tickets.csv")
+    expect tickets_sheet.size == 4
+    expect tickets_sheet[0]
+      == "id,material,week,day,kind,label,grade,gross_kg,tare_kg,net_kg,"
+        + "counted_kg,corrects,reason,recorded_by,recorded_at"
+    expect tickets_sheet[3].starts_with(
+      "3,pet,2027-02-15,2027-02-16,inbound,,,8900,8000,900,-100,1,misread,olga,2027-03-01T09:"
+    )
+    expect download(abe, "tickets.csv?material=steel").size == 2
+
+    deductions_sheet = download(abe, "deductions.csv")
+    expect deductions_sheet.size == 2
+    expect deductions_sheet[1].starts_with("1,pet,2027-02-15,1,30,30,,wet,gus,")
+    expect download(abe, "deductions.csv?material=steel").size == 1
+
+    balances_sheet = download(abe, "balances.csv")
+    expect balances_sheet[1].starts_with("pet,2027-02-15,closed,900,30,0,0,500,1380,-10,50,meg,")
+    expect balances_sheet[2] == "steel,2027-02-15,open,0,0,400,0,0,,,50,,"
+    expect anonymous().get("/weeks/2027-02-15/tickets.csv").status() == 401
+  })
+}
+
+test "a closed week's downloads are the same after its lines are corrected" with scenarios {
+  with_plant(people => {
+    load = weigh(people.operator, "inbound", 900).int_at("id")
+    deduction = deduct(people.grader, load, 30).int_at("id")
+    expect close_week(people.manager, 1_370).status() == 200
+    names = ["tickets.csv", "deductions.csv", "balances.csv"]
+    before = names.map(name => download(people.auditor, name))
+
+    expect correct(people.operator, load, 800).status() == 201
+    expect revise(people.grader, deduction, 20).status() == 201
+    expect deduct(people.grader, load, 5).status() == 201
+    expect names.map(name => download(people.auditor, name)) == before
+  })
+}
+
+test "a reason can't run as a formula in an auditor's spreadsheet" with scenarios {
+  with_plant(people => {
+    _ = deduct(people.grader, weigh(people.operator, "inbound", 900).int_at("id"), 1, "=1+1")
+    expect download(people.auditor, "deductions.csv")[1].contains("'=1+1")
+  })
+}
+
+test "a week's lines come a page at a time" with scenarios {
+  with_plant(people => {
+    for kg in [10, 20, 30] {
+      _ = deduct(people.grader, weigh(people.operator, "inbound", kg).int_at("id"), kg)
+    }
+
+    for name in ["tickets", "deductions"] {
+      first = people.auditor.get("/weeks/2027-02-15/{name}?limit=2&material=pet")
+      rest = people.auditor.get("/weeks/2027-02-15/{name}?after={first.text_at("next")}")
+      expect first.int_at("items.size") == 2 and rest.int_at("items.size") == 1
+      expect rest.int_at("items.0.counted_kg") == 30
+      expect people.auditor.get("/weeks/2027-02-22/{name}").int_at("items.size") == 0
+    }
+  })
+}

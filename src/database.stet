@@ -159,5 +159,22 @@ pub Migrations is db.Schema {
         create index deduction_across_materials on deduction (week, id)
         """,
     ),
+    // books.stet is proved to keep these. They also stop a statement from any other program.
+    db_rules.on_update("ticket_is_never_edited", "ticket", "false"),
+    db_rules.on_delete("ticket_is_never_removed", "ticket", "false"),
+    db_rules.on_update("deduction_is_never_edited", "deduction", "false"),
+    db_rules.on_delete("deduction_is_never_removed", "deduction", "false"),
+    db_rules.on_update("closing_is_never_edited", "closing", "false"),
+    db_rules.on_delete("closing_is_never_removed", "closing", "false"),
+    db_rules.on_insert(
+      "ticket_is_in_an_open_week",
+      "ticket",
+      "not exists (select 1 from closing where material = new.material and week = new.week)",
+    ),
+    db_rules.on_insert(
+      "deduction_is_in_an_open_week",
+      "deduction",
+      "not exists (select 1 from closing where material = new.material and week = new.week)",
+    ),
   ]
 }

@@ -26,6 +26,13 @@ import ./tickets
 claim never uses Db.write except [books.update, materials.add_material, materials.set_opening]
 
 fn add_routes(edit router: http.Router<Text>) {
+  // An auditor isn't staff, so the only writes open to one are about their own sign-in.
+  claim before http.Router.adds(_, route, _) {
+    not route.writes
+      or route.entry is :staff
+      or route.text is "POST /login" | "POST /logout" | "POST /password"
+  }
+
   accounts.add_routes(edit router)
   materials.add_routes(edit router)
   tickets.add_routes(edit router)

@@ -1,0 +1,74 @@
+import json
+import server/access_test { Customer }
+import server/request_search
+import server/scenarios
+import server/test_db
+import ./deductions { deduct, revise }
+import ./main { add_account, hire, signed_in, with_server }
+import ./materials { add }
+import ./tickets { correct, weigh }
+
+// The access test calls this for two customers. Here they're two shifts at one plant.
+fn set_up_shift(name: Str) -> Customer {
+  manager = signed_in("meg")
+  operator = hire(manager, "{name}-operator", "operator")
+  grader = hire(manager, "{name}-grader", "grader")
+  auditor = hire(manager, "{name}-auditor", "auditor")
+  spare = add_account(manager, "{name}-spare", "grader").text_at("id")
+  for action in ["disable", "enable"] { _ = manager.post("/accounts/{spare}/{action}", "") }
+
+  passwords = json.object().put("old_password", "{name}-spare's password")
+  _ = signed_in("{name}-spare")
+    .post("/password", passwords.put("new_password", "a newer secret").finish())
+
+  material = name.lower_ascii()
+  _ = add(manager, material)
+  _ = add(manager, "{material}-film")
+  _ = manager.put("/materials/{material}-film", `{"first_week":"2027-02-08","opening_stock_kg":0}`)
+  load = weigh(operator, "inbound", 40, material: material).int_at("id")
+  _ = correct(operator, load, 30)
+  bale = weigh(operator, "bale", 9, material: material).int_at("id")
+  _ = operator.post(
+    "/tickets/{bale}/corrections",
+    `{"gross_kg":9,"tare_kg":0,"grade":"B","reason":"regraded"}`,
+  )
+  _ = revise(grader, deduct(grader, load, 2).int_at("id"), 1)
+  _ = manager.post("/weeks/2027-02-15/balances/{material}/close", `{"closing_stock_kg":0}`)
+  for report in ["tickets", "deductions", "balances"] {
+    for suffix in ["", ".csv"] { _ = auditor.get("/weeks/2027-02-15/{report}{suffix}") }
+  }
+
+  Customer {
+    people: [manager, operator, grader, auditor],
+    never_changes: [
+      ([auditor, operator, grader], "select * from material"),
+      ([auditor, operator, grader], "select * from closing"),
+      ([auditor, operator, grader], "select id, name, role, disabled from st_member"),
+      ([auditor, manager, grader], "select * from ticket"),
+      ([auditor, manager, operator], "select * from deduction"),
+    ],
+    refused: [(auditor, "POST PUT PATCH DELETE /* except /login /logout /password")],
+  }
+}
+
+// This finds each route by itself, including any that's added later.
+test "each role changes only its own part of the books, and an auditor none" with scenarios {
+  set_time_limit(5m)
+  access_test.run(with_server, set_up_shift, [:shared("/*")], read_rows: test_db.rows)
+}
+
+test "an auditor can use every route that reads" with scenarios {
+  main.with_plant(people => {
+    _ = weigh(people.operator, "inbound", 900)
+    for (method, pattern) in scenarios.served_routes() {
+      path = pattern.replace(":monday", "2027-02-15").replace(":id", "1")
+      if method == "GET" { expect people.auditor.get(path).status() == 200 }
+    }
+  })
+}
+
+test "no sequence of requests breaks a rule or gets a 500" (seed: request_search.Seed)
+    with scenarios {
+  set_time_limit(5m)
+  request_search.run(with_server, seed, set_up_shift)
+}

@@ -35,10 +35,15 @@ fn add_routes(edit router: http.Router<Text>) {
 
   accounts.add_routes(edit router)
   materials.add_routes(edit router)
-  tickets.add_routes(edit router)
-  deductions.add_routes(edit router)
-  balances.add_routes(edit router)
-  reports.add_routes(edit router)
+
+  // These load whole weeks. One that's at its quota comes too near the default limit of 250 ms.
+  router.with(http.Options { cpu: 5s }, group => {
+    tickets.add_routes(edit group)
+    deductions.add_routes(edit group)
+    balances.add_routes(edit group)
+    reports.add_routes(edit group)
+  })
+
   router.health("/healthz", () => true)
 }
 

@@ -1,0 +1,112 @@
+#!/usr/bin/env python3
+"""Runs the built server: many operators at once, and then a week at its quota of lines."""
+import csv
+import io
+import json
+import os
+import subprocess
+import time
+import urllib.error
+import urllib.request
+from concurrent.futures import ThreadPoolExecutor
+
+QUOTA = 20_000
+WEEK = "/weeks/2024-01-01"
+PASSWORD = "a password for this script"
+
+
+def call(method, path, body=None, token=None):
+    headers = {"content-type": "application/json"}
+    if token:
+        headers["authorization"] = f"Bearer {token}"
+    data = None if body is None else json.dumps(body).encode()
+    request = urllib.request.Request(os.environ["URL"] + path, data, headers, method=method)
+    try:
+        with urllib.request.urlopen(request, timeout=60) as reply:
+            return reply.status, reply.read().decode("utf-8-sig")
+    except urllib.error.HTTPError as refusal:
+        return refusal.code, refusal.read().decode()
+
+
+def expect(status, method, path, body=None, token=None):
+    began = time.monotonic()
+    got, text = call(method, path, body, token)
+    assert got == status, (method, path, got, text)
+    print(f"{method} {path}: {time.monotonic() - began:.3f} s")
+    return text
+
+
+def sign_in(name):
+    return json.loads(expect(200, "POST", "/login", {"name": name, "password": PASSWORD}))["token"]
+
+
+def hire(manager, role):
+    expect(201, "POST", "/accounts", {"name": role, "password": PASSWORD, "role": role}, manager)
+    return sign_in(role)
+
+
+def wait_until_serving(server):
+    for _ in range(600):
+        assert server.poll() is None, "the server stopped"
+        try:
+            return call("GET", "/healthz")
+        except OSError:
+            time.sleep(0.1)
+    raise TimeoutError("the server didn't start")
+
+
+def copy_first_ticket(count):
+    """Fills the week by SQL, since that many requests would take too long."""
+    columns = "material, week, kind, day, label, gross_kg, tare_kg, replaced_kg, recorded_by"
+    statement = f"""
+        insert into ticket ({columns}) select {columns}
+        from (select * from ticket order by id limit 1) first, generate_series(1, {count});
+        analyze ticket"""
+    subprocess.run(["psql", "-q", os.environ["DATABASE_URL"], "-c", statement], check=True)
+
+
+def run_week():
+    manager = sign_in("meg")
+    operator, grader, auditor = (hire(manager, role) for role in ["operator", "grader", "auditor"])
+    material = {"name": "pet", "first_week": "2024-01-01", "opening_stock_kg": 0}
+    expect(201, "POST", "/materials", material, manager)
+
+    ticket = {"material": "pet", "kind": "inbound", "day": "2024-01-02", "label": "x" * 100,
+              "gross_kg": 1_000_000, "tare_kg": 990_000}
+    began = time.monotonic()
+    with ThreadPoolExecutor(16) as pool:
+        replies = list(pool.map(lambda _: call("POST", "/tickets", ticket, operator), range(200)))
+    print(f"200 tickets from 16 scales: {time.monotonic() - began:.3f} s")
+    assert [reply for reply in replies if reply[0] != 201] == []
+
+    tickets = QUOTA - 3
+    copy_first_ticket(tickets - 201)
+    last = json.loads(expect(201, "POST", "/tickets", ticket, operator))["id"]
+    correction = {"gross_kg": 9_000, "tare_kg": 0, "reason": "r" * 500}
+    expect(201, "POST", f"/tickets/{last}/corrections", correction, operator)
+    finding = {"kg": 700, "reason": "r" * 500}
+    cut = json.loads(expect(201, "POST", f"/tickets/{last}/deductions", finding, grader))["id"]
+    expect(201, "POST", f"/deductions/{cut}/corrections", {**finding, "kg": 500}, grader)
+    assert "week_full" in expect(409, "POST", "/tickets", ticket, operator)
+
+    inbound = tickets * 10_000 - 1_000
+    [balance] = json.loads(expect(200, "GET", f"{WEEK}/balances", token=auditor))
+    assert (balance["inbound_kg"], balance["deducted_kg"]) == (inbound, 500)
+    expect(409, "POST", f"{WEEK}/balances/pet/close", {"closing_stock_kg": inbound - 551}, manager)
+    expect(200, "POST", f"{WEEK}/balances/pet/close", {"closing_stock_kg": inbound - 550}, manager)
+
+    def download(name):
+        return list(csv.DictReader(io.StringIO(expect(200, "GET", f"{WEEK}/{name}", token=auditor))))
+
+    assert sum(int(row["counted_kg"]) for row in download("tickets.csv")) == inbound
+    assert sum(int(row["counted_kg"]) for row in download("deductions.csv")) == 500
+    assert download("balances.csv")[0]["imbalance_kg"] == "50"
+
+
+settings = {"MANAGER_NAME": "meg", "MANAGER_PASSWORD": PASSWORD, "TOLERANCE_KG": "50"}
+with subprocess.Popen([os.environ["PROGRAM"]], env={**os.environ, **settings}) as server:
+    try:
+        wait_until_serving(server)
+        run_week()
+    finally:
+        server.terminate()

@@ -27,3 +27,29 @@
 5. No stock appears or vanishes between weeks: each opens with what the last one closed with.
 6. No more is deducted from a load than it weighed.
 7. Auditors can read everything, and change nothing.
+
+## Other rules
+
+- A ticket goes in the week of its `day`, which is today unless it's given, and can't be in the
+  future. If that week is closed, the ticket is refused, and has to be dated in an open one.
+- A week can close only once its Sunday is over, and after the material's earlier weeks, even
+  empty ones.
+- A correction or a deduction goes in its ticket's week while that's open, and otherwise in the
+  material's earliest open week.
+- A correction can't change a ticket's material, kind or day. Correct it to 0 kg, and record it
+  again. Its deductions have to be corrected first.
+- Only an inbound load has deductions. Every bale has a grade, and nothing else has one.
+- A material's first week and opening stock can be changed until that week closes, but the first
+  week can't move past a ticket. A material can't be renamed or removed.
+- A closed week keeps the tolerance that it closed under, whatever the setting is later.
+- A role includes no other, so a manager's account can't record tickets or deductions. A manager
+  does choose each new account's first password, so its owner should change that.
+- An account's role never changes, and nobody can reset another's password. Disable the account
+  and add a new one. A manager can disable any account but their own.
+- An auditor can sign out and change their own password. A session lasts 16 hours.
+- A weighing is at most 1,000,000 kg, a stock 1,000,000,000 kg, a label or a grade 100 bytes, and
+  a reason 500 bytes.
+- A material's week holds 20,000 tickets and deductions, counting corrections. A full week can
+  still close.
+- A download is built in memory. One of all materials that's over about 100 MB gets 507, and has to
+  be fetched a material at a time, which always fits.

@@ -71,12 +71,12 @@ correction's difference from the weight that it replaces.
 
 ## How the rules are checked
 
-**Proved,** for every change that any route makes to a week:
-- A ticket whose tare exceeds its gross is refused. An open week with room takes any other, and
-  counts its gross minus its tare, less whatever it replaces.
-- An open week closes exactly when its imbalance, worked out from the scale's readings, is within
-  the tolerance that's recorded with it.
-- A closed week never changes, and no ticket or deduction is ever edited or removed.
+**Proved:**
+- No route stores a ticket whose tare exceeds its gross. A ticket that's added to a week counts its
+  gross minus its tare, less whatever it replaces.
+- No route closes a week unless its imbalance, worked out from the scale's readings, is within the
+  tolerance that's recorded with it. A week that is within it isn't refused for its imbalance.
+- No route changes a closed week, or edits or removes a ticket or a deduction.
 
 It's also proved that every route that writes requires staff, apart from signing in, signing out and
 changing one's own password. That an auditor isn't staff is only tested.
@@ -86,5 +86,6 @@ correction replaces exactly what had been counted, and weeks close in order, eac
 last one's stock. It also refuses another program's edit of a line, or addition to a closed week.
 
 **Only tested:** that a route passes on the right weights, stock and tolerance, which week a line
-goes in, what each role may do, what the replies and downloads show, and requests that race or are
-sent again. The tests compare the server with a plain model, and run a week of 20,000 lines.
+goes in, that a week can't close before it's over, what each role may do, what the replies and
+downloads show, and requests that race or are sent again. The tests compare the server with a plain
+model, and run a week of 20,000 lines.

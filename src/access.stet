@@ -22,7 +22,12 @@ pub table Role | rank: Int {
 
 pub Role is Json
 
+expect [Role.auditor, :operator, :grader, :manager].map(role => role.rank) == [0, 1, 2, 3]
+
 pub fn role_with_rank(rank: Int) -> Role {
+  // No two roles share a rank.
+  claim every role: Role { (role.rank == rank) == (role == result) }
+
   Role.all.first_where(role => role.rank == rank) else panic("every saved rank is a role's")
 }
 
@@ -43,6 +48,9 @@ pub check Operator { pub readonly id: Text }
 pub Operator is verbs.Caller<Text> {
   checks = ["operator"]
   fn admit(take by: Staff<Text>, _given: (), edit _tx: verbs.NoDatabase) -> Operator {
+    claim succeeds == (by.role == Role.operator.rank)
+    claim if succeeds { result.id == by.id }
+
     check_role(by.role, :operator)
     Operator { id: by.id }
   }
@@ -53,6 +61,9 @@ pub check Grader { pub readonly id: Text }
 pub Grader is verbs.Caller<Text> {
   checks = ["grader"]
   fn admit(take by: Staff<Text>, _given: (), edit _tx: verbs.NoDatabase) -> Grader {
+    claim succeeds == (by.role == Role.grader.rank)
+    claim if succeeds { result.id == by.id }
+
     check_role(by.role, :grader)
     Grader { id: by.id }
   }
@@ -63,6 +74,9 @@ pub check Manager { pub readonly id: Text }
 pub Manager is verbs.Caller<Text> {
   checks = ["manager"]
   fn admit(take by: Staff<Text>, _given: (), edit _tx: verbs.NoDatabase) -> Manager {
+    claim succeeds == (by.role == Role.manager.rank)
+    claim if succeeds { result.id == by.id }
+
     check_role(by.role, :manager)
     Manager { id: by.id }
   }

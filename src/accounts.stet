@@ -67,6 +67,9 @@ fn list_accounts(caller: SignedIn<Text>) -> List<Account> {
 data NewAccount is Json { name: Text, password: account.Password, role: Role }
 
 fn add_account(manager: Manager, request: Request, new: NewAccount) -> Response {
+  // An account that's asked for as an auditor's gets no other rank.
+  claim before members.set_role<members_sql.Accounts>(role: rank) { rank == new.role.rank }
+
   members.sign_up(request, members.Login(new.name, new.password), accounts, (tx, member) => {
     permission = access.permission_over(manager, member.id)
     members.set_role(edit tx, member.id, new.role.rank, permission, accounts)

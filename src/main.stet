@@ -21,16 +21,51 @@ import ./materials
 import ./plant
 import ./reports
 import ./tickets
+import ./week
 
 // Nothing else writes to the app's tables.
 claim never uses Db.write except [books.update, materials.add_material, materials.set_opening]
 
+// Whether the request's caller has been found to have this role.
+spec fn caller_is(role: Role) -> Bool {
+  any access.check_role(rank, _) returned _ { rank == role.rank }
+}
+
+// Whichever route it's from, a change to the books or the accounts follows a check of the caller's
+// role in the same request, and never passes for an auditor.
+claim before books.update inside http.run_route {
+  caller_is(:operator) or caller_is(:grader) or caller_is(:manager)
+}
+
+claim before week.Week.add_ticket inside http.run_route { caller_is(:operator) }
+claim before week.Week.add_deduction inside http.run_route { caller_is(:grader) }
+claim before week.Week.close inside http.run_route { caller_is(:manager) }
+claim before materials.add_material inside http.run_route { caller_is(:manager) }
+claim before materials.set_opening inside http.run_route { caller_is(:manager) }
+claim before accounts.add_account inside http.run_route { caller_is(:manager) }
+claim before members.disable inside http.run_route { caller_is(:manager) }
+claim before members.enable inside http.run_route { caller_is(:manager) }
+claim never uses members.sign_up except [accounts.add_account]
+claim never uses members.set_role except [accounts.add_account, members.add_admin_from_env]
+
+const http_config = http.Config { max_body: 65_536, staff_role: Role.operator.rank }
+
+// Everyone but an auditor is staff.
+claim before http.serve<Text>(config: served) {
+  every role: Role { (role.rank >= served.staff_role) == (role != :auditor) }
+}
+
 fn add_routes(edit router: http.Router<Text>) {
-  // An auditor isn't staff, so the only writes open to one are about their own sign-in.
+  // The only writes open to an auditor are about their own sign-in.
   claim before http.Router.adds(_, route, _) {
     not route.writes
       or route.entry is :staff
       or route.text is "POST /login" | "POST /logout" | "POST /password"
+  }
+
+  // No read is kept for staff, or open to a stranger.
+  claim before http.Router.adds(_, route, _) {
+    route.writes or route.entry is :credential or route.text == "GET /healthz"
   }
 
   accounts.add_routes(edit router)
@@ -53,9 +88,6 @@ fn main() {
   host = settings.host("HOST") else "127.0.0.1"
   port = settings.port("PORT") else 8080
   given = settings.give(plant.from_settings())
-
-  // Everyone but an auditor is staff.
-  http_config = http.Config { max_body: 65_536, staff_role: Role.operator.rank }
 
   // Check the settings first, since a migration can't be undone.
   http_config.validate(host)

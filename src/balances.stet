@@ -13,7 +13,7 @@ import ./books
 import ./calendar { Monday }
 import ./materials { Material }
 import ./plant
-import ./week { Closing, Stock, StockKg, Totals }
+import ./week { Closing, StockKg, Totals }
 
 pub fn add_routes(edit router: http.Router<Text>) {
   router.query("GET /weeks/:monday/balances", list_balances)
@@ -107,6 +107,15 @@ fn close(
   name: materials.Name,
   count: StockCount,
 ) -> Balance {
+  // It closes the week that was asked for, with the stock that this manager counted.
+  claim before books.update(_, found, named, _) {
+    materials.find(_, name) returned found and named == monday
+  }
+
+  claim before week.Week.close(_, _, counted_kg, closed_by) {
+    counted_kg == count.closing_stock_kg and closed_by == manager.id
+  }
+
   material = materials.find(edit tx, name)
 
   // If a week could close early, the trucks that came later in it would have nowhere to go.
@@ -114,22 +123,9 @@ fn close(
     fail error.conflict("that week isn't over", code: "week_not_over")
   }
 
-  open = books.first_open_week(edit tx, material)
-  if monday > open.monday {
-    fail error.conflict("an earlier week has to close first", code: "earlier_week_open")
-  }
+  _ = books.update(edit tx, material, monday, (stored, terms) => {
+    stored.close(terms, count.closing_stock_kg, manager.id)
+  })
 
-  stock = Stock {
-    opening_stock_kg: open.opening_stock_kg,
-    closing_stock_kg: count.closing_stock_kg,
-  }
-
-  tolerance_kg = plant.tolerance_kg()
-  _ = books.update(
-    edit tx,
-    material,
-    monday,
-    stored => stored.close(stock, tolerance_kg, manager.id),
-  )
   balance(edit tx, material, monday)
 }

@@ -1,5 +1,5 @@
 import tasks
-import server/scenarios { Reply, TestClient, kill, start, wait }
+import server/scenarios { Reply, TestClient, checkpoint, kill, start, wait }
 import ./main { with_plant }
 import ./tickets { weigh }
 
@@ -67,6 +67,15 @@ test "neither a new tolerance nor a new opening stock changes a closed week" wit
     start(["TOLERANCE_KG=0"])
     expect meg.get("/weeks/2027-02-15/balances").json_at("0") == closed
     expect close_week(meg, 541, "2027-02-22").text_at("code") == "out_of_tolerance"
+  })
+}
+
+test "the server doesn't start without a tolerance that it can read" with scenarios {
+  with_plant(_ => {
+    kill()
+    since = checkpoint()
+    start(["TOLERANCE_KG={each("", "-1", "2.5", "5%", "1000001")}"])
+    expect since.exit_codes() == [2]
   })
 }
 

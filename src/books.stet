@@ -5,7 +5,8 @@ import server/db { Tx }
 import server/db_group
 import ./calendar { Monday }
 import ./materials { Material }
-import ./week { Deduction, StockKg, Ticket, Totals, Week }
+import ./plant
+import ./week { Deduction, OpenWeek, Terms, Ticket, Totals, Week }
 import ./access
 
 fn tables(edit stored: Week, edit group: db_group.Tables) {
@@ -15,15 +16,26 @@ fn tables(edit stored: Week, edit group: db_group.Tables) {
 }
 
 // These claims are proved for each change that any route passes to `update`.
-fn keep_rules(edit stored: Week, change: pure fn(edit Week) fails error.Error) {
+fn keep_rules(
+  edit stored: Week,
+  terms: Terms,
+  change: pure fn(edit Week, Terms) fails error.Error,
+) {
   claim if succeeds and (old stored).is_valid() { stored.is_valid() }
 
   // A closed week never changes.
   claim if succeeds and (old stored).closing is not none { stored == old stored }
 
-  // A week closes only within the tolerance that it records.
+  // A week closes only within the plant's tolerance, and records it.
   claim if succeeds and (old stored).closing is none and stored.closing is some(closing) {
-    -closing.tolerance_kg <= week.unaccounted_kg(stored, closing.stock) <= closing.tolerance_kg
+    -terms.tolerance_kg <= week.unaccounted_kg(stored, closing.stock) <= terms.tolerance_kg
+      and closing.tolerance_kg == terms.tolerance_kg
+  }
+
+  // Only the earliest open week closes, and from the stock that it opened with.
+  claim if succeeds and (old stored).closing is none and stored.closing is some(closing) {
+    terms.monday == terms.first_open.monday
+      and closing.stock.opening_stock_kg == terms.first_open.opening_stock_kg
   }
 
   // No line is edited or removed, even in an open week.
@@ -41,7 +53,7 @@ fn keep_rules(edit stored: Week, change: pure fn(edit Week) fails error.Error) {
 
   // A new table won't compile until it's listed here. Decide what its rules are then.
   Week { tickets: _, deductions: _, closing: _ } = stored
-  change(edit stored)
+  change(edit stored, terms)
 }
 
 // Locks one material's week, changes it, and returns it as it's now stored.
@@ -49,15 +61,28 @@ pub fn update(
   edit tx: Tx,
   material: Material,
   monday: Monday,
-  change: pure fn(edit Week) fails error.Error,
+  change: pure fn(edit Week, Terms) fails error.Error,
 ) -> Week {
+  // A change is judged by its own week's terms, as the plant and the database give them.
+  claim before keep_rules(_, given, _) {
+    given.monday == monday
+      and first_open_week(_, material) returned given.first_open
+      and plant.tolerance_kg returned given.tolerance_kg
+  }
+
   if monday < material.first_week {
     fail error.conflict("that's before the material's first week", code: "before_first_week")
   }
 
+  terms = Terms {
+    monday,
+    first_open: first_open_week(edit tx, material),
+    tolerance_kg: plant.tolerance_kg(),
+  }
+
   key = db_group.key([material.name.value, "{monday}"])
   (_, saved) = db_group.update(edit tx, key, Week {}, tables, Week.is_valid, stored => {
-    keep_rules(edit stored, change)
+    keep_rules(edit stored, terms, change)
   })
 
   saved
@@ -79,8 +104,6 @@ pub fn totals(edit tx: Tx, material: Material, monday: Monday) -> Totals {
     deductions: Map.of(deductions, row => (row.id, row.deduction)),
   }.totals()
 }
-
-pub data OpenWeek is Row { monday: Monday, opening_stock_kg: StockKg }
 
 // A material's weeks close in order, so all before this one are closed, and none after it is.
 pub fn first_open_week(edit tx: Tx, material: Material) -> OpenWeek {

@@ -59,6 +59,6 @@ fn correct_deduction(
 fn enter(edit tx: Tx, load: StoredTicket, deduction: Deduction) -> Created<DeductionLine> {
   material = materials.find(edit tx, load.material)
   monday = books.week_for_amending(edit tx, material, load.week)
-  saved = books.update(edit tx, material, monday, stored => stored.add_deduction(deduction))
+  saved = books.update(edit tx, material, monday, (stored, _) => stored.add_deduction(deduction))
   Created(lines.find_deduction(edit tx, maps.last_key(saved.deductions)).line())
 }

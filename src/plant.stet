@@ -5,6 +5,7 @@ import zone { Zone }
 import ./calendar { Day }
 import ./week { Kg }
 
+// Its fields are private, so the only one that a route can be given is from the settings.
 pub type Plant { zone: Zone, tolerance_kg: Kg }
 
 pub fn from_settings() -> Plant {
@@ -16,7 +17,11 @@ pub fn from_settings() -> Plant {
   }
 }
 
-pub fn tolerance_kg() -> Kg { settings.Given<Plant>.get().tolerance_kg }
+pub fn tolerance_kg() -> Kg {
+  claim any settings.Given<Plant>.get returned given { result == given.tolerance_kg }
+
+  settings.Given<Plant>.get().tolerance_kg
+}
 
 pub fn today() -> Day {
   date = settings.Given<Plant>.get().zone.to_local(Clock.now()).date

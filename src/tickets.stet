@@ -91,7 +91,7 @@ fn enter(edit tx: Tx, material: Material, monday: Monday, ticket: Ticket) -> Cre
     fail error.new(422, "a bale needs a grade, and nothing else has one", code: "bad_grade")
   }
 
-  saved = books.update(edit tx, material, monday, stored => stored.add_ticket(ticket))
+  saved = books.update(edit tx, material, monday, (stored, _) => stored.add_ticket(ticket))
   Created(lines.find_ticket(edit tx, maps.last_key(saved.tickets)).line())
 }
 

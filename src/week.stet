@@ -3,7 +3,7 @@ import error
 import json { Json }
 import maps
 import sql { Row }
-import ./calendar { Day }
+import ./calendar { Day, Monday }
 
 // Both limits are far beyond any truck or sorting floor.
 pub type Kg = Int where 0 <= it <= 1_000_000
@@ -64,6 +64,14 @@ pub data Week {
   closing: Closing? = none,
 }
 
+// A material's earliest week that hasn't closed, and the stock that it opens with.
+pub data OpenWeek { monday: Monday, opening_stock_kg: StockKg }
+pub OpenWeek is Row
+
+// What the week that begins on `monday` may close under. `books.update` looks these up, so that no
+// route gets to choose them.
+pub data Terms { monday: Monday, first_open: OpenWeek, tolerance_kg: Kg }
+
 // ## The balance
 
 pub fn Ticket.net_kg(self) -> Int { @gross_kg - @tare_kg }
@@ -80,6 +88,11 @@ fn Week.weighed_kg(self, kind: Kind) -> i128 {
 fn Week.deducted_kg(self) -> i128 { maps.sum(@deductions, deduction => deduction.counted_kg()) }
 
 pub fn Week.totals(self) -> Totals {
+  claim result.inbound_kg == scale_kg(self, :inbound)
+  claim result.deducted_kg == graded_off_kg(self)
+  claim result.bales_kg == scale_kg(self, :bale)
+  claim result.residue_kg == scale_kg(self, :residue)
+
   Totals {
     inbound_kg: Int(@weighed_kg(:inbound)),
     deducted_kg: Int(@deducted_kg()),
@@ -114,8 +127,12 @@ pub fn Week.is_valid(self) -> Bool {
 // claims, so it's worked out from the scale's own readings, with none of the functions above.
 pub spec fn unaccounted_kg(week: Week, stock: Stock) -> Int {
   had = stock.opening_stock_kg + scale_kg(week, :inbound)
-  deducted = maps.sum(week.deductions, deduction => deduction.kg - deduction.replaced_kg)
-  had - deducted - scale_kg(week, :bale) - scale_kg(week, :residue) - stock.closing_stock_kg
+  gone = graded_off_kg(week) + scale_kg(week, :bale) + scale_kg(week, :residue)
+  had - gone - stock.closing_stock_kg
+}
+
+spec fn graded_off_kg(week: Week) -> Int {
+  maps.sum(week.deductions, deduction => deduction.kg - deduction.replaced_kg)
 }
 
 spec fn scale_kg(week: Week, kind: Kind) -> Int {
@@ -177,19 +194,30 @@ pub fn Week.add_deduction(edit self, deduction: Deduction) {
   maps.add(edit @deductions, deduction)
 }
 
-pub fn Week.close(edit self, stock: Stock, tolerance_kg: Kg, closed_by: Str) {
+pub fn Week.close(edit self, terms: Terms, closing_stock_kg: StockKg, closed_by: Str) {
+  spec counted = Stock { opening_stock_kg: terms.first_open.opening_stock_kg, closing_stock_kg }
   claim succeeds
-    == ((old @closing) is none and -tolerance_kg <= unaccounted_kg(old self, stock) <= tolerance_kg)
+    == ((old @closing) is none
+      and terms.monday == terms.first_open.monday
+      and -terms.tolerance_kg <= unaccounted_kg(old self, counted) <= terms.tolerance_kg)
   claim if succeeds {
-    @closing is some(closed) and closed.stock == stock and closed.tolerance_kg == tolerance_kg
+    @closing is some(closed)
+      and closed.stock == counted
+      and closed.tolerance_kg == terms.tolerance_kg
+      and closed.closed_by == closed_by
   }
 
   @check_open()
-  closing = Closing { totals: @totals(), stock, tolerance_kg, closed_by }
+  if terms.monday != terms.first_open.monday {
+    fail error.conflict("an earlier week has to close first", code: "earlier_week_open")
+  }
+
+  stock = Stock { opening_stock_kg: terms.first_open.opening_stock_kg, closing_stock_kg }
+  closing = Closing { totals: @totals(), stock, tolerance_kg: terms.tolerance_kg, closed_by }
   if not closing.is_within_tolerance() {
     imbalance = Int(imbalance_kg(closing.totals, stock))
     fail error.conflict(
-      "the imbalance is {imbalance} kg, and the tolerance is {tolerance_kg} kg",
+      "the imbalance is {imbalance} kg, and the tolerance is {terms.tolerance_kg} kg",
       code: "out_of_tolerance",
     )
   }

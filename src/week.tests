@@ -1,12 +1,17 @@
 import time { Date }
 
+const monday = Monday(Date { year: 2027, month: 2, day: 15 })
+
 fn ticket(kind: Kind, gross_kg: Kg, tare_kg: Kg = 0) -> Ticket {
-  day = Date.of(2027, 2, 15) else panic("that's a date")
-  Ticket { kind, day, label: "T-1", grade: none, gross_kg, tare_kg, recorded_by: "olga" }
+  Ticket { kind, day: monday, label: "T-1", grade: none, gross_kg, tare_kg, recorded_by: "olga" }
 }
 
 fn stock(opening_stock_kg: StockKg, closing_stock_kg: StockKg) -> Stock {
   Stock { opening_stock_kg, closing_stock_kg }
+}
+
+fn terms(opening_stock_kg: StockKg, tolerance_kg: Kg) -> Terms {
+  Terms { monday, first_open: OpenWeek { monday, opening_stock_kg }, tolerance_kg }
 }
 
 // 10,000 kg came in, and 8,500 kg were deducted or went out.
@@ -36,30 +41,30 @@ test "a tare may equal the gross, but not exceed it" {
 test "a week closes at the tolerance in either direction, and not a kilogram past it" {
   var week = busy_week()
   (counted_kg, closes) = each((1_949, false), (1_950, true), (2_050, true), (2_051, false))
-  week.close(stock(500, StockKg(counted_kg)), 50, "meg") catch _ {}
+  week.close(terms(500, 50), StockKg(counted_kg), "meg") catch _ {}
   expect (week.closing is not none) == closes and week.is_valid()
 }
 
 test "a week with no lines closes if the stock hasn't moved" {
   var week = Week {}
-  expect week.close(stock(500, 499), 0, "meg") fails error.Error { status: 409, .. }
-  week.close(stock(500, 500), 0, "meg")
+  expect week.close(terms(500, 0), 499, "meg") fails error.Error { status: 409, .. }
+  week.close(terms(500, 0), 500, "meg")
 }
 
 test "a correction counts its difference, even if that makes a total negative" {
   var week = Week {}
   week.add_ticket(Ticket { ..ticket(:bale, 400), corrects: 1, replaced_kg: 450 })
   expect week.totals().bales_kg == -50
-  week.close(stock(0, 50), 0, "meg")
+  week.close(terms(0, 0), 50, "meg")
 }
 
 test "a closed week takes nothing more" {
   var week = busy_week()
-  week.close(stock(500, 2_000), 50, "meg")
+  week.close(terms(500, 50), 2_000, "meg")
   closed = copy week
   deduction = Deduction { ticket_id: 1, kg: 0, reason: "wet", recorded_by: "gus" }
   expect week.add_ticket(ticket(:bale, 0)) fails error.Error { status: 409, .. }
   expect week.add_deduction(deduction) fails error.Error { status: 409, .. }
-  expect week.close(stock(500, 2_001), 50, "meg") fails error.Error { status: 409, .. }
+  expect week.close(terms(500, 50), 2_001, "meg") fails error.Error { status: 409, .. }
   expect week == closed
 }

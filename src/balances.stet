@@ -1,6 +1,5 @@
 // A material's balance for a week, and closing it.
 import csv { Csv }
-import error
 import json { Json }
 import sql { Row }
 import server/db { Tx }
@@ -117,12 +116,6 @@ fn close(
   }
 
   material = materials.find(edit tx, name)
-
-  // If a week could close early, the trucks that came later in it would have nowhere to go.
-  if monday >= calendar.week_of(plant.today()) {
-    fail error.conflict("that week isn't over", code: "week_not_over")
-  }
-
   _ = books.update(edit tx, material, monday, (stored, terms) => {
     stored.close(terms, count.closing_stock_kg, manager.id)
   })

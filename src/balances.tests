@@ -1,10 +1,16 @@
 import tasks
-import server/scenarios { Reply, TestClient, checkpoint, kill, start, wait }
-import ./main { with_plant }
+import time
+import server/scenarios { Reply, TestClient, checkpoint, kill, move_clock, start, wait }
+import ./main { signed_in, with_plant }
 import ./tickets { weigh }
 
-pub fn close_week(by: TestClient, stock_kg: Int, monday: Str = "2027-02-15") -> Reply {
-  by.post("/weeks/{monday}/balances/pet/close", "\{\"closing_stock_kg\":{stock_kg}}")
+pub fn close_week(
+  by: TestClient,
+  stock_kg: Int,
+  monday: Str = "2027-02-15",
+  material: Str = "pet",
+) -> Reply {
+  by.post("/weeks/{monday}/balances/{material}/close", "\{\"closing_stock_kg\":{stock_kg}}")
 }
 
 test "a week closes only within the tolerance, and then takes no ticket" with scenarios {
@@ -56,6 +62,39 @@ test "weeks close in order once they're over, and the stock carries over" with s
   })
 }
 
+fn set_clock(to: Moment) { move_clock(to - Moment.from_ms(checkpoint().at)) }
+
+test "a week takes tickets until midnight on the plant's Sunday, and only then closes"
+    with scenarios {
+  (zone, monday, ends) = each(
+    ("UTC", "2027-03-01", "2027-03-08T00:00:00Z"),
+    ("Pacific/Honolulu", "2027-03-01", "2027-03-08T10:00:00Z"),
+    ("Pacific/Kiritimati", "2027-03-01", "2027-03-07T10:00:00Z"),
+    ("Asia/Kolkata", "2027-12-27", "2028-01-02T18:30:00Z"),
+
+    // The clocks change on these Sundays, which last 23 and 25 hours.
+    ("Europe/Oslo", "2027-03-22", "2027-03-28T22:00:00Z"),
+    ("America/New_York", "2027-11-01", "2027-11-08T05:00:00Z"),
+  )
+
+  midnight = time.parse(ends) else panic("that's a time")
+  with_plant(people => {
+    _ = materials.add(people.manager, "steel", monday)
+    start(["TIME_ZONE={zone}"])
+    set_clock(midnight - 1h)
+    (meg, olga) = (signed_in("meg"), signed_in("olga"))
+
+    set_clock(midnight - 1s)
+    expect close_week(meg, 0, monday, "steel").text_at("code") == "week_not_over"
+    expect weigh(olga, "inbound", 700, day: none, material: "steel").text_at("week") == monday
+
+    set_clock(midnight)
+    next = weigh(olga, "inbound", 900, day: none, material: "steel")
+    expect next.text_at("week") == next.text_at("day")
+    expect close_week(meg, 700, monday, "steel").int_at("inbound_kg") == 700
+  })
+}
+
 test "neither a new tolerance nor a new opening stock changes a closed week" with scenarios {
   with_plant(people => {
     meg = people.manager
@@ -70,11 +109,20 @@ test "neither a new tolerance nor a new opening stock changes a closed week" wit
   })
 }
 
-test "the server doesn't start without a tolerance that it can read" with scenarios {
+test "the server doesn't start with a tolerance or a time zone that it can't read" with scenarios {
   with_plant(_ => {
     kill()
     since = checkpoint()
-    start(["TOLERANCE_KG={each("", "-1", "2.5", "5%", "1000001")}"])
+    start([
+      each(
+        "TOLERANCE_KG=",
+        "TOLERANCE_KG=-1",
+        "TOLERANCE_KG=2.5",
+        "TOLERANCE_KG=5%",
+        "TOLERANCE_KG=1000001",
+        "TIME_ZONE=Europe/Olso",
+      ),
+    ])
     expect since.exit_codes() == [2]
   })
 }

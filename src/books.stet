@@ -38,6 +38,11 @@ fn keep_rules(
       and closing.stock.opening_stock_kg == terms.first_open.opening_stock_kg
   }
 
+  // A week closes only once its Sunday is over.
+  claim if succeeds and (old stored).closing is none and stored.closing is not none {
+    calendar.days_from(terms.monday, terms.today) >= 7
+  }
+
   // No line is edited or removed, even in an open week.
   claim every id: Int {
     if succeeds and (old stored).tickets.get(id) is some(ticket) {
@@ -66,6 +71,7 @@ pub fn update(
   // A change is judged by its own week's terms, as the plant and the database give them.
   claim before keep_rules(_, given, _) {
     given.monday == monday
+      and plant.today returned given.today
       and first_open_week(_, material) returned given.first_open
       and plant.tolerance_kg returned given.tolerance_kg
   }
@@ -76,6 +82,7 @@ pub fn update(
 
   terms = Terms {
     monday,
+    today: plant.today(),
     first_open: first_open_week(edit tx, material),
     tolerance_kg: plant.tolerance_kg(),
   }

@@ -70,7 +70,7 @@ pub OpenWeek is Row
 
 // What the week that begins on `monday` may close under. `books.update` looks these up, so that no
 // route gets to choose them.
-pub data Terms { monday: Monday, first_open: OpenWeek, tolerance_kg: Kg }
+pub data Terms { monday: Monday, today: Day, first_open: OpenWeek, tolerance_kg: Kg }
 
 // ## The balance
 
@@ -198,6 +198,7 @@ pub fn Week.close(edit self, terms: Terms, closing_stock_kg: StockKg, closed_by:
   spec counted = Stock { opening_stock_kg: terms.first_open.opening_stock_kg, closing_stock_kg }
   claim succeeds
     == ((old @closing) is none
+      and calendar.days_from(terms.monday, terms.today) >= 7
       and terms.monday == terms.first_open.monday
       and -terms.tolerance_kg <= unaccounted_kg(old self, counted) <= terms.tolerance_kg)
   claim if succeeds {
@@ -208,6 +209,12 @@ pub fn Week.close(edit self, terms: Terms, closing_stock_kg: StockKg, closed_by:
   }
 
   @check_open()
+
+  // If a week could close early, the trucks that came later in it would have nowhere to go.
+  if terms.monday >= calendar.week_of(terms.today) {
+    fail error.conflict("that week isn't over", code: "week_not_over")
+  }
+
   if terms.monday != terms.first_open.monday {
     fail error.conflict("an earlier week has to close first", code: "earlier_week_open")
   }

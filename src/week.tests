@@ -11,7 +11,8 @@ fn stock(opening_stock_kg: StockKg, closing_stock_kg: StockKg) -> Stock {
 }
 
 fn terms(opening_stock_kg: StockKg, tolerance_kg: Kg) -> Terms {
-  Terms { monday, first_open: OpenWeek { monday, opening_stock_kg }, tolerance_kg }
+  today = Day(Date { year: 2027, month: 2, day: 22 })
+  Terms { monday, today, first_open: OpenWeek { monday, opening_stock_kg }, tolerance_kg }
 }
 
 // 10,000 kg came in, and 8,500 kg were deducted or went out.

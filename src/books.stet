@@ -125,6 +125,16 @@ pub fn first_open_week(edit tx: Tx, material: Material) -> OpenWeek {
 // Where a line about a ticket goes: in the ticket's own week, or if that's closed, the next open
 // one.
 pub fn week_for_amending(edit tx: Tx, material: Material, ticket_week: Monday) -> Monday {
+  claim if succeeds { is_amending_week(result, material, ticket_week) }
+
   open = first_open_week(edit tx, material).monday
   if ticket_week < open { open } else { ticket_week }
+}
+
+// Whether `monday` is the earliest week that's open and isn't before the ticket's.
+pub spec fn is_amending_week(monday: Monday, material: Material, ticket_week: Monday) -> Bool {
+  any first_open_week(_, asked) returned open {
+    asked == material
+      and monday.day_number() == max(ticket_week.day_number(), open.monday.day_number())
+  }
 }

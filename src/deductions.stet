@@ -24,6 +24,16 @@ fn record_deduction(
   id: Int,
   finding: Finding,
 ) -> Created<DeductionLine> {
+  // It takes the grader's weight off an inbound load, whichever of that load's lines was named.
+  claim before enter(_, load, deduction) {
+    any lines.ticket_versions(_, named) returned found { named == id and load == found.original }
+      and load.ticket.kind is :inbound
+      and deduction.ticket_id == load.id.value
+      and (deduction.kg, deduction.recorded_by) == (finding.kg, grader.id)
+      and deduction.corrects is none
+      and deduction.replaced_kg == 0
+  }
+
   load = lines.ticket_versions(edit tx, id).original
   if load.ticket.kind is not :inbound {
     fail error.new(422, "only an inbound load has deductions", code: "not_inbound")
@@ -43,6 +53,18 @@ fn correct_deduction(
   id: Int,
   finding: Finding,
 ) -> Created<DeductionLine> {
+  // A correction names the original, stays on its load, and replaces its latest weight.
+  claim before enter(_, load, deduction) {
+    (deduction.kg, deduction.recorded_by) == (finding.kg, grader.id)
+      and any lines.latest_deduction(_, named) returned last {
+        named == id
+          and lines.find_ticket(_, last.deduction.ticket_id) returned load
+          and deduction.ticket_id == load.id.value
+          and deduction.corrects == (last.deduction.corrects else last.id.value)
+          and deduction.replaced_kg == last.deduction.kg
+      }
+  }
+
   latest = lines.latest_deduction(edit tx, id)
   load = lines.find_ticket(edit tx, latest.deduction.ticket_id)
   enter(edit tx, load, Deduction {
@@ -57,6 +79,14 @@ fn correct_deduction(
 
 // The database refuses deductions that come to more than their load, in whichever weeks they are.
 fn enter(edit tx: Tx, load: StoredTicket, deduction: Deduction) -> Created<DeductionLine> {
+  // A deduction goes in its load's books, in an open week that's no earlier than the load's.
+  claim before books.update(_, material, monday, _) {
+    materials.find(_, load.material) returned material
+      and books.is_amending_week(monday, material, load.week)
+  }
+
+  claim before week.Week.add_deduction(_, added) { added == deduction }
+
   material = materials.find(edit tx, load.material)
   monday = books.week_for_amending(edit tx, material, load.week)
   saved = books.update(edit tx, material, monday, (stored, _) => stored.add_deduction(deduction))

@@ -26,6 +26,15 @@ import ./week
 // Nothing else writes to the app's tables.
 claim never uses Db.write except [books.update, materials.add_material, materials.set_opening]
 
+// These routes' claims say which week a line goes in, so no other route may change a week.
+claim never uses books.update except [
+  tickets.record_ticket,
+  tickets.correct_ticket,
+  deductions.record_deduction,
+  deductions.correct_deduction,
+  balances.close,
+]
+
 // Whether the request's caller has been found to have this role.
 spec fn caller_is(role: Role) -> Bool {
   any access.check_role(rank, _) returned _ { rank == role.rank }

@@ -32,6 +32,23 @@ data NewTicket is Json {
 }
 
 fn record_ticket(operator: Operator, edit tx: Tx, new: NewTicket) -> Created<TicketLine> {
+  // A ticket goes in its material's books, in the week of its day, which isn't in the future.
+  claim before enter(_, material, monday, ticket) {
+    materials.find(_, new.material) returned material
+      and 0 <= calendar.days_from(monday, ticket.day) <= 6
+      and any plant.today returned today {
+        ticket.day == (new.day else today) and ticket.day <= today
+      }
+  }
+
+  // It has the scale's readings, and counts in full.
+  claim before enter(_, _, _, ticket) {
+    (ticket.kind, ticket.gross_kg, ticket.tare_kg) == (new.kind, new.gross_kg, new.tare_kg)
+      and ticket.corrects is none
+      and ticket.replaced_kg == 0
+      and ticket.recorded_by == operator.id
+  }
+
   today = plant.today()
   day = new.day else today
   if day > today {
@@ -66,6 +83,27 @@ fn correct_ticket(
   id: Int,
   new: Correction,
 ) -> Created<TicketLine> {
+  // A correction names the original, and goes in its books, in an open week that's no earlier.
+  claim before enter(_, material, monday, ticket) {
+    any lines.ticket_versions(_, named) returned found {
+      named == id
+        and ticket.corrects == found.original.id.value
+        and materials.find(_, found.original.material) returned material
+        and books.is_amending_week(monday, material, found.original.week)
+    }
+  }
+
+  // It has the new readings, and replaces the net weight of the ticket's last line.
+  claim before enter(_, _, _, ticket) {
+    (ticket.gross_kg, ticket.tare_kg) == (new.gross_kg, new.tare_kg)
+      and ticket.recorded_by == operator.id
+      and any lines.ticket_versions returned found {
+        last = (found.corrections.last() else found.original).ticket
+        ticket.replaced_kg == last.gross_kg - last.tare_kg
+          and (ticket.kind, ticket.day) == (last.kind, last.day)
+      }
+  }
+
   versions = lines.ticket_versions(edit tx, id)
   latest = versions.latest()
   correction = Ticket {
@@ -87,6 +125,9 @@ fn correct_ticket(
 }
 
 fn enter(edit tx: Tx, material: Material, monday: Monday, ticket: Ticket) -> Created<TicketLine> {
+  claim before books.update(_, whose, which, _) { whose == material and which == monday }
+  claim before week.Week.add_ticket(_, added) { added == ticket }
+
   if (ticket.kind is :bale) != (ticket.grade is not none) {
     fail error.new(422, "a bale needs a grade, and nothing else has one", code: "bad_grade")
   }

@@ -176,5 +176,49 @@ pub Migrations is db.Schema {
       "deduction",
       "not exists (select 1 from closing where material = new.material and week = new.week)",
     ),
+
+    // With first_week_has_every_ticket, this keeps a ticket out of a week that can never close.
+    db_rules.on_insert(
+      "ticket_is_not_before_first_week",
+      "ticket",
+      "exists (select 1 from material where name = new.material and first_week <= new.week)",
+    ),
+    db_rules.on_insert(
+      "ticket_is_in_its_own_week",
+      "ticket",
+      """
+        (new.corrects is null and new.day between new.week and new.week + 6)
+        or exists (
+          select 1 from ticket original
+          where original.id = new.corrects and original.day = new.day and original.week <= new.week)
+        """,
+    ),
+    db_rules.on_insert(
+      "only_a_bale_has_a_grade",
+      "ticket",
+      "(new.kind = 'bale') = (new.grade is not null)",
+    ),
+
+    // It has to name the original, or deductions_within_net would allow each of a load's
+    // corrections its own deductions.
+    db_rules.on_insert(
+      "deduction_is_from_an_inbound_load",
+      "deduction",
+      """
+        exists (
+          select 1 from ticket where ticket.id = new.ticket_id
+          and ticket.kind = 'inbound' and ticket.corrects is null
+          and ticket.material = new.material and ticket.week <= new.week)
+        """,
+    ),
+    db_rules.on_insert(
+      "deduction_follows_its_original",
+      "deduction",
+      """
+        new.corrects is null or exists (
+          select 1 from deduction original
+          where original.id = new.corrects and original.week <= new.week)
+        """,
+    ),
   ]
 }

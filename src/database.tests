@@ -3,8 +3,9 @@ import server/scenarios
 import server/test_db
 import ./balances { close_week }
 import ./deductions { deduct }
-import ./main { with_plant }
-import ./tickets { weigh }
+import ./main { People, with_plant }
+import ./tickets { correct, weigh }
+import ./materials
 
 // Sends a statement as another program might, and returns whether it was saved.
 fn is_saved(statement: Sql) -> Bool {
@@ -15,18 +16,37 @@ fn is_saved(statement: Sql) -> Bool {
   true
 }
 
-fn ticket(week: Str, tare_kg: Int = 0, corrects: Int? = none, replaced_kg: Int = 0) -> Sql {
+// Unless `day` is given, an original is dated on its week's Monday, and a correction as its
+// original is.
+fn ticket(
+  week: Str,
+  tare_kg: Int = 0,
+  corrects: Int? = none,
+  replaced_kg: Int = 0,
+  day: Str? = none,
+  kind: Str = "inbound",
+  grade: Str? = none,
+) -> Sql {
   """
-    insert into ticket (material, week, kind, day, gross_kg, tare_kg, corrects, replaced_kg, recorded_by)
-    select material, {week}::date, kind, day, 800, {tare_kg}, {corrects}, {replaced_kg}, recorded_by
+    insert into ticket (
+      material, week, kind, day, grade, gross_kg, tare_kg, corrects, replaced_kg, recorded_by)
+    select material, {week}::date, {kind},
+      coalesce({day}::date, (select day from ticket where id = {corrects}), {week}::date),
+      {grade}, 800, {tare_kg}, {corrects}, {replaced_kg}, recorded_by
     from ticket where id = 1
     """
 }
 
-fn deduction(week: Str, corrects: Int? = none, replaced_kg: Int = 0) -> Sql {
+fn deduction(
+  week: Str,
+  corrects: Int? = none,
+  replaced_kg: Int = 0,
+  ticket_id: Int = 1,
+  material: Str = "pet",
+) -> Sql {
   """
     insert into deduction (material, week, ticket_id, kg, corrects, replaced_kg, reason, recorded_by)
-    select material, {week}::date, ticket_id, 5, {corrects}, {replaced_kg}, reason, recorded_by
+    select {material}, {week}::date, {ticket_id}, 5, {corrects}, {replaced_kg}, reason, recorded_by
     from deduction where id = 1
     """
 }
@@ -40,16 +60,16 @@ fn closing(week: Str, opening_stock_kg: Int) -> Sql {
 }
 
 // Ticket 1 weighs 900 kg, deduction 1 takes 30 kg off it, and their week has closed.
-fn with_closed_week(scene: fn()) {
+fn with_closed_week(scene: fn(People)) {
   with_plant(people => {
     _ = deduct(people.grader, weigh(people.operator, "inbound", 900).int_at("id"), 30)
     expect close_week(people.manager, 1_370).status() == 200
-    scene()
+    scene(people)
   })
 }
 
 test "the database refuses any change to a closed week" with scenarios {
-  with_closed_week(() => {
+  with_closed_week(_ => {
     expect not is_saved(ticket("2027-02-15")) and is_saved(ticket("2027-02-22"))
     expect not is_saved(deduction("2027-02-15")) and is_saved(deduction("2027-02-22"))
     expect not is_saved("update ticket set gross_kg = 901")
@@ -62,7 +82,7 @@ test "the database refuses any change to a closed week" with scenarios {
 }
 
 test "the database refuses a line that's impossible or counted twice" with scenarios {
-  with_closed_week(() => {
+  with_closed_week(_ => {
     week = "2027-02-22"
     expect not is_saved(ticket(week, tare_kg: 801))
     expect not is_saved(ticket(week, replaced_kg: 900))
@@ -74,9 +94,67 @@ test "the database refuses a line that's impossible or counted twice" with scena
 }
 
 test "the database refuses a closing that skips a week or loses stock" with scenarios {
-  with_closed_week(() => {
+  with_closed_week(_ => {
     expect not is_saved(closing("2027-03-01", 1_370))
     expect not is_saved(closing("2027-02-22", 1_369))
     expect is_saved(closing("2027-02-22", 1_370))
+  })
+}
+
+test "the database refuses a ticket in the wrong week" with scenarios {
+  with_closed_week(people => {
+    expect not is_saved(ticket("2027-02-08"))  // That's before the material's first week.
+    for (day, fits) in [
+      ("2027-02-21", false),
+      ("2027-02-22", true),
+      ("2027-02-28", true),
+      ("2027-03-01", false),
+    ] {
+      expect is_saved(ticket("2027-02-22", day: day)) == fits
+    }
+
+    id = weigh(people.operator, "inbound", 900, day: "2027-03-01").int_at("id")
+    expect not is_saved(ticket("2027-02-22", corrects: id, replaced_kg: 900))
+    expect not is_saved(ticket("2027-03-01", corrects: id, replaced_kg: 900, day: "2027-03-02"))
+    expect is_saved(ticket("2027-03-01", corrects: id, replaced_kg: 900))
+  })
+}
+
+test "the database refuses a grade on anything but a bale, and a bale without one" with scenarios {
+  with_closed_week(_ => {
+    for kind in ["inbound", "bale", "residue"] {
+      expect is_saved(ticket("2027-02-22", kind: kind, grade: "A")) == (kind == "bale")
+      expect is_saved(ticket("2027-02-22", kind: kind)) == (kind != "bale")
+    }
+  })
+}
+
+test "the database keeps a deduction on an inbound load, in that load's books" with scenarios {
+  with_closed_week(people => {
+    (olga, week) = (people.operator, "2027-02-22")
+    _ = materials.add(people.manager, "steel")
+    bale = weigh(olga, "bale", 900, day: week).int_at("id")
+    residue = weigh(olga, "residue", 900, day: week).int_at("id")
+    correction = correct(olga, 1, 800).int_at("id")
+    for id in [bale, residue, correction] { expect not is_saved(deduction(week, ticket_id: id)) }
+
+    expect not is_saved(deduction(week, ticket_id: bale, material: "steel"))
+    expect not is_saved(deduction(week, material: "steel"))
+    expect not is_saved(deduction(week, corrects: 1, replaced_kg: 30, material: "steel"))
+    expect is_saved(deduction(week))
+  })
+}
+
+test "the database refuses a deduction in a week before its load's or its original's"
+    with scenarios {
+  with_closed_week(people => {
+    expect not is_saved(deduction("2027-02-08"))
+    late = weigh(people.operator, "inbound", 900, day: "2027-03-01").int_at("id")
+    expect not is_saved(deduction("2027-02-22", ticket_id: late))
+
+    expect is_saved(deduction("2027-03-01"))
+    id = people.auditor.get("/tickets/1").int_at("deductions.1.id")
+    expect not is_saved(deduction("2027-02-22", corrects: id, replaced_kg: 5))
+    expect is_saved(deduction("2027-03-01", corrects: id, replaced_kg: 5))
   })
 }

@@ -220,5 +220,33 @@ pub Migrations is db.Schema {
           where original.id = new.corrects and original.week <= new.week)
         """,
     ),
+
+    // A closing is final, so another program mustn't be able to add a wrong one.
+    db_rules.on_insert(
+      "closing_adds_up_its_lines",
+      "closing",
+      """
+        exists (
+          select 1 from ticket where material = new.material and week = new.week
+          having new.inbound_kg
+            = coalesce(sum(gross_kg - tare_kg - replaced_kg) filter (where kind = 'inbound'), 0)
+          and new.bales_kg
+            = coalesce(sum(gross_kg - tare_kg - replaced_kg) filter (where kind = 'bale'), 0)
+          and new.residue_kg
+            = coalesce(sum(gross_kg - tare_kg - replaced_kg) filter (where kind = 'residue'), 0))
+        and new.deducted_kg = (
+          select coalesce(sum(kg - replaced_kg), 0) from deduction
+          where material = new.material and week = new.week)
+        """,
+    ),
+    db_rules.on_insert(
+      "closing_is_within_its_tolerance",
+      "closing",
+      """
+        abs(new.opening_stock_kg + new.inbound_kg
+          - new.deducted_kg - new.bales_kg - new.residue_kg - new.closing_stock_kg)
+        <= new.tolerance_kg
+        """,
+    ),
   ]
 }

@@ -51,10 +51,18 @@ fn deduction(
     """
 }
 
-fn closing(week: Str, opening_stock_kg: Int) -> Sql {
+// `totals` are the inbound, deducted, bale and residue weights.
+fn closing(
+  week: Str,
+  opening_stock_kg: Int,
+  totals: [Int; 4] = [0; 4],
+  stock_change_kg: Int = 0,
+  tolerance_kg: Int = 0,
+) -> Sql {
   """
     insert into closing
-    select material, {week}::date, 0, 0, 0, 0, {opening_stock_kg}, {opening_stock_kg}, 0, closed_by
+    select material, {week}::date, {totals[0]}, {totals[1]}, {totals[2]}, {totals[3]},
+      {opening_stock_kg}, {opening_stock_kg + stock_change_kg}, {tolerance_kg}, closed_by
     from closing where week = '2027-02-15'
     """
 }
@@ -98,6 +106,28 @@ test "the database refuses a closing that skips a week or loses stock" with scen
     expect not is_saved(closing("2027-03-01", 1_370))
     expect not is_saved(closing("2027-02-22", 1_369))
     expect is_saved(closing("2027-02-22", 1_370))
+  })
+}
+
+test "the database refuses a closing that misstates its lines or doesn't balance" with scenarios {
+  with_closed_week(people => {
+    (olga, week) = (people.operator, "2027-02-22")
+    _ = deduct(people.grader, weigh(olga, "inbound", 1_000, 100, week).int_at("id"), 30)
+    _ = weigh(olga, "bale", 400, day: week)
+    _ = correct(olga, weigh(olga, "residue", 90, day: week).int_at("id"), 70)
+
+    totals = [900, 30, 400, 70]
+    for at in 0..4 {
+      var misstated = copy totals
+      misstated[at] += 1
+      expect not is_saved(closing(week, 1_370, misstated, 400, tolerance_kg: 50))
+    }
+
+    for stock_change_kg in [349, 451] {
+      expect not is_saved(closing(week, 1_370, totals, stock_change_kg, tolerance_kg: 50))
+    }
+
+    expect is_saved(closing(week, 1_370, totals, 450, tolerance_kg: 50))
   })
 }
 

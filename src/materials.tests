@@ -7,6 +7,11 @@ pub fn add(by: TestClient, name: Str, first_week: Str = "2027-02-15", stock_kg: 
   by.post("/materials", body.put("opening_stock_kg", stock_kg).finish())
 }
 
+pub fn put_opening(by: TestClient, name: Str, first_week: Str, stock_kg: Int) -> Reply {
+  body = json.object().put("first_week", first_week).put("opening_stock_kg", stock_kg)
+  by.put("/materials/{name}", body.finish())
+}
+
 test "a manager adds a material, and anyone who is signed in sees it" with scenarios {
   with_server(() => {
     meg = signed_in("meg")

@@ -1,0 +1,139 @@
+// Races two requests against each other. A simulation only gets through about ten orders of a scene
+// this long, so these slow the database down, and start one request at each step of the other.
+import sql
+import tasks
+import server/scenarios { Reply, set_peer, wait }
+import server/test_db
+import ./balances { close_week }
+import ./main { People, with_plant }
+import ./materials { put_opening }
+import ./tickets { weigh }
+
+with scenarios
+
+const first_week = "2027-02-15"
+const second_week = "2027-02-22"
+
+const round_trip = 10ms
+const longest_lead = 300ms
+
+// A material that's new for one race, and how long before the second request the first one starts.
+data Heat { material: Text, lead: Duration }
+
+// Returns the two statuses, with a space between them.
+fn Heat.run(self, first: concurrent fn() -> Reply, second: concurrent fn() -> Reply) -> Text {
+  set_peer("sql", :slow(round_trip))
+  statuses = tasks.map_index(2, i => {
+    wait(max(if i == 0 { -@lead } else { @lead }, 0s))
+    began = Clock.monotonic()
+    reply = if i == 0 { first() } else { second() }
+
+    // The leads have to reach past each end of a request, or some overlaps would go untried.
+    if @lead.ms().abs() == longest_lead.ms() {
+      expect round_trip * 2 <= Clock.monotonic() - began < longest_lead
+    }
+
+    reply.status()
+  })
+
+  set_peer("sql", :ok)
+  "{statuses[0]} {statuses[1]}"
+}
+
+// Runs `race` for each lead, half a round trip apart, and returns the different things that it
+// returned. Each heat's material begins in `first_week` with 500 kg.
+fn outcomes(race: fn(People, Heat) -> Text) -> List<Text> {
+  var seen = List<Text>()
+  with_plant(people => {
+    for lead_ms in -longest_lead.ms()..=longest_lead.ms() by round_trip.ms() / 2 {
+      heat = Heat { material: "heat{lead_ms}", lead: Duration.from_ms(lead_ms) }
+      expect materials.add(people.manager, heat.material, first_week, 500).status() == 201
+      seen.push_unique(race(people, heat))
+    }
+  })
+
+  seen.sorted()
+}
+
+// Returns the rows that a query finds, as in "1 a, 2 b".
+fn stored(query: Sql) -> Text {
+  test_db.rows(query).map(row => row.map(cell => cell else "null").join(" ")).join(", ")
+}
+
+fn Heat.opening(self) -> Text {
+  stored("select first_week, opening_stock_kg from material where name = {@material}")
+}
+
+fn Heat.tickets(self) -> Text {
+  stored("""
+    select week, gross_kg - tare_kg - replaced_kg from ticket
+    where material = {@material} order by id
+    """)
+}
+
+fn Heat.closings(self) -> Text {
+  stored("""
+    select week, opening_stock_kg, inbound_kg - deducted_kg, closing_stock_kg from closing
+    where material = {@material} order by week
+    """)
+}
+
+// ## A material's opening
+
+test "a first week that moves as its first ticket arrives leaves no ticket behind" {
+  seen = outcomes((people, heat) => {
+    statuses = heat.run(
+      () => put_opening(people.manager, heat.material, second_week, 500),
+      () => weigh(people.operator, "inbound", 10, material: heat.material),
+    )
+    "{statuses}; opens {heat.opening()}; tickets {heat.tickets()}"
+  })
+
+  expect seen == [
+    "200 409; opens 2027-02-22 500; tickets ",
+    "409 201; opens 2027-02-15 500; tickets 2027-02-15 10",
+  ]
+}
+
+test "a new opening stock and a first ticket are both saved" {
+  seen = outcomes((people, heat) => {
+    statuses = heat.run(
+      () => put_opening(people.manager, heat.material, first_week, 520),
+      () => weigh(people.operator, "inbound", 10, material: heat.material),
+    )
+    "{statuses}; opens {heat.opening()}; tickets {heat.tickets()}"
+  })
+
+  expect seen == ["200 201; opens 2027-02-15 520; tickets 2027-02-15 10"]
+}
+
+test "a first week either moves or closes, and never both" {
+  moved_to = each("2027-02-08", second_week)
+  seen = outcomes((people, heat) => {
+    statuses = heat.run(
+      () => put_opening(people.manager, heat.material, moved_to, 500),
+      () => close_week(people.manager, 500, first_week, heat.material),
+    )
+    "{statuses}; opens {heat.opening()}; closed {heat.closings()}"
+  })
+
+  expect seen == [
+    "200 409; opens {moved_to} 500; closed ",
+    "409 200; opens 2027-02-15 500; closed 2027-02-15 500 0 500",
+  ]
+}
+
+test "a first week closes from the opening stock that its material is left with" {
+  seen = outcomes((people, heat) => {
+    statuses = heat.run(
+      () => put_opening(people.manager, heat.material, first_week, 520),
+      () => close_week(people.manager, 510, first_week, heat.material),
+    )
+    "{statuses}; opens {heat.opening()}; closed {heat.closings()}"
+  })
+
+  expect seen == [
+    "200 200; opens 2027-02-15 520; closed 2027-02-15 520 0 510",
+    "409 200; opens 2027-02-15 500; closed 2027-02-15 500 0 510",
+  ]
+}

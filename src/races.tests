@@ -5,9 +5,10 @@ import tasks
 import server/scenarios { Reply, set_peer, wait }
 import server/test_db
 import ./balances { close_week }
+import ./deductions { deduct, revise }
 import ./main { People, with_plant }
 import ./materials { put_opening }
-import ./tickets { weigh }
+import ./tickets { correct, weigh }
 
 with scenarios
 
@@ -135,5 +136,115 @@ test "a first week closes from the opening stock that its material is left with"
   expect seen == [
     "200 200; opens 2027-02-15 520; closed 2027-02-15 520 0 510",
     "409 200; opens 2027-02-15 500; closed 2027-02-15 500 0 510",
+  ]
+}
+
+// ## Lines and closings
+
+// Records a load of 100 kg in the first week, and returns its id.
+fn Heat.load(self, people: People) -> Int {
+  weigh(people.operator, "inbound", 100, material: @material).int_at("id")
+}
+
+fn Heat.deductions(self) -> Text {
+  stored("select week, kg - replaced_kg from deduction where material = {@material} order by id")
+}
+
+test "a closing counts a ticket that it races, or refuses it" {
+  seen = outcomes((people, heat) => {
+    statuses = heat.run(
+      () => weigh(people.operator, "inbound", 10, material: heat.material),
+      () => close_week(people.manager, 500, first_week, heat.material),
+    )
+    "{statuses}; tickets {heat.tickets()}; closed {heat.closings()}"
+  })
+
+  expect seen == [
+    "201 200; tickets 2027-02-15 10; closed 2027-02-15 500 10 500",
+    "409 200; tickets ; closed 2027-02-15 500 0 500",
+  ]
+}
+
+test "a closing counts a correction that it races, or leaves it to the next week" {
+  seen = outcomes((people, heat) => {
+    load = heat.load(people)
+    statuses = heat.run(
+      () => correct(people.operator, load, 110),
+      () => close_week(people.manager, 600, first_week, heat.material),
+    )
+    "{statuses}; tickets {heat.tickets()}; closed {heat.closings()}"
+  })
+
+  expect seen == [
+    "201 200; tickets 2027-02-15 100, 2027-02-15 10; closed 2027-02-15 500 110 600",
+    "201 200; tickets 2027-02-15 100, 2027-02-22 10; closed 2027-02-15 500 100 600",
+  ]
+}
+
+test "a closing counts a deduction that it races, or leaves it to the next week" {
+  seen = outcomes((people, heat) => {
+    load = heat.load(people)
+    statuses = heat.run(
+      () => deduct(people.grader, load, 30),
+      () => close_week(people.manager, 600, first_week, heat.material),
+    )
+    "{statuses}; deductions {heat.deductions()}; closed {heat.closings()}"
+  })
+
+  expect seen == [
+    "201 200; deductions 2027-02-15 30; closed 2027-02-15 500 70 600",
+    "201 200; deductions 2027-02-22 30; closed 2027-02-15 500 100 600",
+  ]
+}
+
+test "of two counts of one week's stock, only one is kept" {
+  seen = outcomes((people, heat) => {
+    statuses = heat.run(
+      () => close_week(people.manager, 510, first_week, heat.material),
+      () => close_week(people.manager, 520, first_week, heat.material),
+    )
+    "{statuses}; closed {heat.closings()}"
+  })
+
+  expect seen == ["200 409; closed 2027-02-15 500 0 510", "409 200; closed 2027-02-15 500 0 520"]
+}
+
+test "of two deductions that don't both fit a load, only one is kept" {
+  seen = outcomes((people, heat) => {
+    load = heat.load(people)
+    statuses =
+      heat.run(() => deduct(people.grader, load, 60), () => deduct(people.grader, load, 70))
+    "{statuses}; deductions {heat.deductions()}"
+  })
+
+  expect seen == ["201 409; deductions 2027-02-15 60", "409 201; deductions 2027-02-15 70"]
+}
+
+test "a load can't shrink below a deduction that grows at the same time" {
+  seen = outcomes((people, heat) => {
+    load = heat.load(people)
+    cut = deduct(people.grader, load, 10).int_at("id")
+    statuses =
+      heat.run(() => correct(people.operator, load, 50), () => revise(people.grader, cut, 60))
+    "{statuses}; tickets {heat.tickets()}; deductions {heat.deductions()}"
+  })
+
+  expect seen == [
+    "201 409; tickets 2027-02-15 100, 2027-02-15 -50; deductions 2027-02-15 10",
+    "409 201; tickets 2027-02-15 100; deductions 2027-02-15 10, 2027-02-15 50",
+  ]
+}
+
+test "the later of two corrections replaces the earlier" {
+  seen = outcomes((people, heat) => {
+    load = heat.load(people)
+    statuses =
+      heat.run(() => correct(people.operator, load, 110), () => correct(people.operator, load, 130))
+    "{statuses}; tickets {heat.tickets()}"
+  })
+
+  expect seen == [
+    "201 201; tickets 2027-02-15 100, 2027-02-15 10, 2027-02-15 20",
+    "201 201; tickets 2027-02-15 100, 2027-02-15 30, 2027-02-15 -20",
   ]
 }

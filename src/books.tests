@@ -1,6 +1,7 @@
 // Compares the server with a plain model of the books. The model keeps each load's latest weights
 // and a running total for each week, where the server sums lines.
-import server/scenarios { Reply }
+import csv
+import server/scenarios { Reply, TestClient }
 import ./balances { close_week }
 import ./deductions { deduct, revise }
 import ./main { People, with_plant }
@@ -43,6 +44,18 @@ data Book { first_week: Int, stocks: List<Int> }
 
 fn Book.open_week(self) -> Int { @first_week + @stocks.size - 1 }
 
+const ticket_fields: [Str] = [
+  "id", "material", "week", "counted_kg", "corrects", "day", "kind", "gross_kg", "tare_kg",
+  "net_kg",
+]
+
+const deduction_fields: [Str] = [
+  "id", "material", "week", "counted_kg", "corrects", "ticket_id", "kg",
+]
+
+// A row that `report` has to show, with a cell for each of that report's fields.
+data Line { report: Text, stuff: Stuff, week: Int, cells: List<Text> }
+
 data Model {
   books: List<Book> = [
     Book { first_week: 1, stocks: [500] },
@@ -51,6 +64,7 @@ data Model {
   loads: List<Load> = [],
   cuts: List<Cut> = [],
   totals: Map<(Stuff, Int, Text), Int> = Map(),
+  lines: List<Line> = [],
 }
 
 fn Model.book(self, stuff: Stuff) -> Book { @books[Int(stuff)] }
@@ -65,11 +79,32 @@ fn Model.gain(self, stuff: Stuff, number: Int) -> Int {
     - ["deducted", "bale", "residue"].sum(kind => @total(stuff, number, kind))
 }
 
-// Counts a line about `load`, in the load's week or else the first open one.
-fn Model.count(edit self, reply: Reply, load: Load, kind: Str, kg: Int) {
-  number = max(load.week, @book(load.stuff).open_week())
-  expect reply.text_at("week") == mondays[number] and reply.int_at("counted_kg") == kg
-  @totals.get_or_insert((load.stuff, number, copy kind), 0) += kg
+// Counts a line about `load`, in the load's week or else the first open one. `ids` end with the
+// line's own, and `rest` are its cells after `corrects`.
+fn Model.count(edit self, load: Load, kind: Str, kg: Int, ids: [Int], rest: [Text]) {
+  (stuff, week) = (load.stuff, max(load.week, @book(load.stuff).open_week()))
+  @totals.get_or_insert((stuff, week, copy kind), 0) += kg
+
+  corrects = if ids.size > 1 { "{ids[0]}" } else { "" }
+  cells: List<Text> = [cell(ids.last()), stuff.name, mondays[week], "{kg}", corrects]
+  report = if kind == "deducted" { "deductions" } else { "tickets" }
+  @lines.push(Line { report, stuff, week, cells: cells + rest })
+}
+
+fn Model.count_weighing(edit self, at: Int, id: Int, gross: Int, tare: Int) {
+  @loads[at].ids.push(id)
+  load = copy @loads[at]
+  rest: List<Text> = [load.day, load.kind, "{gross}", "{tare}", "{gross - tare}"]
+  @count(load, load.kind, gross - tare - load.net, load.ids, rest)
+  @loads[at].net = gross - tare
+}
+
+fn Model.count_cut(edit self, at: Int, id: Int, kg: Int) {
+  @cuts[at].ids.push(id)
+  cut = copy @cuts[at]
+  load = copy @loads[cut.load]
+  @count(load, "deducted", kg - cut.kg, cut.ids, ["{load.ids[0]}", "{kg}"])
+  @cuts[at].kg = kg
 }
 
 fn Model.cut_from(self, load: Int) -> Int {
@@ -101,9 +136,8 @@ fn Model.weigh(
   }
 
   if reply.status() != 201 { return }
-  load = Load { ids: [reply.int_at("id")], stuff, kind, week: when.week, day, net: gross - tare }
-  @count(reply, load, kind, load.net)
-  @loads.push(load)
+  @loads.push(Load { ids: [], stuff, kind, week: when.week, day, net: 0 })
+  @count_weighing(@loads.size - 1, reply.int_at("id"), gross, tare)
 }
 
 fn Model.correct_load(edit self, people: People, pick: Pick, gross: Int, tare: Int) {
@@ -112,11 +146,7 @@ fn Model.correct_load(edit self, people: People, pick: Pick, gross: Int, tare: I
   reply = correct(people.operator, pick.id_in(load.ids), gross, tare)
   expect reply.status()
     == if tare > gross { 422 } else if gross - tare < @cut_from(at) { 409 } else { 201 }
-  if reply.status() != 201 { return }
-
-  @count(reply, load, load.kind, gross - tare - load.net)
-  @loads[at].ids.push(reply.int_at("id"))
-  @loads[at].net = gross - tare
+  if reply.status() == 201 { @count_weighing(at, reply.int_at("id"), gross, tare) }
 }
 
 fn Model.deduct_from(edit self, people: People, pick: Pick, kg: Int) {
@@ -126,9 +156,8 @@ fn Model.deduct_from(edit self, people: People, pick: Pick, kg: Int) {
   expect reply.status()
     == if load.kind != "inbound" { 422 } else if @cut_from(at) + kg > load.net { 409 } else { 201 }
   if reply.status() != 201 { return }
-
-  @count(reply, load, "deducted", kg)
-  @cuts.push(Cut { ids: [reply.int_at("id")], load: at, kg })
+  @cuts.push(Cut { ids: [], load: at, kg: 0 })
+  @count_cut(@cuts.size - 1, reply.int_at("id"), kg)
 }
 
 fn Model.correct_cut(edit self, people: People, pick: Pick, kg: Int) {
@@ -137,11 +166,7 @@ fn Model.correct_cut(edit self, people: People, pick: Pick, kg: Int) {
   load = copy @loads[cut.load]
   reply = revise(people.grader, pick.id_in(cut.ids), kg)
   expect reply.status() == if @cut_from(cut.load) - cut.kg + kg > load.net { 409 } else { 201 }
-  if reply.status() != 201 { return }
-
-  @count(reply, load, "deducted", kg - cut.kg)
-  @cuts[at].ids.push(reply.int_at("id"))
-  @cuts[at].kg = kg
+  if reply.status() == 201 { @count_cut(at, reply.int_at("id"), kg) }
 }
 
 fn Model.close(edit self, people: People, stuff: Stuff, number: Int, miscount: Int) {
@@ -222,11 +247,40 @@ fn listed(reply: Reply, path: Str, fields: [Str]) -> List<List<Text>> {
   rows
 }
 
-fn Model.compare(self, people: People) {
-  for number, monday in mondays {
-    shown = people.auditor.get("/weeks/{monday}/balances")
-    expect listed(shown, "", balance_fields) == @balances(number)
+// Returns some columns of a download.
+fn downloaded(reply: Reply, fields: [Str]) -> List<List<Text>> {
+  rows = csv.rows(reply.body, ',')
+  columns = fields.map(field => rows[0].find_where(name => name == field) else panic("no {field}"))
+  rows[1..].map(row => columns.map(at => copy row[at]))
+}
+
+fn Model.compare_week(self, auditor: TestClient, number: Int) {
+  path = "/weeks/{mondays[number]}"
+  expect listed(auditor.get("{path}/balances"), "", balance_fields) == @balances(number)
+  expect downloaded(auditor.get("{path}/balances.csv"), balance_fields) == @balances(number)
+
+  for (report, fields) in [("tickets", ticket_fields), ("deductions", deduction_fields)] {
+    for only in ["", "pet", "steel"] {
+      rows = @lines
+        .filter(line => line.report == report and line.week == number)
+        .filter(line => only == "" or only == line.stuff.name)
+        .map(line => copy line.cells)
+      query = if only == "" { "" } else { "material={only}" }
+      expect listed(auditor.get("{path}/{report}?limit=200&{query}"), "items.", fields) == rows
+      expect downloaded(auditor.get("{path}/{report}.csv?{query}"), fields) == rows
+    }
   }
+}
+
+// A load's latest line leads to all of its others.
+fn Model.compare_history(self, auditor: TestClient, at: Int) {
+  ids = @loads[at].ids
+  shown = auditor.get("/tickets/{ids[ids.size - 1]}")
+  expect shown.int_at("ticket.id") == ids[0]
+  expect listed(shown, "corrections.", ["id"]).join([]) == ids[1..].map(id => "{id}")
+
+  cut_ids = @cuts.filter(cut => cut.load == at).flat_map(cut => copy cut.ids).sorted()
+  expect listed(shown, "deductions.", ["id"]).join([]) == cut_ids.map(id => "{id}")
 }
 
 fn play(actions: [Action]) {
@@ -234,7 +288,8 @@ fn play(actions: [Action]) {
     expect materials.add(people.manager, "steel", mondays[0], 300).status() == 201
     var model = Model {}
     for action in actions { model.act(people, action) }
-    model.compare(people)
+    for number in 0..mondays.size { model.compare_week(people.auditor, number) }
+    for at in 0..model.loads.size { model.compare_history(people.auditor, at) }
   })
 }
 

@@ -2,6 +2,7 @@
 // this long, so these slow the database down, and start one request at each step of the other.
 import sql
 import tasks
+import server/db
 import server/scenarios { Reply, set_peer, wait }
 import server/test_db
 import ./balances { close_week }
@@ -23,22 +24,26 @@ data Heat { material: Text, lead: Duration }
 
 // Returns the two statuses, with a space between them.
 fn Heat.run(self, first: concurrent fn() -> Reply, second: concurrent fn() -> Reply) -> Text {
+  @run_any(() => "{first().status()}", () => "{second().status()}")
+}
+
+fn Heat.run_any(self, first: concurrent fn() -> Text, second: concurrent fn() -> Text) -> Text {
   set_peer("sql", :slow(round_trip))
-  statuses = tasks.map_index(2, i => {
+  results = tasks.map_index(2, i => {
     wait(max(if i == 0 { -@lead } else { @lead }, 0s))
     began = Clock.monotonic()
-    reply = if i == 0 { first() } else { second() }
+    ending = if i == 0 { first() } else { second() }
 
     // The leads have to reach past each end of a request, or some overlaps would go untried.
     if @lead.ms().abs() == longest_lead.ms() {
       expect round_trip * 2 <= Clock.monotonic() - began < longest_lead
     }
 
-    reply.status()
+    ending
   })
 
   set_peer("sql", :ok)
-  "{statuses[0]} {statuses[1]}"
+  results.join(" ")
 }
 
 // Runs `race` for each lead, half a round trip apart, and returns the different things that it
@@ -246,5 +251,51 @@ test "the later of two corrections replaces the earlier" {
   expect seen == [
     "201 201; tickets 2027-02-15 100, 2027-02-15 10, 2027-02-15 20",
     "201 201; tickets 2027-02-15 100, 2027-02-15 30, 2027-02-15 -20",
+  ]
+}
+
+// ## Another program
+
+// Adds a load of 10 kg to the first week as psql would, at read committed and with no week's lock.
+fn Heat.insert_ticket(self) -> Text {
+  statement: Sql = """
+    insert into ticket (material, week, kind, day, gross_kg, tare_kg, replaced_kg, recorded_by)
+    select {@material}, {first_week}::date, 'inbound', {first_week}::date, 10, 0, 0, id
+    from st_member where name = 'olga'
+    """
+  with db.Pool = db.new_pool(), db.Db = test_db.of_scene() {
+    db.read_committed(tx => tx.execute(db.unchecked(statement))) catch _ { return "refused" }
+  }
+
+  "saved"
+}
+
+test "a closing counts a ticket that another program adds meanwhile, or that's refused" {
+  seen = outcomes((people, heat) => {
+    endings = heat.run_any(
+      () => heat.insert_ticket(),
+      () => "{close_week(people.manager, 500, first_week, heat.material).status()}",
+    )
+    "{endings}; tickets {heat.tickets()}; closed {heat.closings()}"
+  })
+
+  expect seen == [
+    "refused 200; tickets ; closed 2027-02-15 500 0 500",
+    "saved 200; tickets 2027-02-15 10; closed 2027-02-15 500 10 500",
+  ]
+}
+
+test "a first week can't move past a ticket that another program adds meanwhile" {
+  seen = outcomes((people, heat) => {
+    endings = heat.run_any(
+      () => heat.insert_ticket(),
+      () => "{put_opening(people.manager, heat.material, second_week, 500).status()}",
+    )
+    "{endings}; opens {heat.opening()}; tickets {heat.tickets()}"
+  })
+
+  expect seen == [
+    "refused 200; opens 2027-02-22 500; tickets ",
+    "saved 409; opens 2027-02-15 500; tickets 2027-02-15 10",
   ]
 }

@@ -47,6 +47,8 @@ fn set_up_shift(name: Str) -> Customer {
       ([auditor, manager, grader], "select * from ticket"),
       ([auditor, manager, operator], "select * from deduction"),
     ],
+    // The library keeps each password's hash in `stamp`.
+    never_sees: [([manager, operator, grader, auditor], "select stamp from st_member")],
     refused: [(auditor, "POST PUT PATCH DELETE /* except /login /logout /password")],
   }
 }

@@ -1,4 +1,4 @@
-import server/scenarios { anonymous, as_user, move_clock }
+import server/scenarios { anonymous, as_user, checkpoint, count_writes_containing, move_clock }
 import ./main { hire, signed_in, with_server }
 
 with scenarios
@@ -65,5 +65,30 @@ test "a session ends with a logout, a new password or 16 hours" {
 
     move_clock(17h)
     expect third.get("/accounts").status() == 401
+  })
+}
+
+// Whoever read a member of staff's password could write the books in their name.
+test "a password is never stored, logged or sent back, even in a refusal" {
+  with_server(() => {
+    meg = signed_in("meg")
+    since = checkpoint()
+    replies = [
+      main.add_account(meg, "olga", "operator"),
+      main.add_account(meg, "olga", "grader"),
+      main.add_account(meg, "olga", "mayor"),
+      main.log_in("meg", "olga's password"),
+      main.log_in("olga", "olga's password"),
+      meg.post("/password", `{"old_password":"olga's password","new_password":"a newer secret"}`),
+      meg.get("/accounts"),
+      meg.post("/password", `{"old_password":"meg's password","new_password":"a newer secret"}`),
+    ]
+
+    expect replies.map(reply => reply.status()) == [201, 409, 400, 401, 200, 403, 200, 200]
+    expect count_writes_containing("olga") > 0
+    for password in ["meg's password", "olga's password", "a newer secret"] {
+      expect replies.all(reply => not reply.contains(password))
+      expect since.places_reached(password).is_empty() and count_writes_containing(password) == 0
+    }
   })
 }

@@ -9,12 +9,6 @@ import ./plant
 import ./week { Deduction, OpenWeek, Terms, Ticket, Totals, Week }
 import ./access
 
-fn tables(edit stored: Week, edit group: db_group.Tables) {
-  group.row("closing (material, week)", edit stored.closing)
-  group.rows("ticket (material, week, id)", edit stored.tickets)
-  group.rows("deduction (material, week, id)", edit stored.deductions)
-}
-
 // These claims are proved for each change that any route passes to `update`.
 fn keep_rules(
   edit stored: Week,
@@ -88,7 +82,7 @@ pub fn update(
   }
 
   key = db_group.key([material.name.value, "{monday}"])
-  (_, saved) = db_group.update(edit tx, key, Week {}, tables, Week.is_valid, stored => {
+  (_, saved) = db_group.update(edit tx, key, Week.empty(), Week.tables, Week.is_valid, stored => {
     keep_rules(edit stored, terms, change)
   })
 
@@ -106,10 +100,10 @@ pub fn totals(edit tx: Tx, material: Material, monday: Monday) -> Totals {
   deductions = tx.all<DeductionRow>(
     "select * from {access.deductions()} where material = {material.name} and week = {monday}"
   )
-  Week {
-    tickets: Map.of(tickets, row => (row.id, row.ticket)),
-    deductions: Map.of(deductions, row => (row.id, row.deduction)),
-  }.totals()
+  week.totals_of(
+    Map.of(tickets, row => (row.id, row.ticket)),
+    Map.of(deductions, row => (row.id, row.deduction)),
+  )
 }
 
 // A material's weeks close in order, so all before this one are closed, and none after it is.

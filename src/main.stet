@@ -74,7 +74,9 @@ fn add_routes(edit router: http.Router<Text>) {
 
   // No read is kept for staff, or open to a stranger.
   claim before http.Router.adds(_, route, _) {
-    route.writes or route.entry is :credential or route.text == "GET /healthz"
+    route.writes
+      or route.entry is :credential
+      or (route.text == "GET /healthz" and route.entry is not :staff)
   }
 
   accounts.add_routes(edit router)

@@ -3,6 +3,7 @@ import error
 import json { Json }
 import maps
 import sql { Row }
+import server/db_group
 import ./calendar { Day, Monday }
 
 // Both limits are far beyond any truck or sorting floor.
@@ -58,10 +59,22 @@ pub Stock is Row
 pub data Closing { totals: Totals, stock: Stock, tolerance_kg: Kg, closed_by: Text }
 pub Closing is Row
 
-pub data Week {
-  tickets: Map<Int, Ticket> = Map(),
-  deductions: Map<Int, Deduction> = Map(),
-  closing: Closing? = none,
+// Other modules can only change one by the methods below, so a claim on those calls covers every
+// change.
+pub type Week {
+  pub readonly tickets: Map<Int, Ticket> = Map(),
+  pub readonly deductions: Map<Int, Deduction> = Map(),
+  pub readonly closing: Closing? = none,
+}
+
+pub Week is Equal
+
+pub fn Week.empty() -> Week { Week {} }
+
+pub fn Week.tables(edit self, edit group: db_group.Tables) {
+  group.row("closing (material, week)", edit @closing)
+  group.rows("ticket (material, week, id)", edit @tickets)
+  group.rows("deduction (material, week, id)", edit @deductions)
 }
 
 // A material's earliest week that hasn't closed, and the stock that it opens with.
@@ -99,6 +112,10 @@ pub fn Week.totals(self) -> Totals {
     bales_kg: Int(@weighed_kg(:bale)),
     residue_kg: Int(@weighed_kg(:residue)),
   }
+}
+
+pub fn totals_of(take tickets: Map<Int, Ticket>, take deductions: Map<Int, Deduction>) -> Totals {
+  Week { tickets, deductions }.totals()
 }
 
 // It's positive if material is missing, and negative if there's more than came in.

@@ -71,21 +71,56 @@ correction's difference from the weight that it replaces.
 
 ## How the rules are checked
 
-**Proved:**
-- No route stores a ticket whose tare exceeds its gross. A ticket that's added to a week counts its
-  gross minus its tare, less whatever it replaces.
-- No route closes a week unless its imbalance, worked out from the scale's readings, is within the
-  tolerance that's recorded with it. A week that is within it isn't refused for its imbalance.
-- No route changes a closed week, or edits or removes a ticket or a deduction.
+**Proved, of every route:**
+- No ticket is stored whose tare exceeds its gross. A ticket that's added to a week counts its gross
+  minus its tare, less whatever it replaces.
+- A week closes only if its imbalance, worked out from the scale's readings, is within the plant's
+  tolerance, which is recorded with it.
+- Only a material's earliest open week closes, only once its Sunday is over, and only from the stock
+  that it opened with. A week that meets all of these isn't refused for any of them.
+- A closed week never changes, and no ticket or deduction is edited or removed.
+- An auditor isn't staff, and everyone else is. Every route that writes requires staff, apart from
+  signing in, signing out and changing one's own password, and no route that reads does.
+- A request changes the books, or adds, disables or enables an account, only once its caller has
+  been found to have a role other than auditor. For materials and accounts that's a manager.
 
-It's also proved that every route that writes requires staff, apart from signing in, signing out and
-changing one's own password. That an auditor isn't staff is only tested.
+**Proved, of the five routes that may change a week:**
+- Only an operator adds a ticket, only a grader a deduction, and only a manager closes a week. Each
+  passes on the weights or the stock count that was sent, under its sender's name.
+- An original ticket goes in its material's books, in the week of its day, which isn't in the future.
+- A correction names the original and replaces its latest weight. A deduction is from an inbound
+  load. Both go in the books of their ticket's material, in its week or the earliest open one,
+  whichever is later.
 
-**Checked by the database at each commit:** a load's deductions stay within its net weight, a
-correction replaces exactly what had been counted, and weeks close in order, each opening with the
-last one's stock. It also refuses another program's edit of a line, or addition to a closed week.
+**Where the proofs stop.** They take these as given, so these are only tested:
+- Reading `TOLERANCE_KG` and `TIME_ZONE`, and working out the plant's date from the clock.
+- What each query finds: a material, its earliest open week and that week's opening stock, and a
+  line's original and latest version. The database checks most of what depends on those, as below.
+- That the libraries sign in the right person, keep a caller who isn't staff from a staff route,
+  and lock, load and save the week that was named.
 
-**Only tested:** that a route passes on the right weights, stock and tolerance, which week a line
-goes in, that a week can't close before it's over, what each role may do, what the replies and
-downloads show, and requests that race or are sent again. The tests compare the server with a plain
-model, and run a week of 20,000 lines.
+The proofs say what may be saved, and not that a valid request is. They don't cover other programs.
+
+**Checked by the database at each commit,** whichever program writes:
+- No line or closing is edited or deleted, and no line is added to a closed week.
+- A ticket's tare is within its gross, and only a bale has a grade. No ticket is in a week before
+  its material's first. An original is in the week of its day, and a correction in none before its
+  original's.
+- A deduction is from an original inbound ticket of the same material, in that week or a later one.
+  A load's deductions stay within its net weight.
+- A correction replaces exactly what had been counted.
+- A closing has the totals of its week's lines, and is within the tolerance that it records. Weeks
+  close in order, each opening with the last one's stock, and a material's opening is then final.
+
+The database doesn't know the plant's tolerance or its date, and doesn't stop its own owner from
+truncating a table or dropping a rule.
+
+**Only tested,** besides the above:
+- That valid requests are accepted, and what the replies and downloads show. A plain model of two
+  materials is compared with every balance, list, download and ticket's history.
+- That an auditor gets an answer from every route that reads, and who may list the accounts.
+- That a week ends at the plant's midnight, in six time zones, including when the clocks change.
+- Requests that race or are sent again. Thirteen pairs, two with another program's write, are each
+  tried at 121 offsets, half a database round trip apart. Races of more callers get about ten orders.
+- That no password is stored, logged or sent back, and that no reply shows a password's hash.
+- A week of 20,000 lines, through the built server.

@@ -1,4 +1,7 @@
-import server/scenarios { anonymous, as_user, checkpoint, count_writes_containing, move_clock }
+import tasks
+import server/scenarios {
+  anonymous, as_user, checkpoint, count_writes_containing, move_clock, wait,
+}
 import ./main { hire, signed_in, with_server }
 
 with scenarios
@@ -47,6 +50,22 @@ test "a manager shuts out anyone but themselves" {
 
     expect meg.post("/accounts/{id}/enable", "").status() == 204
     expect signed_in("max").get("/accounts").status() == 200
+  })
+}
+
+test "a manager who is shut out partway through adding an account doesn't add it" {
+  with_server(() => {
+    meg = signed_in("meg")
+    id = main.add_account(meg, "max", "manager").text_at("id")
+    max = signed_in("max").with_slow_body(2s)
+    statuses = tasks.map_index(2, i => {
+      if i == 0 { return main.add_account(max, "spare", "manager").status() }
+      wait(1s)
+      meg.post("/accounts/{id}/disable", "").status()
+    })
+
+    expect statuses == [401, 204]
+    expect main.log_in("spare", "spare's password").status() == 401
   })
 }
 

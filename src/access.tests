@@ -1,7 +1,8 @@
 import json
+import tasks
 import server/access_test { Customer }
 import server/request_search
-import server/scenarios
+import server/scenarios { wait }
 import server/test_db
 import ./deductions { deduct, revise }
 import ./main { add_account, hire, signed_in, with_server }
@@ -66,6 +67,81 @@ test "an auditor can use every route that reads" with scenarios {
       path = pattern.replace(":monday", "2027-02-15").replace(":id", "1")
       if method == "GET" { expect people.auditor.get(path).status() == 200 }
     }
+  })
+}
+
+// A role that may use this route, and a body that it accepts.
+fn sample_write(route: Str) -> (Str, Str) {
+  match route {
+    "POST /password" =>
+      ("auditor", `{"old_password":"lee's password","new_password":"a newer secret"}`)
+    "POST /accounts" => ("manager", `{"name":"spare","password":"a newer secret","role":"manager"}`)
+    "POST /accounts/:id/disable" | "POST /accounts/:id/enable" => ("manager", "\{}")
+    "POST /materials" =>
+      ("manager", `{"name":"tin","first_week":"2027-02-15","opening_stock_kg":0}`)
+    "PUT /materials/:name" => ("manager", `{"first_week":"2027-02-15","opening_stock_kg":0}`)
+    "POST /tickets" => ("operator", `{"material":"pet","kind":"inbound","gross_kg":9,"tare_kg":0}`)
+    "POST /tickets/:id/corrections" => ("operator", `{"gross_kg":9,"tare_kg":0,"reason":"misread"}`)
+    "POST /tickets/:id/deductions" | "POST /deductions/:id/corrections" =>
+      ("grader", `{"kg":1,"reason":"wet"}`)
+    "POST /weeks/:monday/balances/:name/close" => ("manager", `{"closing_stock_kg":500}`)
+    else => panic("{route} needs a sample")
+  }
+}
+
+fn stored_rows() -> List<List<Text?>> {
+  test_db.rows("select id, name, role, disabled, stamp from st_member order by id")
+    + test_db.rows("select * from material order by name")
+    + test_db.rows("select * from ticket order by id")
+    + test_db.rows("select * from deduction order by id")
+    + test_db.rows("select * from closing order by material, week")
+}
+
+test "no write is saved once its caller's session has ended, even if it began before"
+    with scenarios {
+  set_time_limit(2m)
+  var routes = List<(Text, Text)>()
+  with_server(() => routes = scenarios.served_routes())
+  (method, pattern) = each(
+    routes.filter(((method, pattern)) => method != "GET" and pattern is not "/login" | "/logout")
+  )
+  (role, body) = sample_write("{method} {pattern}")
+  is_disabled = each(true, false)
+
+  main.with_plant(people => {
+    meg = people.manager
+    _ = deduct(people.grader, weigh(people.operator, "inbound", 10).int_at("id"), 2)
+    other = add_account(meg, "kim", "grader").text_at("id")
+    if pattern.ends_with("/enable") { _ = meg.post("/accounts/{other}/disable", "") }
+    path = pattern
+      .replace("/accounts/:id", "/accounts/{other}")
+      .replace(":id", "1")
+      .replace(":name", "pet")
+      .replace(":monday", "2027-02-15")
+
+    id = add_account(meg, "lee", role).text_at("id")
+    lee = signed_in("lee")
+    before = stored_rows()
+    statuses = tasks.map_index(2, i => {
+      if i == 0 {
+        return lee.with_slow_body(2s).call(method, path, body).status()
+      }
+
+      wait(1s)
+      (if is_disabled {
+        meg.post("/accounts/{id}/disable", "")
+      } else {
+        lee.post("/logout", "")
+      }).status()
+    })
+
+    expect statuses == [401, 204]
+    _ = meg.post("/accounts/{id}/enable", "")
+    expect stored_rows() == before
+
+    // Nothing else was wrong with the request.
+    expect signed_in("lee").call(method, path, body).status() is 200..=204
+    expect stored_rows() != before
   })
 }
 

@@ -27,6 +27,8 @@
 5. No stock appears or vanishes between weeks: each opens with what the last one closed with.
 6. No more is deducted from a load than it weighed.
 7. Auditors can read everything, and change nothing.
+8. Nothing is saved for someone who has been disabled or has signed out, even if their request had
+   already begun.
 
 ## Other rules
 

@@ -122,5 +122,6 @@ truncating a table or dropping a rule.
 - That a week ends at the plant's midnight, in six time zones, including when the clocks change.
 - Requests that race or are sent again. Thirteen pairs, two with another program's write, are each
   tried at 121 offsets, half a database round trip apart. Races of more callers get about ten orders.
+- That no route saves a write whose caller is disabled or signs out while it's being sent.
 - That no password is stored, logged or sent back, and that no reply shows a password's hash.
 - A week of 20,000 lines, through the built server.

@@ -121,18 +121,13 @@ test "no write is saved once its caller's session has ended, even if it began be
 
     id = add_account(meg, "lee", role).text_at("id")
     lee = signed_in("lee")
+    slow = lee.with_slow_body(2s)
     before = stored_rows()
     statuses = tasks.map_index(2, i => {
-      if i == 0 {
-        return lee.with_slow_body(2s).call(method, path, body).status()
-      }
-
+      if i == 0 { return slow.call(method, path, body).status() }
       wait(1s)
-      (if is_disabled {
-        meg.post("/accounts/{id}/disable", "")
-      } else {
-        lee.post("/logout", "")
-      }).status()
+      if is_disabled { return meg.post("/accounts/{id}/disable", "").status() }
+      lee.post("/logout", "").status()
     })
 
     expect statuses == [401, 204]

@@ -2,6 +2,7 @@
 import error
 import json { Json }
 import server/account
+import server/backend
 import server/db { Tx }
 import server/http { Anyone, Created, NoLimit, Request, Response, SignedIn }
 import server/members
@@ -66,15 +67,18 @@ fn list_accounts(caller: SignedIn<Text>) -> List<Account> {
 
 data NewAccount is Json { name: Text, password: account.Password, role: Role }
 
-fn add_account(manager: Manager, request: Request, new: NewAccount) -> Response {
+// `members.sign_up` won't do here. It saves as the new member, even if the manager's session has
+// ended by then.
+fn add_account(manager: Manager, new: NewAccount) -> Created<Account> {
   // An account that's asked for as an auditor's gets no other rank.
   claim before members.set_role<members_sql.Accounts>(role: rank) { rank == new.role.rank }
 
-  members.sign_up(request, members.Login(new.name, new.password), accounts, (tx, member) => {
+  password = backend.hash_password(new.password, accounts)
+  db.transaction(tx => {
+    member = members.add_account(edit tx, new.name, password, accounts)
     permission = access.permission_over(manager, member.id)
     members.set_role(edit tx, member.id, new.role.rank, permission, accounts)
-    added = Account { id: member.id, name: member.name, role: new.role, is_disabled: false }
-    http.json(201, json.encode(added))
+    Created(Account { id: member.id, name: member.name, role: new.role, is_disabled: false })
   })
 }
 

@@ -1,3 +1,4 @@
+import json
 import tasks
 import server/scenarios {
   anonymous, as_user, checkpoint, count_writes_containing, move_clock, wait,
@@ -33,6 +34,21 @@ test "only a manager adds accounts, and only a manager or an auditor lists them"
     expect main.add_account(meg, "grader", "auditor").status() == 409
     expect main.add_account(meg, "mayor", "mayor").status() == 400
     expect meg.get("/accounts").int_at("size") == 6
+  })
+}
+
+test "a new account needs a name of its own and a password that's hard to guess" {
+  with_server(() => {
+    meg = signed_in("meg")
+    expect main.add_account(meg, "MEG", "grader").text_at("code") == "taken"
+    expect main.add_account(meg, " gus", "grader").text_at("code") == "bad_name"
+    for password in ["short", "password"] {
+      body = json.object().put("name", "gus").put("password", password).put("role", "grader")
+      expect meg.post("/accounts", body.finish()).text_at("code") == "bad_password"
+    }
+
+    statuses = tasks.map_index(3, _ => main.add_account(meg, "gus", "grader").status())
+    expect statuses.sorted() == [201, 409, 409]
   })
 }
 

@@ -54,7 +54,8 @@ claim before materials.set_opening inside http.run_route { caller_is(:manager) }
 claim before accounts.add_account inside http.run_route { caller_is(:manager) }
 claim before members.disable inside http.run_route { caller_is(:manager) }
 claim before members.enable inside http.run_route { caller_is(:manager) }
-claim never uses members.sign_up except [accounts.add_account]
+claim never uses members.sign_up
+claim never uses members.add_account except [accounts.add_account]
 claim never uses members.set_role except [accounts.add_account, members.add_admin_from_env]
 
 const http_config = http.Config { max_body: 65_536, staff_role: Role.operator.rank }

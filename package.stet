@@ -8,3 +8,8 @@ limits src/main.stet
   // One file says which rows a statement can reach. Plain SQL can reach any.
   only src/access may use server/tables
   only src/books may use db.unchecked
+
+  // The library has many more ways to add, rename or take over an account. Before you allow another,
+  // say in src/main.stet who may call it.
+  nobody may use server/members except members.add_admin_from_env, members.add_account, members.allowed_by_app, members.set_role, members.disable, members.enable, members.login_in, members.log_in, members.log_out, members.new_password
+  nobody may use server/backend except backend.hash_password

@@ -87,6 +87,7 @@ correction's difference from the weight that it replaces.
 **Proved, of the five routes that may change a week:**
 - Only an operator adds a ticket, only a grader a deduction, and only a manager closes a week. Each
   passes on the weights or the stock count that was sent, under its sender's name.
+- A request for a ticket, a deduction or a correction adds one line at most.
 - An original ticket goes in its material's books, in the week of its day, which isn't in the future.
 - A correction names the original and replaces its latest weight. A deduction is from an inbound
   load. Both go in the books of their ticket's material, in its week or the earliest open one,

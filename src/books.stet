@@ -50,6 +50,12 @@ fn keep_rules(
     }
   }
 
+  // No line is entered twice.
+  claim if succeeds {
+    stored.tickets.size + stored.deductions.size
+      <= (old stored).tickets.size + (old stored).deductions.size + 1
+  }
+
   // A new table won't compile until it's listed here. Decide what its rules are then.
   Week { tickets: _, deductions: _, closing: _ } = stored
   change(edit stored, terms)
@@ -62,6 +68,8 @@ pub fn update(
   monday: Monday,
   change: pure fn(edit Week, Terms) fails error.Error,
 ) -> Week {
+  claim db_group.update.calls.size <= 1
+
   // A change is judged by its own week's terms, as the plant and the database give them.
   claim before keep_rules(_, given, _) {
     given.monday == monday

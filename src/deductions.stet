@@ -24,6 +24,8 @@ fn record_deduction(
   id: Int,
   finding: Finding,
 ) -> Created<DeductionLine> {
+  claim books.update.calls.size <= 1
+
   // It takes the grader's weight off an inbound load, whichever of that load's lines was named.
   claim before enter(_, load, deduction) {
     any lines.ticket_versions(_, named) returned found { named == id and load == found.original }
@@ -53,6 +55,8 @@ fn correct_deduction(
   id: Int,
   finding: Finding,
 ) -> Created<DeductionLine> {
+  claim books.update.calls.size <= 1
+
   // A correction names the original, stays on its load, and replaces its latest weight.
   claim before enter(_, load, deduction) {
     (deduction.kg, deduction.recorded_by) == (finding.kg, grader.id)

@@ -27,13 +27,9 @@ import ./week
 claim never uses Db.write except [books.update, materials.add_material, materials.set_opening]
 
 // These routes' claims say which week a line goes in, so no other route may change a week.
-claim never uses books.update except [
-  tickets.record_ticket,
-  tickets.correct_ticket,
-  deductions.record_deduction,
-  deductions.correct_deduction,
-  balances.close,
-]
+claim never uses books.update except [tickets.enter, deductions.enter, balances.close]
+claim never uses tickets.enter except [tickets.record_ticket, tickets.correct_ticket]
+claim never uses deductions.enter except [deductions.record_deduction, deductions.correct_deduction]
 
 // Whether the request's caller has been found to have this role.
 spec fn caller_is(role: Role) -> Bool {

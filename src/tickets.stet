@@ -32,6 +32,8 @@ data NewTicket is Json {
 }
 
 fn record_ticket(operator: Operator, edit tx: Tx, new: NewTicket) -> Created<TicketLine> {
+  claim books.update.calls.size <= 1
+
   // A ticket goes in its material's books, in the week of its day, which isn't in the future.
   claim before enter(_, material, monday, ticket) {
     materials.find(_, new.material) returned material
@@ -83,6 +85,8 @@ fn correct_ticket(
   id: Int,
   new: Correction,
 ) -> Created<TicketLine> {
+  claim books.update.calls.size <= 1
+
   // A correction names the original, and goes in its books, in an open week that's no earlier.
   claim before enter(_, material, monday, ticket) {
     any lines.ticket_versions(_, named) returned found {

@@ -69,3 +69,13 @@ test "a closed week takes nothing more" {
   expect week.close(terms(500, 50), 2_001, "meg") fails error.Error { status: 409, .. }
   expect week == closed
 }
+
+test "a slip in the last ticket that a week takes can be corrected, so that the week closes" {
+  var week = Week {}
+  for _ in 1..20_000 { week.add_ticket(ticket(:inbound, 10)) }
+  week.add_ticket(ticket(:bale, 4_000))
+  expect week.add_ticket(ticket(:inbound, 10)) fails error.Error { status: 409, .. }
+
+  week.add_ticket(Ticket { ..ticket(:bale, 400), corrects: 20_000, replaced_kg: 4_000 })
+  week.close(terms(0, 50), 199_990 - 400, "meg")
+}

@@ -79,3 +79,38 @@ test "a slip in the last ticket that a week takes can be corrected, so that the 
   week.add_ticket(Ticket { ..ticket(:bale, 400), corrects: 20_000, replaced_kg: 4_000 })
   week.close(terms(0, 50), 199_990 - 400, "meg")
 }
+
+// A ticket of this kind, or with none a deduction. It may have been corrected once already.
+data Slip { kind: Kind?, kg: Kg, was_corrected: Bool }
+
+fn Week.enter(edit self, kind: Kind?, kg: Kg, corrects: Int? = none, replaced_kg: Kg = 0) {
+  if kind is some(weighed) {
+    return @add_ticket(Ticket { ..ticket(weighed, kg), corrects, replaced_kg })
+  }
+
+  @add_deduction(Deduction {
+    ticket_id: 1,
+    kg,
+    reason: "wet",
+    recorded_by: "gus",
+    corrects,
+    replaced_kg,
+  })
+}
+
+test "whatever filled a week, all of it can be withdrawn, and the week then closes" (
+  slips: [Slip; 3],
+) {
+  set_time_limit(2m)
+  var week = Week {}, entered = List<Slip>()
+  loop {
+    slip = slips[entered.size % slips.size]
+    week.enter(slip.kind, slip.kg) catch error.Error { status: 409, .. } { break }
+    entered.push(slip)
+    if slip.was_corrected { week.enter(slip.kind, slip.kg, entered.size, slip.kg) }
+  }
+
+  expect week.tickets.size + week.deductions.size >= 20_000
+  for at, slip in entered { week.enter(slip.kind, 0, at + 1, slip.kg) }
+  week.close(terms(500, 0), 500, "meg")
+}

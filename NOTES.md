@@ -51,7 +51,7 @@
 - An auditor can sign out and change their own password. A session lasts 16 hours.
 - A weighing is at most 1,000,000 kg, a stock 1,000,000,000 kg, a label or a grade 100 bytes, and
   a reason 500 bytes.
-- A material's week holds 20,000 tickets and deductions, counting corrections. A full week can
-  still close.
+- A material's week takes new tickets and deductions until it has 20,000 lines, and corrections
+  until it has 40,000. A full week can still close.
 - A download is built in memory. One of all materials that's over about 100 MB gets 507, and has to
   be fetched a material at a time, which always fits.

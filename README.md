@@ -10,7 +10,8 @@ and a week closes only if that's within the plant's tolerance. NOTES.md has the 
 
 ## Running it
 
-It needs Postgres 14 or later. This builds it, and serves it at 127.0.0.1:8080:
+It needs Postgres 14 or later, and about 450 MB to change a week that's at its quota of lines
+(NOTES.md). This builds it, and serves it at 127.0.0.1:8080:
 
     stet build
     export TOLERANCE_KG=50 MANAGER_NAME=meg MANAGER_PASSWORD='pick a long one'
@@ -125,4 +126,4 @@ truncating a table or dropping a rule.
   tried at 121 offsets, half a database round trip apart. Races of more callers get about ten orders.
 - That no route saves a write whose caller is disabled or signs out while it's being sent.
 - That no password is stored, logged or sent back, and that no reply shows a password's hash.
-- A week of 20,000 lines, through the built server.
+- That each line of a full week can be corrected, and a week of 40,000 lines through the built server.

@@ -79,12 +79,13 @@ fn add_routes(edit router: http.Router<Text>) {
   accounts.add_routes(edit router)
   materials.add_routes(edit router)
 
-  // These load whole weeks. One that's at its quota comes too near the default limit of 250 ms.
-  router.with(http.Options { cpu: 5s }, group => {
+  // These load whole weeks. One that's at its quota takes more than the default 250 ms, and
+  // changing it more than the default 256 MiB.
+  router.with(http.Options { cpu: 5s }, group => reports.add_routes(edit group))
+  router.with(http.Options { cpu: 5s, memory: 640 << 20 }, group => {
     tickets.add_routes(edit group)
     deductions.add_routes(edit group)
     balances.add_routes(edit group)
-    reports.add_routes(edit group)
   })
 
   router.health("/healthz", () => true)

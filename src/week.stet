@@ -12,8 +12,10 @@ pub type StockKg = Int where 0 <= it <= 1_000_000_000
 
 pub type Reason = Text where not it.is_blank() and it.size <= 500, "must be 1 to 500 bytes of text"
 
-// A whole week is loaded for each change to it, so it has a quota of tickets and deductions.
+// A whole week is loaded for each change to it, so it has a quota of tickets and deductions. A week
+// with a wrong weight can't close, so a full one still has room to correct each of its lines.
 const max_lines = 20_000
+const max_lines_with_corrections = 2 * max_lines
 
 // A truck's load on its way in, or a bale or a load of residue on its way out.
 pub type Kind = inbound | bale | residue
@@ -166,18 +168,20 @@ fn Week.check_open(self) {
   }
 }
 
-fn Week.check_room(self) {
-  if @tickets.size + @deductions.size >= max_lines {
+fn Week.check_room(self, corrects: Int?) {
+  limit = if corrects is none { max_lines } else { max_lines_with_corrections }
+  if @tickets.size + @deductions.size >= limit {
     fail error.conflict("that week has all the lines that it can hold", code: "week_full")
   }
 }
 
-spec fn takes_lines(week: Week) -> Bool {
-  week.closing is none and week.tickets.size + week.deductions.size < 20_000
+spec fn takes_line(week: Week, corrects: Int?) -> Bool {
+  size = week.tickets.size + week.deductions.size
+  week.closing is none and (size < 20_000 or (corrects is not none and size < 40_000))
 }
 
 pub fn Week.add_ticket(edit self, ticket: Ticket) {
-  claim succeeds == (ticket.tare_kg <= ticket.gross_kg and takes_lines(old self))
+  claim succeeds == (ticket.tare_kg <= ticket.gross_kg and takes_line(old self, ticket.corrects))
 
   // The ticket counts once, toward its own kind alone.
   claim every kind: Kind {
@@ -195,19 +199,19 @@ pub fn Week.add_ticket(edit self, ticket: Ticket) {
   }
 
   @check_open()
-  @check_room()
+  @check_room(ticket.corrects)
   maps.add(edit @tickets, ticket)
 }
 
 pub fn Week.add_deduction(edit self, deduction: Deduction) {
-  claim succeeds == takes_lines(old self)
+  claim succeeds == takes_line(old self, deduction.corrects)
   claim every stock: Stock {
     taken = if succeeds { deduction.kg - deduction.replaced_kg } else { 0 }
     unaccounted_kg(self, stock) == unaccounted_kg(old self, stock) - taken
   }
 
   @check_open()
-  @check_room()
+  @check_room(deduction.corrects)
   maps.add(edit @deductions, deduction)
 }
 

@@ -98,10 +98,14 @@ fn Week.enter(edit self, kind: Kind?, kg: Kg, corrects: Int? = none, replaced_kg
   })
 }
 
-test "whatever filled a week, all of it can be withdrawn, and the week then closes" (
-  slips: [Slip; 3],
-) {
+test "whatever filled a week, all of it can be withdrawn, and the week then closes" {
   set_time_limit(2m)
+  (kind, was_corrected) = (each(Kind.inbound, none), each(false, true))
+  slips = [
+    Slip { kind, kg: 900, was_corrected },
+    Slip { kind: each(Kind.bale, Kind.residue, none), kg: 70, was_corrected: false },
+  ]
+
   var week = Week {}, entered = List<Slip>()
   loop {
     slip = slips[entered.size % slips.size]

@@ -1,5 +1,5 @@
 #!/usr/bin/env python3
-"""Runs the built server: many operators at once, and then a week at its quota of lines."""
+"""Runs the built server: many operators at once, and then a week at its quota of lines and corrections."""
 import csv
 import io
 import json
@@ -55,6 +55,10 @@ def wait_until_serving(server):
     raise TimeoutError("the server didn't start")
 
 
+def run_sql(statement):
+    subprocess.run(["psql", "-q", os.environ["DATABASE_URL"], "-c", statement], check=True)
+
+
 def copy_first_ticket(count):
     """Fills the week by SQL, since that many requests would take too long."""
     columns = "material, week, kind, day, label, gross_kg, tare_kg, replaced_kg, recorded_by"
@@ -62,7 +66,18 @@ def copy_first_ticket(count):
         insert into ticket ({columns}) select {columns}
         from (select * from ticket order by id limit 1) first, generate_series(1, {count});
         analyze ticket"""
-    subprocess.run(["psql", "-q", os.environ["DATABASE_URL"], "-c", statement], check=True)
+    run_sql(statement)
+
+
+def restate_tickets(count):
+    """Corrects the earliest tickets to the weights that they have, with the longest texts."""
+    columns = "material, week, kind, day, gross_kg, tare_kg, recorded_by"
+    statement = f"""
+        insert into ticket ({columns}, corrects, replaced_kg, label, reason)
+        select {columns}, id, gross_kg - tare_kg, repeat('"', 100), repeat('"', 500)
+        from ticket order by id limit {count};
+        analyze ticket"""
+    run_sql(statement)
 
 
 def run_week():
@@ -88,6 +103,14 @@ def run_week():
     cut = json.loads(expect(201, "POST", f"/tickets/{last}/deductions", finding, grader))["id"]
     expect(201, "POST", f"/deductions/{cut}/corrections", {**finding, "kg": 500}, grader)
     assert "week_full" in expect(409, "POST", "/tickets", ticket, operator)
+
+    # There's room for as many corrections again.
+    restate_tickets(QUOTA - 4)
+    expect(201, "POST", f"/tickets/{last}/corrections", {**correction, "gross_kg": 8_000}, operator)
+    for kg in [600, 500]:
+        expect(201, "POST", f"/deductions/{cut}/corrections", {**finding, "kg": kg}, grader)
+    expect(201, "POST", f"/tickets/{last}/corrections", correction, operator)
+    assert "week_full" in expect(409, "POST", f"/tickets/{last}/corrections", correction, operator)
 
     inbound = tickets * 10_000 - 1_000
     [balance] = json.loads(expect(200, "GET", f"{WEEK}/balances", token=auditor))

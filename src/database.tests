@@ -188,3 +188,10 @@ test "the database refuses a deduction in a week before its load's or its origin
     expect is_saved(deduction("2027-03-01", corrects: id, replaced_kg: 5))
   })
 }
+
+test "the database refuses a closing with less than nothing on the floor" with scenarios {
+  with_closed_week(people => {
+    expect not is_saved(closing("2027-02-22", 1_370, stock_change_kg: -1_371, tolerance_kg: 2_000))
+    expect weigh(people.operator, "inbound", 10, day: none).status() == 201
+  })
+}

@@ -6,6 +6,7 @@ import ./deductions { deduct }
 import ./main { People, with_plant }
 import ./tickets { correct, weigh }
 import ./materials
+import ./week { Kg, StockKg }
 
 // Sends a statement as another program might, and returns whether it was saved.
 fn is_saved(statement: Sql) -> Bool {
@@ -26,13 +27,14 @@ fn ticket(
   day: Str? = none,
   kind: Str = "inbound",
   grade: Str? = none,
+  gross_kg: Int = 800,
 ) -> Sql {
   """
     insert into ticket (
       material, week, kind, day, grade, gross_kg, tare_kg, corrects, replaced_kg, recorded_by)
     select material, {week}::date, {kind},
       coalesce({day}::date, (select day from ticket where id = {corrects}), {week}::date),
-      {grade}, 800, {tare_kg}, {corrects}, {replaced_kg}, recorded_by
+      {grade}, {gross_kg}, {tare_kg}, {corrects}, {replaced_kg}, recorded_by
     from ticket where id = 1
     """
 }
@@ -193,5 +195,73 @@ test "the database refuses a closing with less than nothing on the floor" with s
   with_closed_week(people => {
     expect not is_saved(closing("2027-02-22", 1_370, stock_change_kg: -1_371, tolerance_kg: 2_000))
     expect weigh(people.operator, "inbound", 10, day: none).status() == 201
+  })
+}
+
+// A row can't be taken back, so one that the server couldn't read would stop the books for good.
+fn expect_usable_books(people: People) {
+  for path in [
+    "/materials", "/tickets/1", "/weeks/2027-02-22/balances", "/weeks/2027-02-22/tickets.csv",
+    "/weeks/2027-02-22/deductions.csv",
+  ] {
+    expect people.auditor.get(path).status() == 200
+  }
+
+  expect weigh(people.operator, "inbound", 10, day: none).status() == 201
+}
+
+fn material(first_week: Str, opening_stock_kg: Int) -> Sql {
+  "insert into material values ('tin', {first_week}::date, {opening_stock_kg})"
+}
+
+test "the database takes just the weights that the server can read" with scenarios {
+  set_time_limit(2m)
+  kg = each(-1, 0, 1_000_000, 1_000_001, 1_000_000_000, 1_000_000_001)
+  (is_weighing, is_stock) = (Kg.of(kg) is not none, StockKg.of(kg) is not none)
+  week = "2027-02-22"
+  with_closed_week(people => {
+    expect is_saved(material(week, kg)) == is_stock
+    expect is_saved(ticket("2027-03-01", gross_kg: kg)) == is_weighing
+    expect people.auditor.get("/weeks/2027-03-01/tickets").status() == 200
+
+    // It's withdrawn at once, so that it doesn't exceed its load.
+    expect is_saved("""
+      insert into deduction (id, material, week, ticket_id, kg, corrects, replaced_kg, reason, recorded_by)
+      select line.id, material, {week}::date, 1, line.kg, line.corrects, line.replaced_kg, reason, recorded_by
+      from deduction, (values (8, {kg}::bigint, null::bigint, 0), (9, 0, 8, {kg})) line (id, kg, corrects, replaced_kg)
+      """)
+      == is_weighing
+    expect is_saved(closing(week, 1_370, tolerance_kg: kg)) == is_weighing
+
+    // This material opens with a stock that's within the tolerance of the count.
+    opening_kg = kg.clamp(0, 1_000_000_000)
+    _ = materials.add(people.manager, "steel", week, opening_kg)
+    expect is_saved("""
+      insert into closing
+      select 'steel', {week}::date, 0, 0, 0, 0, {opening_kg}, {kg}, 1, closed_by
+      from closing where week = '2027-02-15'
+      """)
+      == is_stock
+    expect_usable_books(people)
+  })
+}
+
+test "the database takes just the dates that the server can read" with scenarios {
+  (monday, is_readable) = each(
+    ("-infinity", false),
+    ("1972-12-25", false),
+    ("1973-01-01", true),
+    ("9998-12-28", true),
+    ("9999-01-04", false),
+    ("infinity", false),
+  )
+
+  takes_lines = monday == "9998-12-28"  // The other is before the material's first week.
+  with_closed_week(people => {
+    expect is_saved(material(monday, 0)) == is_readable
+    expect is_saved(ticket(monday, corrects: 1, replaced_kg: 900)) == takes_lines
+    expect is_saved(deduction(monday)) == takes_lines
+    expect not is_saved(ticket("9998-12-28", day: "9999-01-01"))
+    expect_usable_books(people)
   })
 }

@@ -111,6 +111,7 @@ The proofs say what may be saved, and not that a valid request is. They don't co
 - A deduction is from an original inbound ticket of the same material, in that week or a later one.
   A load's deductions stay within its net weight.
 - A correction replaces exactly what had been counted.
+- Weights, stocks and dates are within the limits that the server can read.
 - A closing has the totals of its week's lines, and is within the tolerance that it records. Weeks
   close in order, each opening with the last one's stock, and a material's opening is then final.
 

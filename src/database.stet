@@ -248,5 +248,22 @@ pub Migrations is db.Schema {
         <= new.tolerance_kg
         """,
     ),
+
+    // These are the limits of Kg, StockKg and Day. The server couldn't read a row past them, and
+    // nobody could remove it. They're `not valid` so that one already stored can't stop a startup.
+    db.step(
+      "keep_rows_readable",
+      """
+        alter table material add constraint material_is_readable check (
+          opening_stock_kg <= 1000000000
+          and first_week between '1973-01-01' and '9998-12-31') not valid;
+        alter table ticket add constraint ticket_is_readable check (
+          gross_kg <= 1000000 and greatest(week, day) <= '9998-12-31') not valid;
+        alter table deduction add constraint deduction_is_readable check (
+          kg <= 1000000 and week <= '9998-12-31') not valid;
+        alter table closing add constraint closing_is_readable check (
+          tolerance_kg <= 1000000 and closing_stock_kg between 0 and 1000000000) not valid
+        """,
+    ),
   ]
 }

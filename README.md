@@ -104,7 +104,7 @@ correction's difference from the weight that it replaces.
 The proofs say what may be saved, and not that a valid request is. They don't cover other programs.
 
 **Checked by the database at each commit,** whichever program writes:
-- No line or closing is edited or deleted, and no line is added to a closed week.
+- No line or closing is edited or deleted, even by `truncate`, and no line is added to a closed week.
 - A ticket's tare is within its gross, and only a bale has a grade. No ticket is in a week before
   its material's first. An original is in the week of its day, and a correction in none before its
   original's.
@@ -116,7 +116,7 @@ The proofs say what may be saved, and not that a valid request is. They don't co
   close in order, each opening with the last one's stock, and a material's opening is then final.
 
 The database doesn't know the plant's tolerance or its date, and doesn't stop its own owner from
-truncating a table or dropping a rule.
+dropping a table or a rule. Most rules don't look at rows that were stored before they were added.
 
 **Only tested,** besides the above:
 - That valid requests are accepted, and what the replies and downloads show. A plain model of two

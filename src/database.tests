@@ -88,6 +88,10 @@ test "the database refuses any change to a closed week" with scenarios {
     expect not is_saved("delete from ticket where id <> 1")
     expect not is_saved("delete from deduction")
     expect not is_saved("delete from closing")
+    expect not is_saved("truncate closing")
+    expect not is_saved("truncate deduction")
+    expect not is_saved("truncate ticket cascade")
+    expect not is_saved("truncate material cascade")
   })
 }
 

@@ -15,6 +15,17 @@
    from closing, unless the stock count or another correction offsets it.
 4. **What if a week really is out of tolerance?** The spec has no write-off, so neither has the
    program. That week and the material's later ones stay open, and still take tickets.
+5. **Is a quota of lines acceptable?** The spec has none, but each change loads its whole week. A
+   week that uses up its corrections too, and still doesn't balance, can never close. Lifting the
+   quota would mean keeping running totals.
+6. **Should auditors see a material's earlier openings?** Until its first week closes, a manager can
+   overwrite its opening stock, and the old figure is lost. It could be kept as a correction is.
+7. **May a new material begin in a week that the others have closed?** Here it may, since each
+   material closes on its own. That week's downloads of all materials then gain rows.
+8. **Should a misspelled `?material=` be refused?** Here it gets an empty list or download, which
+   looks like a week with no tickets. Elsewhere an unknown material gets 404.
+9. **May a manager know other people's passwords?** They choose each first one, so they can add an
+   operator's account and record tickets with it. Only the log shows who added an account.
 
 ## Rules that must always hold
 

@@ -1,6 +1,8 @@
 import json
 import server/scenarios { Reply, TestClient, anonymous }
+import ./balances { close_week }
 import ./main { hire, signed_in, with_server }
+import ./tickets { weigh }
 
 pub fn add(by: TestClient, name: Str, first_week: Str = "2027-02-15", stock_kg: Int = 0) -> Reply {
   body = json.object().put("name", name).put("first_week", first_week)
@@ -45,5 +47,24 @@ test "a manager mends a material's opening" with scenarios {
     expect meg.put("/materials/pet", opening).int_at("opening_stock_kg") == 70
     expect meg.get("/materials").text_at("0.first_week") == "2027-02-22"
     expect meg.put("/materials/glass", opening).status() == 404
+  })
+}
+
+test "an auditor still sees an opening stock that was changed to get a week closed" with scenarios {
+  with_server(() => {
+    meg = signed_in("meg")
+    (olga, abe) = (hire(meg, "olga", "operator"), hire(meg, "abe", "auditor"))
+    week = "2026-12-14"
+    _ = add(meg, "pet", week, 5_000)
+    _ = weigh(olga, "inbound", 18_000, 8_000, "2026-12-15")
+    _ = weigh(olga, "bale", 7_000, 0, "2026-12-16")
+    expect close_week(meg, 5_000, week).status() == 409
+    expect put_opening(meg, "pet", week, 2_000).status() == 200
+    expect close_week(meg, 5_000, week).int_at("imbalance_kg") == 0
+
+    shown = abe.get("/materials/pet/openings")
+    expect shown.status() == 200
+    expect shown.int_at("0.opening_stock_kg") == 5_000
+    expect shown.int_at("1.opening_stock_kg") == 2_000 and shown.text_at("1.recorded_by") == "meg"
   })
 }

@@ -5,7 +5,7 @@ import server/scenarios { Reply, TestClient }
 import ./balances { close_week }
 import ./deductions { deduct, revise }
 import ./main { People, with_plant }
-import ./materials { put_opening }
+import ./materials { openings, put_opening }
 import ./tickets { correct, weigh }
 
 // Today is the last of these, so its week can't close, and its Sunday hasn't come.
@@ -31,7 +31,7 @@ type Action =
   | deduct_from(Pick, Tare)
   | correct_cut(Pick, Weight)
   | close(Stuff, WeekNumber, Miscount)
-  | set_opening(Stuff, WeekNumber, Weight)
+  | set_opening(Stuff, WeekNumber, Weight, Bool)
 
 type Actions = List<Action> where it.size <= 20
 
@@ -61,6 +61,7 @@ data Model {
     Book { first_week: 1, stocks: [500] },
     Book { first_week: 0, stocks: [300] },
   ],
+  openings: List<List<Text>> = [["2027-02-15 500 null meg"], ["2027-02-08 300 null meg"]],
   loads: List<Load> = [],
   cuts: List<Cut> = [],
   totals: Map<(Stuff, Int, Text), Int> = Map(),
@@ -178,13 +179,22 @@ fn Model.close(edit self, people: People, stuff: Stuff, number: Int, miscount: I
   if status == 200 { @books[Int(stuff)].stocks.push(counted) }
 }
 
-fn Model.set_opening(edit self, people: People, stuff: Stuff, number: Int, stock: Int) {
+fn Model.set_opening(
+  edit self,
+  people: People,
+  stuff: Stuff,
+  number: Int,
+  stock: Int,
+  reason: Str?,
+) {
   is_fixed =
     @book(stuff).stocks.size > 1 or @loads.any(load => load.stuff == stuff and load.week < number)
-  status = put_opening(people.manager, stuff.name, mondays[number], stock).status()
+  status = put_opening(people.manager, stuff.name, mondays[number], stock, reason).status()
   expect status == if is_fixed { 409 } else { 200 }
   if status == 200 {
     @books[Int(stuff)] = Book { first_week: number, stocks: [stock] }
+    why = reason else "null"
+    @openings[Int(stuff)].push("{mondays[number]} {stock} {why} meg")
   }
 }
 
@@ -200,7 +210,9 @@ fn Model.act(edit self, people: People, action: Action) {
     :deduct_from(pick, kg) => if not @loads.is_empty() { @deduct_from(people, pick, kg) }
     :correct_cut(pick, kg) => if not @cuts.is_empty() { @correct_cut(people, pick, kg) }
     :close(stuff, number, miscount) => @close(people, stuff, number, miscount)
-    :set_opening(stuff, number, extra) => @set_opening(people, stuff, number, 400 + extra)
+    :set_opening(stuff, number, extra, has_reason) => {
+      @set_opening(people, stuff, number, 400 + extra, if has_reason { "recounted" } else { none })
+    }
   }
 }
 
@@ -290,6 +302,9 @@ fn play(actions: [Action]) {
     for action in actions { model.act(people, action) }
     for number in 0..mondays.size { model.compare_week(people.auditor, number) }
     for at in 0..model.loads.size { model.compare_history(people.auditor, at) }
+    for stuff in Stuff.all {
+      expect openings(people.auditor, stuff.name) == model.openings[Int(stuff)]
+    }
   })
 }
 

@@ -95,6 +95,15 @@ test "the database refuses any change to a closed week" with scenarios {
   })
 }
 
+test "the database refuses opening figures that leave no trace" with scenarios {
+  with_plant(_ => {
+    expect not is_saved("update material set opening_stock_kg = 499")
+    expect not is_saved("update material set first_week = '2027-02-22'")
+    expect not is_saved("insert into material values ('tin', '2027-02-15', 0)")
+    expect not is_saved("delete from material")
+  })
+}
+
 test "the database refuses a line that's impossible or counted twice" with scenarios {
   with_closed_week(_ => {
     week = "2027-02-22"

@@ -9,9 +9,26 @@ pub fn add(by: TestClient, name: Str, first_week: Str = "2027-02-15", stock_kg: 
   by.post("/materials", body.put("opening_stock_kg", stock_kg).finish())
 }
 
-pub fn put_opening(by: TestClient, name: Str, first_week: Str, stock_kg: Int) -> Reply {
-  body = json.object().put("first_week", first_week).put("opening_stock_kg", stock_kg)
+pub fn put_opening(
+  by: TestClient,
+  name: Str,
+  first_week: Str,
+  stock_kg: Int,
+  reason: Str? = none,
+) -> Reply {
+  var body = json.object().put("first_week", first_week).put("opening_stock_kg", stock_kg)
+  if reason is some(given) { body = body.put("reason", given) }
   by.put("/materials/{name}", body.finish())
+}
+
+// Returns each of a material's openings without its time, as in "2027-02-15 500 null meg".
+pub fn openings(by: TestClient, name: Str) -> List<Text> {
+  reply = by.get("/materials/{name}/openings")
+  expect reply.status() == 200
+  fields: [Str] = ["first_week", "opening_stock_kg", "reason", "recorded_by"]
+  List.filled_by(reply.int_at("size"), at => {
+    fields.map(field => copy reply.json_at("{at}.{field}").trim_chars("\"")).join(" ")
+  })
 }
 
 test "a manager adds a material, and anyone who is signed in sees it" with scenarios {

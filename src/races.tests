@@ -8,7 +8,7 @@ import server/test_db
 import ./balances { close_week }
 import ./deductions { deduct, revise }
 import ./main { People, with_plant }
-import ./materials { put_opening }
+import ./materials { openings, put_opening }
 import ./tickets { correct, weigh }
 
 with scenarios
@@ -70,6 +70,13 @@ fn Heat.opening(self) -> Text {
   stored("select first_week, opening_stock_kg from material where name = {@material}")
 }
 
+// Returns the stock of each opening that's listed, and checks that the books use the last one.
+fn Heat.kept(self, people: People) -> Text {
+  listed = openings(people.auditor, @material)
+  expect listed[listed.size - 1].starts_with("{@opening()} ")
+  listed.map(opening => copy opening.split(' ').list()[1]).join(", ")
+}
+
 fn Heat.tickets(self) -> Text {
   stored("""
     select week, gross_kg - tare_kg - replaced_kg from ticket
@@ -92,12 +99,12 @@ test "a first week that moves as its first ticket arrives leaves no ticket behin
       () => put_opening(people.manager, heat.material, second_week, 500),
       () => weigh(people.operator, "inbound", 10, material: heat.material),
     )
-    "{statuses}; opens {heat.opening()}; tickets {heat.tickets()}"
+    "{statuses}; opens {heat.opening()}; kept {heat.kept(people)}; tickets {heat.tickets()}"
   })
 
   expect seen == [
-    "200 409; opens 2027-02-22 500; tickets ",
-    "409 201; opens 2027-02-15 500; tickets 2027-02-15 10",
+    "200 409; opens 2027-02-22 500; kept 500, 500; tickets ",
+    "409 201; opens 2027-02-15 500; kept 500; tickets 2027-02-15 10",
   ]
 }
 
@@ -120,12 +127,12 @@ test "a first week either moves or closes, and never both" {
       () => put_opening(people.manager, heat.material, moved_to, 500),
       () => close_week(people.manager, 500, first_week, heat.material),
     )
-    "{statuses}; opens {heat.opening()}; closed {heat.closings()}"
+    "{statuses}; opens {heat.opening()}; kept {heat.kept(people)}; closed {heat.closings()}"
   })
 
   expect seen == [
-    "200 409; opens {moved_to} 500; closed ",
-    "409 200; opens 2027-02-15 500; closed 2027-02-15 500 0 500",
+    "200 409; opens {moved_to} 500; kept 500, 500; closed ",
+    "409 200; opens 2027-02-15 500; kept 500; closed 2027-02-15 500 0 500",
   ]
 }
 
@@ -135,13 +142,38 @@ test "a first week closes from the opening stock that its material is left with"
       () => put_opening(people.manager, heat.material, first_week, 520),
       () => close_week(people.manager, 510, first_week, heat.material),
     )
-    "{statuses}; opens {heat.opening()}; closed {heat.closings()}"
+    "{statuses}; opens {heat.opening()}; kept {heat.kept(people)}; closed {heat.closings()}"
   })
 
   expect seen == [
-    "200 200; opens 2027-02-15 520; closed 2027-02-15 520 0 510",
-    "409 200; opens 2027-02-15 500; closed 2027-02-15 500 0 510",
+    "200 200; opens 2027-02-15 520; kept 500, 520; closed 2027-02-15 520 0 510",
+    "409 200; opens 2027-02-15 500; kept 500; closed 2027-02-15 500 0 510",
   ]
+}
+
+test "two changes to one opening are both kept, and the books use the later" {
+  seen = outcomes((people, heat) => {
+    statuses = heat.run(
+      () => put_opening(people.manager, heat.material, first_week, 510),
+      () => put_opening(people.manager, heat.material, second_week, 520),
+    )
+    "{statuses}; kept {heat.kept(people)}"
+  })
+
+  expect seen == ["200 200; kept 500, 510, 520", "200 200; kept 500, 520, 510"]
+}
+
+test "an opening that races its own retry is kept once" {
+  seen = outcomes((people, heat) => {
+    meg = people.manager.with_header("idempotency-key", heat.material)
+    statuses = heat.run(
+      () => put_opening(meg, heat.material, first_week, 510),
+      () => put_opening(meg, heat.material, first_week, 510),
+    )
+    "{statuses}; kept {heat.kept(people)}"
+  })
+
+  expect seen == ["200 200; kept 500, 510"]
 }
 
 // ## Lines and closings

@@ -18,13 +18,11 @@
 5. **Is a quota of lines acceptable?** The spec has none, but each change loads its whole week. A
    week that uses up its corrections too, and still doesn't balance, can never close. Lifting the
    quota would mean keeping running totals.
-6. **Should auditors see a material's earlier openings?** Until its first week closes, a manager can
-   overwrite its opening stock, and the old figure is lost. It could be kept as a correction is.
-7. **May a new material begin in a week that the others have closed?** Here it may, since each
+6. **May a new material begin in a week that the others have closed?** Here it may, since each
    material closes on its own. That week's downloads of all materials then gain rows.
-8. **Should a misspelled `?material=` be refused?** Here it gets an empty list or download, which
+7. **Should a misspelled `?material=` be refused?** Here it gets an empty list or download, which
    looks like a week with no tickets. Elsewhere an unknown material gets 404.
-9. **May a manager know other people's passwords?** They choose each first one, so they can add an
+8. **May a manager know other people's passwords?** They choose each first one, so they can add an
    operator's account and record tickets with it. Only the log shows who added an account.
 
 ## Rules that must always hold
@@ -40,6 +38,8 @@
 7. Auditors can read everything, and change nothing.
 8. Nothing is saved for someone who has been disabled or has signed out, even if their request had
    already begun.
+9. No opening is ever edited or lost, and the last one listed is the one that the books use, even
+   when changes race each other or a closing.
 
 ## Other rules
 
@@ -54,6 +54,9 @@
 - Only an inbound load has deductions. Every bale has a grade, and nothing else has one.
 - A material's first week and opening stock can be changed until that week closes, but the first
   week can't move past a ticket. A material can't be renamed or removed.
+- Each accepted request to add or change a material records one opening, even if it repeats the
+  last figures. A refused one records none. A material from before openings were kept begins with
+  one that has its stored figures, and no reason, recorder or time.
 - A closed week keeps the tolerance that it closed under, whatever the setting is later.
 - A role includes no other, so a manager's account can't record tickets or deductions. A manager
   does choose each new account's first password, so its owner should change that.
@@ -65,4 +68,5 @@
 - A material's week takes new tickets and deductions until it has 20,000 lines, and corrections
   until it has 40,000. A full week can still close.
 - A download is built in memory. One of all materials that's over about 100 MB gets 507, and has to
-  be fetched a material at a time, which always fits.
+  be fetched a material at a time, which always fits. A material's list of openings is built in
+  memory too, and has room for 100,000 with the longest reasons.

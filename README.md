@@ -41,10 +41,14 @@ Then, in another shell:
     api $meg /weeks/2026-12-28/balances/pet/close '{"closing_stock_kg": 1060}'
     api $meg /weeks/2026-12-28/balances.csv
 
+On a database that has the `opening` table, a build from before it still runs, but gets 500 if it
+adds a material or changes one's figures. Another program has to add the opening in the same
+transaction.
+
 ## Routes
 
 Bodies are JSON, and a field with `?` is optional. A week is named by its Monday. A write to the
-books that's sent again with the same `Idempotency-Key` header is saved once.
+books that's sent again within a day, with the same `Idempotency-Key` header, is saved once.
 
 | Route | Who | Body or query |
 |-|-|-|
@@ -56,7 +60,8 @@ books that's sent again with the same `Idempotency-Key` header is saved once.
 | `POST /accounts/:id/disable`, `/enable` | Manager | |
 | `GET /materials` | Any role | |
 | `POST /materials` | Manager | `name`, `first_week`, `opening_stock_kg` |
-| `PUT /materials/:name` | Manager | `first_week`, `opening_stock_kg` |
+| `PUT /materials/:name` | Manager | `first_week`, `opening_stock_kg`, `reason?` |
+| `GET /materials/:name/openings` | Any role | Shows every opening, oldest first, with who recorded it, when and why |
 | `POST /tickets` | Operator | `material`, `kind` (`inbound`, `bale` or `residue`), `gross_kg`, `tare_kg`, a bale's `grade`, `day?`, `label?` (a plate or a tag) |
 | `POST /tickets/:id/corrections` | Operator | The right `gross_kg` and `tare_kg`, `reason`, `label?`, `grade?` |
 | `POST /tickets/:id/deductions` | Grader | `kg`, `reason` |
@@ -94,6 +99,10 @@ correction's difference from the weight that it replaces.
   load. Both go in the books of their ticket's material, in its week or the earliest open one,
   whichever is later.
 
+**Proved, of the two routes that add or change a material:** each one that succeeds records exactly
+one opening, with the figures that it stored, its sender and any reason that was sent. The statement
+that saves it, and the list that shows it, are only tested.
+
 **Where the proofs stop.** They take these as given, so these are only tested:
 - Reading `TOLERANCE_KG` and `TIME_ZONE`, and working out the plant's date from the clock.
 - What each query finds: a material, its earliest open week and that week's opening stock, and a
@@ -104,7 +113,9 @@ correction's difference from the weight that it replaces.
 The proofs say what may be saved, and not that a valid request is. They don't cover other programs.
 
 **Checked by the database at each commit,** whichever program writes:
-- No line or closing is edited or deleted, even by `truncate`, and no line is added to a closed week.
+- No line, opening or closing is edited or deleted, even by `truncate`, and no line is added to a
+  closed week.
+- A material's first week and opening stock are those of its last opening.
 - A ticket's tare is within its gross, and only a bale has a grade. No ticket is in a week before
   its material's first. An original is in the week of its day, and a correction in none before its
   original's.
@@ -120,10 +131,11 @@ dropping a table or a rule. Most rules don't look at rows that were stored befor
 
 **Only tested,** besides the above:
 - That valid requests are accepted, and what the replies and downloads show. A plain model of two
-  materials is compared with every balance, list, download and ticket's history.
+  materials is compared with every balance, list, download, ticket's history and list of openings.
+- That a material from before openings were kept begins with one.
 - That an auditor gets an answer from every route that reads, and who may list the accounts.
 - That a week ends at the plant's midnight, in six time zones, including when the clocks change.
-- Requests that race or are sent again. Thirteen pairs, two with another program's write, are each
+- Requests that race or are sent again. Fifteen pairs, two with another program's write, are each
   tried at 121 offsets, half a database round trip apart. Races of more callers get about ten orders.
 - That no route saves a write whose caller is disabled or signs out while it's being sent.
 - That no password is stored, logged or sent back, and that no reply shows a password's hash.

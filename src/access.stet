@@ -111,6 +111,13 @@ pub fn materials() -> sql.Rows<Materials> { Materials.rows().read_only() }
 
 pub fn materials_to_change(_: Manager) -> sql.Writable<Materials, sql.Everyone> { Materials.rows() }
 
+pub type Openings {}
+Openings is tables.Shared { name = "opening" }
+
+pub fn openings() -> sql.Rows<Openings> { Openings.rows().read_only() }
+
+pub fn openings_to_add(_: Manager) -> sql.Writable<Openings, sql.Everyone> { Openings.rows() }
+
 pub type Tickets {}
 Tickets is tables.Shared { name = "ticket" }
 

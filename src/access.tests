@@ -6,7 +6,7 @@ import server/scenarios { wait }
 import server/test_db
 import ./deductions { deduct, revise }
 import ./main { add_account, hire, signed_in, with_server }
-import ./materials { add }
+import ./materials { add, put_opening }
 import ./tickets { correct, weigh }
 
 // The access test calls this for two customers. Here they're two shifts at one plant.
@@ -25,7 +25,8 @@ fn set_up_shift(name: Str) -> Customer {
   material = name.lower_ascii()
   _ = add(manager, material)
   _ = add(manager, "{material}-film")
-  _ = manager.put("/materials/{material}-film", `{"first_week":"2027-02-08","opening_stock_kg":0}`)
+  _ = put_opening(manager, "{material}-film", "2027-02-08", 0, "began earlier")
+  _ = auditor.get("/materials/{material}-film/openings")
   load = weigh(operator, "inbound", 40, material: material).int_at("id")
   _ = correct(operator, load, 30)
   bale = weigh(operator, "bale", 9, material: material).int_at("id")
@@ -43,6 +44,7 @@ fn set_up_shift(name: Str) -> Customer {
     people: [manager, operator, grader, auditor],
     never_changes: [
       ([auditor, operator, grader], "select * from material"),
+      ([auditor, operator, grader], "select * from opening"),
       ([auditor, operator, grader], "select * from closing"),
       ([auditor, operator, grader], "select id, name, role, disabled from st_member"),
       ([auditor, manager, grader], "select * from ticket"),
@@ -64,7 +66,7 @@ test "an auditor can use every route that reads" with scenarios {
   main.with_plant(people => {
     _ = weigh(people.operator, "inbound", 900)
     for (method, pattern) in scenarios.served_routes() {
-      path = pattern.replace(":monday", "2027-02-15").replace(":id", "1")
+      path = pattern.replace(":monday", "2027-02-15").replace(":id", "1").replace(":name", "pet")
       if method == "GET" { expect people.auditor.get(path).status() == 200 }
     }
   })
@@ -92,6 +94,7 @@ fn sample_write(route: Str) -> (Str, Str) {
 fn stored_rows() -> List<List<Text?>> {
   test_db.rows("select id, name, role, disabled, stamp from st_member order by id")
     + test_db.rows("select * from material order by name")
+    + test_db.rows("select * from opening order by id")
     + test_db.rows("select * from ticket order by id")
     + test_db.rows("select * from deduction order by id")
     + test_db.rows("select * from closing order by material, week")

@@ -8,6 +8,12 @@ import server/session_sql
 
 pub type Migrations {}
 
+const material_has_its_last_opening: Literal = """
+  (new.first_week, new.opening_stock_kg) = (
+    select first_week, opening_stock_kg from opening
+    where material = new.name order by id desc limit 1)
+  """
+
 // At startup the server runs any of these that it hasn't run before. To change a table, add a step
 // at the end, and never edit one that has run.
 pub Migrations is db.Schema {
@@ -263,6 +269,50 @@ pub Migrations is db.Schema {
           kg <= 1000000 and week <= '9998-12-31') not valid;
         alter table closing add constraint closing_is_readable check (
           tolerance_kg <= 1000000 and closing_stock_kg between 0 and 1000000000) not valid
+        """,
+    ),
+
+    // Its time isn't `now()`, since a transaction may begin before the opening that it follows.
+    db.step(
+      "create_opening",
+      """
+        create table opening (
+          id bigserial primary key,
+          material text not null references material,
+          first_week date not null,
+          opening_stock_kg bigint not null,
+          reason text,
+          recorded_by text references st_member,
+          recorded_at timestamptz default clock_timestamp());
+        create index opening_by_material on opening (material, id)
+        """,
+    ),
+    db_rules.on_update("opening_is_never_edited", "opening", "false"),
+    db_rules.on_delete("opening_is_never_removed", "opening", "false"),
+
+    // The books use the figures in `material`, and these keep them equal to its last opening's.
+    // They come before the old materials get theirs, so that a build that's still serving can't
+    // add or change one in between. `always` would refuse to start on the rows without any.
+    db_rules.on_insert("new_material_has_an_opening", "material", material_has_its_last_opening),
+    db_rules.on_update(
+      "changed_material_has_an_opening",
+      "material",
+      material_has_its_last_opening,
+    ),
+    db_rules.on_insert(
+      "new_opening_is_in_use",
+      "opening",
+      """
+        exists (
+          select 1 from material where name = new.material
+          and first_week = new.first_week and opening_stock_kg = new.opening_stock_kg)
+        """,
+    ),
+    db.step(
+      "keep_stored_openings",
+      """
+        insert into opening (material, first_week, opening_stock_kg, recorded_at)
+        select name, first_week, opening_stock_kg, null from material
         """,
     ),
   ]

@@ -104,6 +104,31 @@ test "the database refuses opening figures that leave no trace" with scenarios {
   })
 }
 
+// Lists an opening for pet, and gives its books `used_kg`.
+fn reopening(listed_kg: Int, used_kg: Int) -> Sql {
+  """
+    with changed as (update material set opening_stock_kg = {used_kg} returning *)
+    insert into opening (material, first_week, opening_stock_kg)
+    select name, first_week, {listed_kg} from changed
+    """
+}
+
+test "the database keeps every opening, and the books on the last one" with scenarios {
+  with_plant(people => {
+    expect not is_saved(reopening(400, 500)) and not is_saved(reopening(500, 400))
+    expect is_saved(reopening(400, 400))
+    expect not is_saved("update material set opening_stock_kg = 500")  // That's an earlier one's.
+    expect not is_saved("""
+      insert into opening (material, first_week, opening_stock_kg) values ('pet', '2027-02-22', 400)
+      """)
+    expect not is_saved("update opening set reason = 'recounted'")
+    expect not is_saved("delete from opening where opening_stock_kg = 500")
+    expect not is_saved("truncate opening")
+    expect materials.openings(people.auditor, "pet")
+      == ["2027-02-15 500 null meg", "2027-02-15 400 null null"]
+  })
+}
+
 test "the database refuses a line that's impossible or counted twice" with scenarios {
   with_closed_week(_ => {
     week = "2027-02-22"
@@ -224,7 +249,11 @@ fn expect_usable_books(people: People) {
 }
 
 fn material(first_week: Str, opening_stock_kg: Int) -> Sql {
-  "insert into material values ('tin', {first_week}::date, {opening_stock_kg})"
+  """
+    with added as (
+      insert into material values ('tin', {first_week}::date, {opening_stock_kg}) returning *)
+    insert into opening (material, first_week, opening_stock_kg) select * from added
+    """
 }
 
 test "the database takes just the weights that the server can read" with scenarios {

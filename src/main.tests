@@ -1,13 +1,25 @@
 // Helpers for the tests that run the real server beside an empty database, on a simulated network
 // and clock. The clock starts on Monday 2027-03-01, just after 09:00 UTC.
 import json
+import sql
 import server/db { Schema }
 import server/scenarios { Reply, TestClient, anonymous, as_user }
 import server/test_db
 
+const plant_settings: [Str] = [
+  "MANAGER_NAME=meg",
+  "MANAGER_PASSWORD=meg's password",
+  "TOLERANCE_KG=50",
+]
+
 pub fn with_server(scene: fn()) {
-  settings: [Str] = ["MANAGER_NAME=meg", "MANAGER_PASSWORD=meg's password", "TOLERANCE_KG=50"]
-  test_db.run(main, database.Migrations.steps, settings: settings, scene)
+  test_db.run(main, database.Migrations.steps, settings: plant_settings, scene)
+}
+
+// Starts the server on a database that had only its first `steps` migrations when `inserts` ran.
+pub fn with_old_database(steps: Size, inserts: [Sql], scene: fn()) {
+  earlier = database.Migrations.steps[..steps]
+  test_db.run(main, earlier, settings: plant_settings, inserts: inserts, scene)
 }
 
 pub fn log_in(name: Str, password: Str) -> Reply {

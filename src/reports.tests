@@ -81,3 +81,11 @@ test "a week's lines come a page at a time" with scenarios {
     }
   })
 }
+
+test "a misspelled material doesn't look like a week with no tickets" with scenarios {
+  with_plant(people => {
+    _ = weigh(people.operator, "inbound", 18_000, 8_000)
+    expect people.auditor.get("/weeks/2027-02-15/tickets.csv?material=pte").status() == 404
+    expect people.auditor.get("/weeks/2027-02-15/balances?material=pte").status() == 404
+  })
+}

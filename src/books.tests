@@ -268,16 +268,17 @@ fn downloaded(reply: Reply, fields: [Str]) -> List<List<Text>> {
 
 fn Model.compare_week(self, auditor: TestClient, number: Int) {
   path = "/weeks/{mondays[number]}"
-  expect listed(auditor.get("{path}/balances"), "", balance_fields) == @balances(number)
-  expect downloaded(auditor.get("{path}/balances.csv"), balance_fields) == @balances(number)
+  for only in ["", "pet", "steel"] {
+    query = if only == "" { "" } else { "material={only}" }
+    balances = @balances(number).filter(row => only == "" or only == row[0])
+    expect listed(auditor.get("{path}/balances?{query}"), "", balance_fields) == balances
+    expect downloaded(auditor.get("{path}/balances.csv?{query}"), balance_fields) == balances
 
-  for (report, fields) in [("tickets", ticket_fields), ("deductions", deduction_fields)] {
-    for only in ["", "pet", "steel"] {
+    for (report, fields) in [("tickets", ticket_fields), ("deductions", deduction_fields)] {
       rows = @lines
         .filter(line => line.report == report and line.week == number)
         .filter(line => only == "" or only == line.stuff.name)
         .map(line => copy line.cells)
-      query = if only == "" { "" } else { "material={only}" }
       expect listed(auditor.get("{path}/{report}?limit=200&{query}"), "items.", fields) == rows
       expect downloaded(auditor.get("{path}/{report}.csv?{query}"), fields) == rows
     }

@@ -89,3 +89,56 @@ test "a misspelled material doesn't look like a week with no tickets" with scena
     expect people.auditor.get("/weeks/2027-02-15/balances?material=pte").status() == 404
   })
 }
+
+// This finds each of a week's reports by itself, including any that's added later.
+test "every report has just the material that's asked for, and refuses any other name"
+    with scenarios {
+  with_plant(people => {
+    abe = people.auditor
+    _ = materials.add(people.manager, "steel")
+    for material in ["pet", "steel"] {
+      _ = deduct(
+        people.grader,
+        weigh(people.operator, "inbound", 90, material: material).int_at("id"),
+        3,
+      )
+    }
+
+    patterns = scenarios.served_routes()
+      .filter(((method, pattern)) => method == "GET" and pattern.starts_with("/weeks/"))
+    expect patterns.size >= 6
+    for (_, pattern) in patterns {
+      path = pattern.replace(":monday", "2027-02-15")
+      whole = abe.get(path).body
+      expect whole.contains("pet") and whole.contains("steel")
+      expect abe.get("{path}?material=").body == whole
+      for (asked, other) in [("pet", "steel"), ("steel", "pet")] {
+        part = abe.get("{path}?material={asked}").body
+        expect part.contains(asked) and not part.contains(other)
+      }
+
+      for malformed in [
+        "PET",
+        "%20",
+        "pet%20",
+        "pe%25",
+        "pet,steel",
+        "pet&material=steel",
+        "p".repeat(41),
+      ] {
+        expect abe.get("{path}?material={malformed}").status() == 400
+      }
+
+      // A stranger isn't told which names exist.
+      expect anonymous().get("{path}?material=pte").status() == 401
+
+      // It's refused in a week with no lines, and in one before any books began, too.
+      for monday in ["2027-02-08", "2027-02-15", "2027-02-22"] {
+        for unknown in ["pte", "pe", "pet-", "p".repeat(40)] {
+          refusal = abe.get("{pattern.replace(":monday", monday)}?material={unknown}")
+          expect refusal.status() == 404 and refusal.text_at("error") == "there's no such material"
+        }
+      }
+    }
+  })
+}

@@ -20,9 +20,7 @@
    quota would mean keeping running totals.
 6. **May a new material begin in a week that the others have closed?** Here it may, since each
    material closes on its own. That week's downloads of all materials then gain rows.
-7. **Should a misspelled `?material=` be refused?** Here it gets an empty list or download, which
-   looks like a week with no tickets. Elsewhere an unknown material gets 404.
-8. **May a manager know other people's passwords?** They choose each first one, so they can add an
+7. **May a manager know other people's passwords?** They choose each first one, so they can add an
    operator's account and record tickets with it. Only the log shows who added an account.
 
 ## Rules that must always hold
@@ -40,6 +38,8 @@
    already begun.
 9. No opening is ever edited or lost, and the last one listed is the one that the books use, even
    when changes race each other or a closing.
+10. An auditor who asks for one material never gets another's rows, nor an empty answer for a
+    material that doesn't exist.
 
 ## Other rules
 
@@ -67,6 +67,8 @@
   a reason 500 bytes.
 - A material's week takes new tickets and deductions until it has 20,000 lines, and corrections
   until it has 40,000. A full week can still close.
+- A real material with nothing in a week has empty lists and downloads. It has a balance in every
+  week from its first.
 - A download is built in memory. One of all materials that's over about 100 MB gets 507, and has to
   be fetched a material at a time, which always fits. A material's list of openings is built in
   memory too, and has room for 100,000 with the longest reasons.

@@ -69,8 +69,11 @@ books that's sent again within a day, with the same `Idempotency-Key` header, is
 | `GET /tickets/:id` | Any role | Shows the original, with its corrections and deductions |
 | `GET /weeks/:monday/tickets`, `/deductions` | Any role | `material?`, `limit?`, `after?` (the last page's `next`) |
 | `GET /weeks/:monday/tickets.csv`, `/deductions.csv` | Any role | `material?` |
-| `GET /weeks/:monday/balances`, `/balances.csv` | Any role | |
+| `GET /weeks/:monday/balances`, `/balances.csv` | Any role | `material?` |
 | `POST /weeks/:monday/balances/:name/close` | Manager | `closing_stock_kg`, as counted on the floor |
+
+A report without `material`, or with an empty one, has every material. A name that no material has
+gets 404, and one that isn't well formed gets 400.
 
 To check a balance against a download, add up `counted_kg`. That's an original's own weight, and a
 correction's difference from the weight that it replaces.
@@ -132,6 +135,7 @@ dropping a table or a rule. Most rules don't look at rows that were stored befor
 **Only tested,** besides the above:
 - That valid requests are accepted, and what the replies and downloads show. A plain model of two
   materials is compared with every balance, list, download, ticket's history and list of openings.
+- That each of a week's reports has just the material that's asked for, and refuses any other name.
 - That a material from before openings were kept begins with one.
 - That an auditor gets an answer from every route that reads, and who may list the accounts.
 - That a week ends at the plant's midnight, in six time zones, including when the clocks change.

@@ -10,7 +10,7 @@ import server/verbs { Verbs }
 import ./access { Manager, Materials }
 import ./books
 import ./calendar { Monday }
-import ./materials { Material }
+import ./materials { Filter, Material }
 import ./plant
 import ./week { Closing, StockKg, Totals }
 
@@ -83,18 +83,24 @@ fn balance(edit tx: Tx, material: Material, monday: Monday) -> Balance {
   so_far
 }
 
-// One for each material whose books had begun by then.
-pub fn of_week(edit tx: Tx, monday: Monday) -> List<Balance> {
+// One for each material that's asked for, if its books had begun by then.
+pub fn of_week(edit tx: Tx, monday: Monday, filter: Filter) -> List<Balance> {
+  asked: List<Material> = if filter.only(edit tx) is some(only) {
+    [only]
+  } else {
+    materials.list(edit tx)
+  }
+
   var balances = List<Balance>()
-  for material in materials.list(edit tx) {
+  for material in asked {
     if material.first_week <= monday { balances.push(balance(edit tx, material, monday)) }
   }
 
   balances
 }
 
-fn list_balances(_: SignedIn<Text>, edit tx: Tx, monday: Monday) -> List<Balance> {
-  of_week(edit tx, monday)
+fn list_balances(_: SignedIn<Text>, edit tx: Tx, monday: Monday, filter: Filter) -> List<Balance> {
+  of_week(edit tx, monday, filter)
 }
 
 data StockCount is Json { closing_stock_kg: StockKg }

@@ -8,6 +8,7 @@ import server/members_sql
 import server/row_ids { Id }
 import ./access { Deductions, Tickets }
 import ./calendar { Day, Monday }
+import ./materials { Material }
 import ./week { Deduction, Kind, Ticket }
 
 // ## Tickets
@@ -30,9 +31,9 @@ fn tickets() -> sql.Rows<StoredTicket> {
     """
 }
 
-pub fn tickets_in(monday: Monday, material: Str?) -> sql.Rows<StoredTicket> {
+pub fn tickets_in(monday: Monday, only: Material?) -> sql.Rows<StoredTicket> {
   rows = tickets().where("week = {monday}")
-  if material is some(name) { rows.where("material = {name}") } else { rows }
+  if only is some(material) { rows.where("material = {material.name}") } else { rows }
 }
 
 pub fn find_ticket(edit tx: Tx, id: Int) -> StoredTicket {
@@ -116,9 +117,9 @@ fn deductions() -> sql.Rows<StoredDeduction> {
     """
 }
 
-pub fn deductions_in(monday: Monday, material: Str?) -> sql.Rows<StoredDeduction> {
+pub fn deductions_in(monday: Monday, only: Material?) -> sql.Rows<StoredDeduction> {
   rows = deductions().where("week = {monday}")
-  if material is some(name) { rows.where("material = {name}") } else { rows }
+  if only is some(material) { rows.where("material = {material.name}") } else { rows }
 }
 
 pub fn find_deduction(edit tx: Tx, id: Int) -> StoredDeduction {

@@ -8,7 +8,7 @@ import server/verbs { Verbs }
 import ./balances { Balance }
 import ./calendar { Monday }
 import ./lines { DeductionLine, StoredDeduction, StoredTicket, TicketLine }
-import ./materials
+import ./materials { Filter }
 
 pub fn add_routes(edit router: http.Router<Text>) {
   router.read("GET /weeks/:monday/tickets", list_tickets)
@@ -18,8 +18,6 @@ pub fn add_routes(edit router: http.Router<Text>) {
   router.query("GET /weeks/:monday/balances.csv", download_balances)
 }
 
-data Filter is http.Query { material: materials.Name? = none }
-
 type Paging = owned.Wanted<500>
 
 fn list_tickets(
@@ -28,7 +26,8 @@ fn list_tickets(
   filter: Filter,
   paging: Paging,
 ) -> Page<TicketLine> {
-  page = db.page<StoredTicket>(lines.tickets_in(monday, filter.material), "id", paging.page())
+  rows = lines.tickets_in(monday, db.snapshot(tx => filter.only(edit tx)))
+  page = db.page<StoredTicket>(rows, "id", paging.page())
   Page { items: page.items.map(stored => stored.line()), next: page.next }
 }
 
@@ -38,7 +37,8 @@ fn list_deductions(
   filter: Filter,
   paging: Paging,
 ) -> Page<DeductionLine> {
-  page = db.page<StoredDeduction>(lines.deductions_in(monday, filter.material), "id", paging.page())
+  rows = lines.deductions_in(monday, db.snapshot(tx => filter.only(edit tx)))
+  page = db.page<StoredDeduction>(rows, "id", paging.page())
   Page { items: page.items.map(stored => stored.line()), next: page.next }
 }
 
@@ -55,7 +55,7 @@ fn add_row<T: csv.Csv>(edit sheet: csv.Writer, row: T) {
 
 fn download_tickets(_: SignedIn<Text>, monday: Monday, filter: Filter) -> Response {
   var sheet = new_sheet<TicketLine>()
-  rows = lines.tickets_in(monday, filter.material)
+  rows = lines.tickets_in(monday, db.snapshot(tx => filter.only(edit tx)))
   db.each_batch("select * from {rows} found order by id", (batch: List<StoredTicket>) => {
     for stored in batch { add_row(edit sheet, stored.line()) }
   })
@@ -65,7 +65,7 @@ fn download_tickets(_: SignedIn<Text>, monday: Monday, filter: Filter) -> Respon
 
 fn download_deductions(_: SignedIn<Text>, monday: Monday, filter: Filter) -> Response {
   var sheet = new_sheet<DeductionLine>()
-  rows = lines.deductions_in(monday, filter.material)
+  rows = lines.deductions_in(monday, db.snapshot(tx => filter.only(edit tx)))
   db.each_batch("select * from {rows} found order by id", (batch: List<StoredDeduction>) => {
     for stored in batch { add_row(edit sheet, stored.line()) }
   })
@@ -73,8 +73,8 @@ fn download_deductions(_: SignedIn<Text>, monday: Monday, filter: Filter) -> Res
   sheets.download("deductions-{monday}.csv", sheet)
 }
 
-fn download_balances(_: SignedIn<Text>, edit tx: Tx, monday: Monday) -> Response {
+fn download_balances(_: SignedIn<Text>, edit tx: Tx, monday: Monday, filter: Filter) -> Response {
   var sheet = new_sheet<Balance>()
-  for balance in balances.of_week(edit tx, monday) { add_row(edit sheet, balance) }
+  for balance in balances.of_week(edit tx, monday, filter) { add_row(edit sheet, balance) }
   sheets.download("balances-{monday}.csv", sheet)
 }

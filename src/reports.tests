@@ -1,12 +1,13 @@
 import server/scenarios { TestClient, anonymous }
 import ./balances { close_week }
 import ./deductions { deduct, revise }
-import ./main { with_plant }
+import ./main { hire, signed_in, with_plant, with_server }
 import ./tickets { correct, weigh }
 
 // Returns each row's cells with commas between them, since a sheet may quote a row that has a sign.
-fn download(by: TestClient, name: Str) -> List<Text> {
-  reply = by.get("/weeks/2027-02-15/{name}")
+fn download(by: TestClient, name: Str, monday: Str = "2027-02-15") -> List<Text> {
+  reply = by.get("/weeks/{monday}/{name}")
+  expect reply.status() == 200
   expect reply.header("content-type") == sheets.content_type
   csv.rows(reply.body, ',').map(cells => cells.join(","))
 }
@@ -139,6 +140,39 @@ test "every report has just the material that's asked for, and refuses any other
           expect refusal.status() == 404 and refusal.text_at("error") == "there's no such material"
         }
       }
+    }
+  })
+}
+
+test "a real material has no balance only before its first week" with scenarios {
+  with_server(() => {
+    meg = signed_in("meg")
+    (olga, abe) = (hire(meg, "olga", "operator"), hire(meg, "abe", "auditor"))
+    _ = materials.add(meg, "pet", "2026-12-14", 2_000)
+    _ = materials.add(meg, "alu", "2026-12-21", 0)
+    _ = weigh(olga, "inbound", 18_000, 8_000, "2026-12-15")
+    _ = weigh(olga, "bale", 7_000, 0, "2026-12-16")
+    expect close_week(meg, 5_000, "2026-12-14").status() == 200
+
+    week = "2026-12-21"
+    both = abe.get("/weeks/{week}/balances")
+    expect both.int_at("size") == 2
+    expect both.text_at("0.material") == "alu" and both.text_at("1.material") == "pet"
+    expect abe.get("/weeks/{week}/balances?material=").body == both.body
+    expect abe.get("/weeks/{week}/balances?material=alu").body == "[{both.json_at("0")}]"
+
+    sheet = download(abe, "balances.csv", week)
+    (alu, pet) = ("alu,2026-12-21,open,0,0,0,0,0,,,50,,", "pet,2026-12-21,open,0,0,0,0,5000,,,50,,")
+    expect sheet[1..] == [alu, pet]
+    expect download(abe, "balances.csv?material=", week) == sheet
+    expect download(abe, "balances.csv?material=pet", week) == [sheet[0], pet]
+
+    before = abe.get("/weeks/2026-12-14/balances?material=alu")
+    expect before.status() == 200 and before.body == "[]"
+    for name in [
+      "balances.csv?material=alu", "tickets.csv?material=alu", "deductions.csv?material=pet",
+    ] {
+      expect download(abe, name, "2026-12-14").size == 1
     }
   })
 }

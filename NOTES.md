@@ -2,26 +2,7 @@
 
 ## Open questions about the spec
 
-1. **Where do deductions enter the balance?** The spec's summary has them close the balance, but its
-   equation leaves them out. Here they come off the inbound weight:
-   `imbalance = inbound - deductions - bales - residue - (closing stock - opening stock)`.
-   So contamination that was deducted must not be weighed out again as that material's residue. If
-   the plant does weigh it as residue, it would count twice, and deductions should leave the sum.
-2. **Is the tolerance a weight or a percentage?** Here it's one weight for the plant, which applies
-   to each material and week, in both directions. It's a setting of the server, so that a manager
-   can't widen it to get a week closed.
-3. **Does a correction count in the open week's balance?** Here it does, by its difference from the
-   weight that it replaces. A large correction to a closed week can therefore keep the open week
-   from closing, unless the stock count or another correction offsets it.
-4. **What if a week really is out of tolerance?** The spec has no write-off, so neither has the
-   program. That week and the material's later ones stay open, and still take tickets.
-5. **Is a quota of lines acceptable?** The spec has none, but each change loads its whole week. A
-   week that uses up its corrections too, and still doesn't balance, can never close. Lifting the
-   quota would mean keeping running totals.
-6. **May a new material begin in a week that the others have closed?** Here it may, since each
-   material closes on its own. That week's downloads of all materials then gain rows.
-7. **May a manager know other people's passwords?** They choose each first one, so they can add an
-   operator's account and record tickets with it. Only the log shows who added an account.
+None.
 
 ## Rules that must always hold
 
@@ -43,12 +24,22 @@
 
 ## Other rules
 
+- Deductions come off the inbound weight. So contamination that was deducted must not be weighed
+  out again as that material's residue, or it would count twice.
+- The tolerance is one weight for the plant, which applies to each material and week, in both
+  directions. It's a setting of the server, and a manager can't widen it.
+- There's no write-off. A week that's out of tolerance stays open, as do the material's later ones,
+  and they still take tickets.
+- Each material closes on its own, so a new one may begin in a week that others have closed. That
+  week's downloads of all materials then gain its rows.
 - A ticket goes in the week of its `day`, which is today unless it's given, and can't be in the
   future. If that week is closed, the ticket is refused, and has to be dated in an open one.
 - A week can close only once its Sunday is over, and after the material's earlier weeks, even
   empty ones.
 - A correction or a deduction goes in its ticket's week while that's open, and otherwise in the
   material's earliest open week.
+- A correction counts in that open week, by its difference from the weight that it replaces. So a
+  large one can keep the week from closing, unless the stock count or another correction offsets it.
 - A correction can't change a ticket's material, kind or day. Correct it to 0 kg, and record it
   again. Its deductions have to be corrected first.
 - Only an inbound load has deductions. Every bale has a grade, and nothing else has one.
@@ -59,14 +50,15 @@
   one that has its stored figures, and no reason, recorder or time.
 - A closed week keeps the tolerance that it closed under, whatever the setting is later.
 - A role includes no other, so a manager's account can't record tickets or deductions. A manager
-  does choose each new account's first password, so its owner should change that.
+  does choose each new account's first password, so its owner should change that. Only the log shows
+  who added an account.
 - An account's role never changes, and nobody can reset another's password. Disable the account
   and add a new one. A manager can disable any account but their own.
 - An auditor can sign out and change their own password. A session lasts 16 hours.
 - A weighing is at most 1,000,000 kg, a stock 1,000,000,000 kg, a label or a grade 100 bytes, and
   a reason 500 bytes.
 - A material's week takes new tickets and deductions until it has 20,000 lines, and corrections
-  until it has 40,000. A full week can still close.
+  until it has 40,000. A full week can still close, but if it doesn't balance by then, it never can.
 - A real material with nothing in a week has empty lists and downloads. It has a balance in every
   week from its first.
 - A download is built in memory. One of all materials that's over about 100 MB gets 507, and has to

@@ -6,7 +6,7 @@ download it all. In whole kilograms,
 
     imbalance = inbound - deductions - bales - residue - (closing stock - opening stock)
 
-and a week closes only if that's within the plant's tolerance. NOTES.md has the open questions.
+and a week closes only if that's within the plant's tolerance. NOTES.md has the other rules.
 
 ## Running it
 

@@ -144,3 +144,4 @@ dropping a table or a rule. Most rules don't look at rows that were stored befor
 - That no route saves a write whose caller is disabled or signs out while it's being sent.
 - That no password is stored, logged or sent back, and that no reply shows a password's hash.
 - That each line of a full week can be corrected, and a week of 40,000 lines through the built server.
+- Eight callers changing one opening at once, and a list of 100,000, through the built server.

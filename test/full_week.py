@@ -1,5 +1,6 @@
 #!/usr/bin/env python3
-"""Runs the built server: many operators at once, and then a week at its quota of lines and corrections."""
+"""Runs the built server: many operators at once, a week at its quota of lines and corrections, and
+many changes to one opening."""
 import csv
 import io
 import json
@@ -9,6 +10,7 @@ import time
 import urllib.error
 import urllib.request
 from concurrent.futures import ThreadPoolExecutor
+from datetime import datetime
 
 QUOTA = 20_000
 WEEK = "/weeks/2024-01-01"
@@ -124,6 +126,40 @@ def run_week():
     assert sum(int(row["counted_kg"]) for row in download("tickets.csv")) == inbound
     assert sum(int(row["counted_kg"]) for row in download("deductions.csv")) == 500
     assert download("balances.csv")[0]["imbalance_kg"] == "50"
+    for name in ["tickets.csv", "deductions.csv", "balances.csv"]:
+        assert download(f"{name}?material=pet") == download(name)
+
+
+def run_openings():
+    manager = sign_in("meg")
+    opening = {"first_week": "2024-01-01", "opening_stock_kg": 0}
+    expect(201, "POST", "/materials", {**opening, "name": "alu"}, manager)
+
+    def put(kg):
+        body = {**opening, "opening_stock_kg": kg, "reason": '"' * 500}
+        return call("PUT", "/materials/alu", body, manager)
+
+    def listed():
+        return json.loads(expect(200, "GET", "/materials/alu/openings", token=manager))
+
+    with ThreadPoolExecutor(8) as pool:
+        assert [reply for reply in pool.map(put, range(1, 100)) if reply[0] != 200] == []
+
+    kept = listed()
+    assert sorted(row["opening_stock_kg"] for row in kept) == list(range(100))
+    times = [datetime.fromisoformat(row["recorded_at"]) for row in kept]
+    assert times == sorted(times)
+    [balance] = json.loads(expect(200, "GET", f"{WEEK}/balances?material=alu", token=manager))
+    assert balance["opening_stock_kg"] == kept[-1]["opening_stock_kg"]
+
+    columns = "material, first_week, opening_stock_kg, reason, recorded_by"
+    run_sql(f"""
+        insert into opening ({columns}) select {columns}
+        from (select * from opening order by id desc limit 1) last, generate_series(1, 99899);
+        analyze opening""")
+    assert put(7)[0] == 200
+    kept = listed()
+    assert (len(kept), kept[-1]["opening_stock_kg"]) == (100_000, 7)
 
 
 settings = {"MANAGER_NAME": "meg", "MANAGER_PASSWORD": PASSWORD, "TOLERANCE_KG": "50"}
@@ -131,5 +167,6 @@ with subprocess.Popen([os.environ["PROGRAM"]], env={**os.environ, **settings}) a
     try:
         wait_until_serving(server)
         run_week()
+        run_openings()
     finally:
         server.terminate()

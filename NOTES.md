@@ -2,13 +2,16 @@
 
 ## Open questions about the spec
 
-None.
+1. An adjustment "takes two people", but the server only knows accounts. A manager can add a
+   grader's account and choose its password, and so propose and approve alone. Is that acceptable?
+   For now it's allowed, and only the log shows who added the account.
 
 ## Rules that must always hold
 
 1. A ticket's net weight is its gross minus its tare, and a ticket whose tare exceeds its gross is
    refused.
-2. A week closes only when its imbalance, in whole kilograms, is within the plant's tolerance.
+2. A week closes only if its imbalance, in whole kilograms, as an auditor works it out from its
+   downloads, is within the tolerance that the settings give it.
 3. A closed week never changes.
 4. Nothing that was recorded is edited or lost. A correction is a new line in an open week that
    names the original, and no kilogram is counted twice.
@@ -21,15 +24,28 @@ None.
    when changes race each other or a closing.
 10. An auditor who asks for one material never gets another's rows, nor an empty answer for a
     material that doesn't exist.
+11. An adjustment counts only if a grader proposed it and a manager approved it, and then exactly
+    once, in its own week. No proposal or decision is ever edited or lost.
+12. A closed week has no pending adjustment and never gains one, even when proposals, decisions and
+    closings race.
 
 ## Other rules
 
 - Deductions come off the inbound weight. So contamination that was deducted must not be weighed
   out again as that material's residue, or it would count twice.
-- The tolerance is one weight for the plant, which applies to each material and week, in both
-  directions. It's a setting of the server, and a manager can't widen it.
-- There's no write-off. A week that's out of tolerance stays open, as do the material's later ones,
-  and they still take tickets.
+- A material's tolerance for a week is `TOLERANCE_PER_MILLE` thousandths of its inbound weight less
+  its deductions, rounded down, but never below `TOLERANCE_KG` or above 1,000,000 kg. It applies in
+  both directions, and an open week shows it so far. Neither a manager nor an adjustment can widen
+  it.
+- A week that's out of tolerance stays open, as do the material's later ones, and they still take
+  tickets and adjustments.
+- An adjustment is a loss or a gain of 1 to 1,000,000 kg that no scale weighed. Any open week that
+  has begun takes one. A balance shows its approved losses and gains apart, and never nets them.
+- A pending adjustment can always be decided, even if its grader has been disabled. A decision is
+  final, so a wrong approval is offset by an opposite adjustment. A second decision gets
+  `already_decided`, even once the week has closed.
+- A week with a pending adjustment can't close. That refusal comes before `out_of_tolerance`, and
+  after the others.
 - Each material closes on its own, so a new one may begin in a week that others have closed. That
   week's downloads of all materials then gain its rows.
 - A ticket goes in the week of its `day`, which is today unless it's given, and can't be in the
@@ -39,26 +55,29 @@ None.
 - A correction or a deduction goes in its ticket's week while that's open, and otherwise in the
   material's earliest open week.
 - A correction counts in that open week, by its difference from the weight that it replaces. So a
-  large one can keep the week from closing, unless the stock count or another correction offsets it.
+  large one can keep the week from closing, unless the stock count, another correction or an
+  adjustment offsets it.
 - A correction can't change a ticket's material, kind or day. Correct it to 0 kg, and record it
   again. Its deductions have to be corrected first.
 - Only an inbound load has deductions. Every bale has a grade, and nothing else has one.
 - A material's first week and opening stock can be changed until that week closes, but the first
-  week can't move past a ticket. A material can't be renamed or removed.
+  week can't move past a ticket, or an adjustment of any status. A material can't be renamed or
+  removed.
 - Each accepted request to add or change a material records one opening, even if it repeats the
   last figures. A refused one records none. A material from before openings were kept begins with
   one that has its stored figures, and no reason, recorder or time.
-- A closed week keeps the tolerance that it closed under, whatever the setting is later.
-- A role includes no other, so a manager's account can't record tickets or deductions. A manager
-  does choose each new account's first password, so its owner should change that. Only the log shows
-  who added an account.
+- A closed week keeps the tolerance that it closed under, whatever the settings are later.
+- A role includes no other, so a manager's account can't record tickets or deductions, or propose an
+  adjustment. A manager does choose each new account's first password, so its owner should change
+  that. Only the log shows who added an account.
 - An account's role never changes, and nobody can reset another's password. Disable the account
   and add a new one. A manager can disable any account but their own.
 - An auditor can sign out and change their own password. A session lasts 16 hours.
 - A weighing is at most 1,000,000 kg, a stock 1,000,000,000 kg, a label or a grade 100 bytes, and
   a reason 500 bytes.
 - A material's week takes new tickets and deductions until it has 20,000 lines, and corrections
-  until it has 40,000. A full week can still close, but if it doesn't balance by then, it never can.
+  until it has 40,000. Apart from those it holds 1,000 adjustments, whatever their status. A week
+  that's full of both can still close, but if it doesn't balance once they're decided, it never can.
 - A real material with nothing in a week has empty lists and downloads. It has a balance in every
   week from its first.
 - A download is built in memory. One of all materials that's over about 100 MB gets 507, and has to

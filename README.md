@@ -6,7 +6,7 @@ download it all. In whole kilograms,
 
     imbalance = inbound - deductions - bales - residue - (closing stock - opening stock)
 
-and a week closes only if that's within the plant's tolerance. NOTES.md has the other rules.
+and a week closes only if that's within its tolerance. NOTES.md has the other rules.
 
 ## Running it
 
@@ -20,7 +20,8 @@ It needs Postgres 14 or later, and about 450 MB to change a week that's at its q
 | Setting | What it is |
 |-|-|
 | `DATABASE_URL` | The database. Without it, `with-database` starts one for development |
-| `TOLERANCE_KG` | The largest imbalance that a week may close with. Required |
+| `TOLERANCE_KG` | The imbalance that any week may close with, however little came in. Required |
+| `TOLERANCE_PER_MILLE` | A week's tolerance in thousandths of its inbound less its deductions, if that's more. 0 to 100, and 0 if it's unset or empty |
 | `TIME_ZONE` | The plant's, such as Europe/Oslo, which decides when a week ends. UTC by default |
 | `MANAGER_NAME`, `MANAGER_PASSWORD` | A manager to add at startup, once for each name |
 | `HOST`, `PORT`, `HOSTS` | Where it listens, and the names that it answers to |

@@ -51,7 +51,7 @@ fn open_balance(material: Material, monday: Monday, totals: Totals) -> Balance {
     deducted_kg: totals.deducted_kg,
     bales_kg: totals.bales_kg,
     residue_kg: totals.residue_kg,
-    tolerance_kg: plant.tolerance_kg(),
+    tolerance_kg: plant.tolerance().kg_for(totals),
   }
 }
 

@@ -1,7 +1,8 @@
 import tasks
 import time
 import server/scenarios { Reply, TestClient, checkpoint, kill, move_clock, start, wait }
-import ./main { signed_in, with_plant }
+import ./deductions { deduct }
+import ./main { People, signed_in, with_plant }
 import ./tickets { weigh }
 
 pub fn close_week(
@@ -109,6 +110,41 @@ test "neither a new tolerance nor a new opening stock changes a closed week" wit
   })
 }
 
+// Closes the week 2026-12-14 for a busy material and a quiet one, each at its own tolerance. That
+// leaves 21,100 kg of occ and 950 kg of alu. The scene is given the id of occ's load.
+pub fn with_cardboard_and_cans(scene: fn(People, Int)) {
+  with_plant(people => {
+    (meg, olga, week) = (people.manager, people.operator, "2026-12-14")
+    start(["TOLERANCE_PER_MILLE=10"])
+    _ = materials.add(meg, "occ", week, 20_000)
+    load = weigh(olga, "inbound", 410_000, 10_000, week, "occ").int_at("id")
+    _ = deduct(people.grader, load, 10_001)
+    _ = weigh(olga, "bale", 360_000, 0, week, "occ")
+    _ = weigh(olga, "residue", 25_000, 0, week, "occ")
+    expect meg.get("/weeks/{week}/balances").int_at("0.tolerance_kg") == 3_899
+    expect close_week(meg, 21_099, week, "occ").text_at("code") == "out_of_tolerance"
+    closed = close_week(meg, 21_100, week, "occ")
+    expect closed.int_at("imbalance_kg") == 3_899 and closed.int_at("tolerance_kg") == 3_899
+
+    _ = materials.add(meg, "alu", week, 0)
+    _ = weigh(olga, "inbound", 4_000, 0, week, "alu")
+    _ = weigh(olga, "bale", 3_000, 0, week, "alu")
+    expect close_week(meg, 949, week, "alu").text_at("code") == "out_of_tolerance"
+    expect close_week(meg, 950, week, "alu").int_at("tolerance_kg") == 50
+    scene(people, load)
+  })
+}
+
+test "a tolerance scales with its week, and a closed week keeps its own" with scenarios {
+  with_cardboard_and_cans((people, _) => {
+    abe = people.auditor
+    start(["TOLERANCE_PER_MILLE=", "TOLERANCE_KG=10"])
+    expect abe.get("/weeks/2026-12-14/balances?material=occ").int_at("0.tolerance_kg") == 3_899
+    _ = weigh(people.operator, "inbound", 400_000, 0, "2026-12-21", "alu")
+    expect abe.get("/weeks/2026-12-21/balances?material=alu").int_at("0.tolerance_kg") == 10
+  })
+}
+
 test "the server doesn't start with a tolerance or a time zone that it can't read" with scenarios {
   with_plant(_ => {
     kill()
@@ -120,6 +156,9 @@ test "the server doesn't start with a tolerance or a time zone that it can't rea
         "TOLERANCE_KG=2.5",
         "TOLERANCE_KG=5%",
         "TOLERANCE_KG=1000001",
+        "TOLERANCE_PER_MILLE=101",
+        "TOLERANCE_PER_MILLE=-1",
+        "TOLERANCE_PER_MILLE=1.5",
         "TIME_ZONE=Europe/Olso",
       ),
     ])

@@ -20,10 +20,17 @@ fn keep_rules(
   // A closed week never changes.
   claim if succeeds and (old stored).closing is not none { stored == old stored }
 
-  // A week closes only within the plant's tolerance, and records it.
+  // A week closes only within the tolerance that the plant's settings give it, and records that.
   claim if succeeds and (old stored).closing is none and stored.closing is some(closing) {
-    -terms.tolerance_kg <= week.unaccounted_kg(stored, closing.stock) <= terms.tolerance_kg
-      and closing.tolerance_kg == terms.tolerance_kg
+    -closing.tolerance_kg <= week.unaccounted_kg(stored, closing.stock) <= closing.tolerance_kg
+      and closing.tolerance_kg == week.tolerated_kg(stored, terms.tolerance)
+  }
+
+  // Whatever the settings, a closing hides no more than the fixed weight or a tenth of what came
+  // in.
+  claim if succeeds and (old stored).closing is none and stored.closing is some(closing) {
+    hidden_kg = week.unaccounted_kg(stored, closing.stock).abs()
+    hidden_kg <= terms.tolerance.least_kg or 10 * hidden_kg <= week.accepted_kg(stored)
   }
 
   // Only the earliest open week closes, and from the stock that it opened with.
@@ -75,7 +82,7 @@ pub fn update(
     given.monday == monday
       and plant.today returned given.today
       and first_open_week(_, material) returned given.first_open
-      and plant.tolerance_kg returned given.tolerance_kg
+      and plant.tolerance returned given.tolerance
   }
 
   if monday < material.first_week {
@@ -86,7 +93,7 @@ pub fn update(
     monday,
     today: plant.today(),
     first_open: first_open_week(edit tx, material),
-    tolerance_kg: plant.tolerance_kg(),
+    tolerance: plant.tolerance(),
   }
 
   key = db_group.key([material.name.value, "{monday}"])

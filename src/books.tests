@@ -1,7 +1,7 @@
 // Compares the server with a plain model of the books. The model keeps each load's latest weights
 // and a running total for each week, where the server sums lines.
 import csv
-import server/scenarios { Reply, TestClient }
+import server/scenarios { Reply, TestClient, start }
 import ./balances { close_week }
 import ./deductions { deduct, revise }
 import ./main { People, with_plant }
@@ -19,6 +19,8 @@ type Weight = Int where 0 <= it <= 100
 type Tare = Int where 0 <= it <= 30
 type Miscount = Int where -60 <= it <= 60
 type Choice = Int where 0 <= it <= 11
+type LeastKg = Int where 0 <= it <= 10
+type Share = Int where 0 <= it <= 100
 
 // Chooses a load or a deduction, and which of its lines to name it by.
 data Pick { item: Choice, line: Choice }
@@ -32,6 +34,7 @@ type Action =
   | correct_cut(Pick, Weight)
   | close(Stuff, WeekNumber, Miscount)
   | set_opening(Stuff, WeekNumber, Weight, Bool)
+  | restart(LeastKg, Share)
 
 type Actions = List<Action> where it.size <= 20
 
@@ -66,6 +69,9 @@ data Model {
   cuts: List<Cut> = [],
   totals: Map<(Stuff, Int, Text), Int> = Map(),
   lines: List<Line> = [],
+  least_kg: Int = 50,
+  per_mille: Int = 0,
+  closed_under: Map<(Stuff, Int), Int> = Map(),
 }
 
 fn Model.book(self, stuff: Stuff) -> Book { @books[Int(stuff)] }
@@ -78,6 +84,14 @@ fn Model.total(self, stuff: Stuff, number: Int, kind: Str) -> Int {
 fn Model.gain(self, stuff: Stuff, number: Int) -> Int {
   @total(stuff, number, "inbound")
     - ["deducted", "bale", "residue"].sum(kind => @total(stuff, number, kind))
+}
+
+fn Model.tolerance(self, stuff: Stuff, number: Int) -> Int {
+  if @closed_under.get((stuff, number)) is some(kept) { return kept }
+  accepted = @total(stuff, number, "inbound") - @total(stuff, number, "deducted")
+  var kg = @least_kg
+  while (kg + 1) * 1_000 <= accepted * @per_mille { kg += 1 }
+  kg
 }
 
 // Counts a line about `load`, in the load's week or else the first open one. `ids` end with the
@@ -170,13 +184,18 @@ fn Model.correct_cut(edit self, people: People, pick: Pick, kg: Int) {
   if reply.status() == 201 { @count_cut(at, reply.int_at("id"), kg) }
 }
 
+// A miscount of 50 stands for one that's just at the week's tolerance.
 fn Model.close(edit self, people: People, stuff: Stuff, number: Int, miscount: Int) {
   book = @book(stuff)
-  counted = book.stocks[book.stocks.size - 1] + @gain(stuff, number) + miscount
-  closes = number == book.open_week() and number < this_week and miscount.abs() <= 50
+  tolerance = @tolerance(stuff, number)
+  off_by = miscount.sign() * max(miscount.abs() - 50 + tolerance, 0)
+  counted = book.stocks[book.stocks.size - 1] + @gain(stuff, number) + off_by
+  closes = number == book.open_week() and number < this_week and off_by.abs() <= tolerance
   status = close_week(people.manager, counted, mondays[number], stuff.name).status()
   expect status == if counted < 0 { 400 } else if closes { 200 } else { 409 }
-  if status == 200 { @books[Int(stuff)].stocks.push(counted) }
+  if status != 200 { return }
+  @books[Int(stuff)].stocks.push(counted)
+  @closed_under[(stuff, number)] = tolerance
 }
 
 fn Model.set_opening(
@@ -213,6 +232,11 @@ fn Model.act(edit self, people: People, action: Action) {
     :set_opening(stuff, number, extra, has_reason) => {
       @set_opening(people, stuff, number, 400 + extra, if has_reason { "recounted" } else { none })
     }
+    :restart(least_kg, per_mille) => {
+      start(["TOLERANCE_KG={least_kg}", "TOLERANCE_PER_MILLE={per_mille}"])
+      @least_kg = least_kg
+      @per_mille = per_mille
+    }
   }
 }
 
@@ -228,6 +252,7 @@ const balance_fields: [Str] = [
   "opening_stock_kg",
   "closing_stock_kg",
   "imbalance_kg",
+  "tolerance_kg",
 ]
 
 fn cell(number: Int?) -> Text {
@@ -243,7 +268,9 @@ fn Model.balances(self, number: Int) -> List<List<Text>> {
     imbalance = closing.map(counted => (opening else 0) + @gain(stuff, number) - counted)
     totals = ["inbound", "deducted", "bale", "residue"].map(kind => "{@total(stuff, number, kind)}")
     names: List<Text> = [stuff.name, if closing is none { "open" } else { "closed" }]
-    names + totals + [cell(opening), cell(closing), cell(imbalance)]
+    names
+      + totals
+      + [cell(opening), cell(closing), cell(imbalance), cell(@tolerance(stuff, number))]
   })
 }
 

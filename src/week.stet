@@ -83,9 +83,14 @@ pub fn Week.tables(edit self, edit group: db_group.Tables) {
 pub data OpenWeek { monday: Monday, opening_stock_kg: StockKg }
 pub OpenWeek is Row
 
+pub type PerMille = Int where 0 <= it <= 100
+
+// The plant's settings, from which each week's tolerance is worked out.
+pub data Tolerance { least_kg: Kg, per_mille: PerMille }
+
 // What the week that begins on `monday` may close under. `books.update` looks these up, so that no
 // route gets to choose them.
-pub data Terms { monday: Monday, today: Day, first_open: OpenWeek, tolerance_kg: Kg }
+pub data Terms { monday: Monday, today: Day, first_open: OpenWeek, tolerance: Tolerance }
 
 // ## The balance
 
@@ -127,6 +132,12 @@ pub fn imbalance_kg(totals: Totals, stock: Stock) -> i128 {
   accepted - shipped - (stock.closing_stock_kg - stock.opening_stock_kg)
 }
 
+// The largest imbalance that a week with these totals may close with.
+pub fn Tolerance.kg_for(self, totals: Totals) -> Kg {
+  accepted = i128(totals.inbound_kg) - totals.deducted_kg
+  Kg(min(max(accepted * @per_mille / 1_000, i128(@least_kg)), 1_000_000))
+}
+
 fn Closing.is_within_tolerance(self) -> Bool {
   -@tolerance_kg <= imbalance_kg(@totals, @stock) <= @tolerance_kg
 }
@@ -149,6 +160,14 @@ pub spec fn unaccounted_kg(week: Week, stock: Stock) -> Int {
   gone = graded_off_kg(week) + scale_kg(week, :bale) + scale_kg(week, :residue)
   had - gone - stock.closing_stock_kg
 }
+
+// This is for claims too: the tolerance that the settings give a week.
+pub spec fn tolerated_kg(week: Week, tolerance: Tolerance) -> Int {
+  share = (accepted_kg(week) * tolerance.per_mille).floor_div(1_000)
+  if share < tolerance.least_kg { tolerance.least_kg } else { min(share, 1_000_000) }
+}
+
+pub spec fn accepted_kg(week: Week) -> Int { scale_kg(week, :inbound) - graded_off_kg(week) }
 
 spec fn graded_off_kg(week: Week) -> Int {
   maps.sum(week.deductions, deduction => deduction.kg - deduction.replaced_kg)
@@ -217,15 +236,16 @@ pub fn Week.add_deduction(edit self, deduction: Deduction) {
 
 pub fn Week.close(edit self, terms: Terms, closing_stock_kg: StockKg, closed_by: Str) {
   spec counted = Stock { opening_stock_kg: terms.first_open.opening_stock_kg, closing_stock_kg }
+  spec allowed_kg = tolerated_kg(old self, terms.tolerance)
   claim succeeds
     == ((old @closing) is none
       and calendar.days_from(terms.monday, terms.today) >= 7
       and terms.monday == terms.first_open.monday
-      and -terms.tolerance_kg <= unaccounted_kg(old self, counted) <= terms.tolerance_kg)
+      and -allowed_kg <= unaccounted_kg(old self, counted) <= allowed_kg)
   claim if succeeds {
     @closing is some(closed)
       and closed.stock == counted
-      and closed.tolerance_kg == terms.tolerance_kg
+      and closed.tolerance_kg == allowed_kg
       and closed.closed_by == closed_by
   }
 
@@ -241,11 +261,12 @@ pub fn Week.close(edit self, terms: Terms, closing_stock_kg: StockKg, closed_by:
   }
 
   stock = Stock { opening_stock_kg: terms.first_open.opening_stock_kg, closing_stock_kg }
-  closing = Closing { totals: @totals(), stock, tolerance_kg: terms.tolerance_kg, closed_by }
+  totals = @totals()
+  closing = Closing { totals, stock, tolerance_kg: terms.tolerance.kg_for(totals), closed_by }
   if not closing.is_within_tolerance() {
-    imbalance = Int(imbalance_kg(closing.totals, stock))
+    imbalance = Int(imbalance_kg(totals, stock))
     fail error.conflict(
-      "the imbalance is {imbalance} kg, and the tolerance is {terms.tolerance_kg} kg",
+      "the imbalance is {imbalance} kg, and the tolerance is {closing.tolerance_kg} kg",
       code: "out_of_tolerance",
     )
   }

@@ -10,9 +10,10 @@ fn stock(opening_stock_kg: StockKg, closing_stock_kg: StockKg) -> Stock {
   Stock { opening_stock_kg, closing_stock_kg }
 }
 
-fn terms(opening_stock_kg: StockKg, tolerance_kg: Kg) -> Terms {
+fn terms(opening_stock_kg: StockKg, least_kg: Kg, per_mille: PerMille = 0) -> Terms {
   today = Day(Date { year: 2027, month: 2, day: 22 })
-  Terms { monday, today, first_open: OpenWeek { monday, opening_stock_kg }, tolerance_kg }
+  tolerance = Tolerance { least_kg, per_mille }
+  Terms { monday, today, first_open: OpenWeek { monday, opening_stock_kg }, tolerance }
 }
 
 // 10,000 kg came in, and 8,500 kg were deducted or went out.
@@ -44,6 +45,24 @@ test "a week closes at the tolerance in either direction, and not a kilogram pas
   (counted_kg, closes) = each((1_949, false), (1_950, true), (2_050, true), (2_051, false))
   week.close(terms(500, 50), StockKg(counted_kg), "meg") catch _ {}
   expect (week.closing is not none) == closes and week.is_valid()
+}
+
+test "a tolerance is a share of what was accepted, rounded down and kept between its limits" {
+  (inbound_kg, deducted_kg, least_kg, per_mille, expected_kg) = each(
+    (400_000, 10_001, 50, 10, 3_899),
+    (400_000, 10_000, 50, 10, 3_900),
+    (400_000, 0, 50, 0, 50),
+    (5_099, 0, 50, 10, 50),
+    (5_100, 0, 50, 10, 51),
+    (-900_000, 0, 0, 100, 0),
+    (0, -900, 0, 100, 90),  // An earlier week's deduction was withdrawn.
+    (9_999_999, 0, 50, 100, 999_999),
+    (40_000_000_000, 0, 50, 100, 1_000_000),
+  )
+
+  totals = Totals { ..busy_week().totals(), inbound_kg, deducted_kg }
+  tolerance = Tolerance { least_kg: Kg(least_kg), per_mille: PerMille(per_mille) }
+  expect tolerance.kg_for(totals) == expected_kg
 }
 
 test "a week with no lines closes if the stock hasn't moved" {

@@ -138,6 +138,16 @@ pub Deductions is row_ids.Table {
 
 pub fn deductions() -> sql.Rows<Deductions> { Deductions.rows().read_only() }
 
+pub type Adjustments {}
+Adjustments is tables.Shared { name = "adjustment" }
+
+pub Adjustments is row_ids.Table {
+  Key = Int
+  fn column() -> row_ids.Column { Adjustments.whole().ids_in("id") }
+}
+
+pub fn adjustments() -> sql.Rows<Adjustments> { Adjustments.rows().read_only() }
+
 pub type Closings {}
 Closings is tables.Shared { name = "closing" }
 

@@ -4,6 +4,7 @@ import server/access_test { Customer }
 import server/request_search
 import server/scenarios { wait }
 import server/test_db
+import ./adjustments { adjust }
 import ./deductions { deduct, revise }
 import ./main { add_account, hire, signed_in, with_server }
 import ./materials { add, put_opening }
@@ -35,6 +36,7 @@ fn set_up_shift(name: Str) -> Customer {
     `{"gross_kg":9,"tare_kg":0,"grade":"B","reason":"regraded"}`,
   )
   _ = revise(grader, deduct(grader, load, 2).int_at("id"), 1)
+  _ = adjust(grader, "loss", 3, "2027-02-22", material)
   _ = manager.post("/weeks/2027-02-15/balances/{material}/close", `{"closing_stock_kg":0}`)
   for report in ["tickets", "deductions", "balances"] {
     for suffix in ["", ".csv"] { _ = auditor.get("/weeks/2027-02-15/{report}{suffix}") }
@@ -49,6 +51,7 @@ fn set_up_shift(name: Str) -> Customer {
       ([auditor, operator, grader], "select id, name, role, disabled from st_member"),
       ([auditor, manager, grader], "select * from ticket"),
       ([auditor, manager, operator], "select * from deduction"),
+      ([auditor, manager, operator], "select id, kind, kg, reason, recorded_by from adjustment"),
     ],
     // The library keeps each password's hash in `stamp`.
     never_sees: [([manager, operator, grader, auditor], "select stamp from st_member")],
@@ -86,6 +89,8 @@ fn sample_write(route: Str) -> (Str, Str) {
     "POST /tickets/:id/corrections" => ("operator", `{"gross_kg":9,"tare_kg":0,"reason":"misread"}`)
     "POST /tickets/:id/deductions" | "POST /deductions/:id/corrections" =>
       ("grader", `{"kg":1,"reason":"wet"}`)
+    "POST /adjustments" =>
+      ("grader", `{"material":"pet","week":"2027-02-15","kind":"loss","kg":9,"reason":"fire"}`)
     "POST /weeks/:monday/balances/:name/close" => ("manager", `{"closing_stock_kg":500}`)
     else => panic("{route} needs a sample")
   }
@@ -97,6 +102,7 @@ fn stored_rows() -> List<List<Text?>> {
     + test_db.rows("select * from opening order by id")
     + test_db.rows("select * from ticket order by id")
     + test_db.rows("select * from deduction order by id")
+    + test_db.rows("select * from adjustment order by id")
     + test_db.rows("select * from closing order by material, week")
 }
 

@@ -44,6 +44,11 @@ fn keep_rules(
     calendar.days_from(terms.monday, terms.today) >= 7
   }
 
+  // A week closes only once each of its adjustments has been decided.
+  claim if succeeds and (old stored).closing is none and stored.closing is not none {
+    week.is_all_decided(stored)
+  }
+
   // No line is edited or removed, even in an open week.
   claim every id: Int {
     if succeeds and (old stored).tickets.get(id) is some(ticket) {
@@ -57,14 +62,35 @@ fn keep_rules(
     }
   }
 
-  // No line is entered twice.
+  // No proposal is edited or removed, and a decision is final.
+  claim every id: Int {
+    if succeeds and (old stored).adjustments.get(id) is some(was) {
+      stored.adjustments.get(id) is some(now)
+        and now.proposal == was.proposal
+        and (was.status is :pending or now == was)
+    }
+  }
+
+  // No request both proposes an adjustment and decides it.
+  claim every id: Int {
+    if succeeds
+        and not (old stored).adjustments.has(id)
+        and stored.adjustments.get(id) is some(new) {
+      new.status is :pending
+    }
+  }
+
+  // No line or adjustment is entered twice.
   claim if succeeds {
-    stored.tickets.size + stored.deductions.size
-      <= (old stored).tickets.size + (old stored).deductions.size + 1
+    stored.tickets.size + stored.deductions.size + stored.adjustments.size
+      <= (old stored).tickets.size
+        + (old stored).deductions.size
+        + (old stored).adjustments.size
+        + 1
   }
 
   // A new table won't compile until it's listed here. Decide what its rules are then.
-  Week { tickets: _, deductions: _, closing: _ } = stored
+  Week { tickets: _, deductions: _, adjustments: _, closing: _ } = stored
   change(edit stored, terms)
 }
 

@@ -315,5 +315,43 @@ pub Migrations is db.Schema {
         select name, first_week, opening_stock_kg, null from material
         """,
     ),
+
+    // Its last four columns are its decision.
+    db.step(
+      "create_adjustment",
+      """
+        create table adjustment (
+          id bigserial primary key,
+          material text not null references material,
+          week date not null check (extract(isodow from week) = 1 and week <= '9998-12-31'),
+          kind text not null check (kind in ('loss', 'gain')),
+          kg bigint not null check (kg between 1 and 1000000),
+          reason text not null,
+          recorded_by text not null references st_member,
+          recorded_at timestamptz not null default clock_timestamp(),
+          status text not null check (status in ('pending', 'approved', 'rejected')),
+          decided_by text references st_member,
+          decided_at timestamptz,
+          rejection_reason text,
+          constraint decision_is_whole check (
+            num_nulls(decided_by, decided_at) = case when status = 'pending' then 2 else 0 end),
+          constraint only_a_rejection_has_a_reason check (
+            (rejection_reason is not null) = (status = 'rejected')),
+          constraint adjustment_takes_two check (decided_by <> recorded_by));
+        create index adjustment_by_week on adjustment (material, week, id);
+        create index adjustment_across_materials on adjustment (week, id)
+        """,
+    ),
+    db_rules.on_insert(
+      "adjustment_is_not_before_first_week",
+      "adjustment",
+      "exists (select 1 from material where name = new.material and first_week <= new.week)",
+    ),
+    db_rules.on_update(
+      "first_week_has_every_adjustment",
+      "material",
+      "not exists (select 1 from adjustment where material = new.name and week < new.first_week)",
+      message: "there are adjustments before that week",
+    ),
   ]
 }

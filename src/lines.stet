@@ -1,4 +1,4 @@
-// Reads stored tickets and deductions, as callers see them.
+// Reads stored tickets, deductions and adjustments, as callers see them.
 import csv { Csv }
 import error
 import json { Json }
@@ -6,10 +6,10 @@ import sql { Row }
 import server/db { Tx }
 import server/members_sql
 import server/row_ids { Id }
-import ./access { Deductions, Tickets }
+import ./access { Adjustments, Deductions, Tickets }
 import ./calendar { Day, Monday }
 import ./materials { Material }
-import ./week { Deduction, Kind, Ticket }
+import ./week { Adjustment, Deduction, Direction, Kind, Standing, Ticket }
 
 // ## Tickets
 
@@ -172,5 +172,67 @@ pub fn StoredDeduction.line(self) -> DeductionLine {
     reason: @deduction.reason,
     recorded_by: @recorder_name,
     recorded_at: @recorded_at,
+  }
+}
+
+// ## Adjustments
+
+pub data StoredAdjustment {
+  id: Id<Adjustments>,
+  material: Text,
+  week: Monday,
+  adjustment: Adjustment,
+  recorder_name: Text,
+  recorded_at: Moment,
+  decider_name: Text?,
+}
+
+pub StoredAdjustment is Row
+
+fn adjustments() -> sql.Rows<StoredAdjustment> {
+  """
+    select adjustment.*, recorder.name as recorder_name, decider.name as decider_name
+    from {access.adjustments()}
+    join {members_sql.member_names()} recorder on recorder.id = adjustment.recorded_by
+    left join {members_sql.member_names()} decider on decider.id = adjustment.decided_by
+    """
+}
+
+pub fn find_adjustment(edit tx: Tx, id: Int) -> StoredAdjustment {
+  tx.find<StoredAdjustment>(adjustments(), id)
+    else fail error.not_found("there's no such adjustment")
+}
+
+pub data AdjustmentLine {
+  id: Id<Adjustments>,
+  material: Text,
+  week: Monday,
+  kind: Direction,
+  kg: Int,
+  reason: Text,
+  status: Standing,
+  recorded_by: Text,
+  recorded_at: Moment,
+  decided_by: Text?,
+  decided_at: Moment?,
+  rejection_reason: Text?,
+}
+
+pub AdjustmentLine is Json { writes_null = true }
+
+pub fn StoredAdjustment.line(self) -> AdjustmentLine {
+  AdjustmentLine {
+    id: @id,
+    material: @material,
+    week: @week,
+    kind: @adjustment.proposal.kind,
+    kg: @adjustment.proposal.kg,
+    reason: @adjustment.proposal.reason,
+    status: @adjustment.status,
+    recorded_by: @recorder_name,
+    recorded_at: @recorded_at,
+    decided_by: @decider_name,
+    decided_at: @adjustment.decided_at,
+    rejection_reason: @adjustment.rejection_reason,
   }
 }

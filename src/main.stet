@@ -13,6 +13,7 @@ import server/session
 import server/session_sql
 import ./access { Role }
 import ./accounts
+import ./adjustments
 import ./balances
 import ./books
 import ./database
@@ -27,7 +28,13 @@ import ./week
 claim never uses Db.write except [books.update, materials.add_material, materials.set_opening]
 
 // These routes' claims say which week a line goes in, so no other route may change a week.
-claim never uses books.update except [tickets.enter, deductions.enter, balances.close]
+claim never uses books.update except [
+  tickets.enter,
+  deductions.enter,
+  adjustments.propose,
+  balances.close,
+]
+
 claim never uses tickets.enter except [tickets.record_ticket, tickets.correct_ticket]
 claim never uses deductions.enter except [deductions.record_deduction, deductions.correct_deduction]
 
@@ -44,6 +51,7 @@ claim before books.update inside http.run_route {
 
 claim before week.Week.add_ticket inside http.run_route { caller_is(:operator) }
 claim before week.Week.add_deduction inside http.run_route { caller_is(:grader) }
+claim before week.Week.propose inside http.run_route { caller_is(:grader) }
 claim before week.Week.close inside http.run_route { caller_is(:manager) }
 claim before materials.add_material inside http.run_route { caller_is(:manager) }
 claim before materials.set_opening inside http.run_route { caller_is(:manager) }
@@ -85,6 +93,7 @@ fn add_routes(edit router: http.Router<Text>) {
   router.with(http.Options { cpu: 5s, memory: 640 << 20 }, group => {
     tickets.add_routes(edit group)
     deductions.add_routes(edit group)
+    adjustments.add_routes(edit group)
     balances.add_routes(edit group)
   })
 

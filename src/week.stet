@@ -16,6 +16,7 @@ pub type Reason = Text where not it.is_blank() and it.size <= 500, "must be 1 to
 // with a wrong weight can't close, so a full one still has room to correct each of its lines.
 const max_lines = 20_000
 const max_lines_with_corrections = 2 * max_lines
+const max_adjustments = 1_000
 
 // A truck's load on its way in, or a bale or a load of residue on its way out.
 pub type Kind = inbound | bale | residue
@@ -51,6 +52,31 @@ pub data Deduction {
 
 pub Deduction is Row
 
+pub type Direction = loss | gain
+pub Direction is Json
+pub Direction is Row
+
+pub type AdjustedKg = Int where 1 <= it <= 1_000_000
+
+// A loss or a gain that no scale weighed, as a grader reported it.
+pub data Proposal { kind: Direction, kg: AdjustedKg, reason: Text, recorded_by: Text }
+pub Proposal is Row
+
+pub type Standing = pending | approved | rejected
+pub Standing is Json
+pub Standing is Row
+
+// A decision fills in all but the proposal, once.
+pub data Adjustment {
+  proposal: Proposal,
+  status: Standing = :pending,
+  decided_by: Text? = none,
+  decided_at: Moment? = none,
+  rejection_reason: Text? = none,
+}
+
+pub Adjustment is Row
+
 // A total can be negative, if the week corrects an earlier one downward.
 pub data Totals { inbound_kg: Int, deducted_kg: Int, bales_kg: Int, residue_kg: Int }
 pub Totals is Row
@@ -66,6 +92,7 @@ pub Closing is Row
 pub type Week {
   pub readonly tickets: Map<Int, Ticket> = Map(),
   pub readonly deductions: Map<Int, Deduction> = Map(),
+  pub readonly adjustments: Map<Int, Adjustment> = Map(),
   pub readonly closing: Closing? = none,
 }
 
@@ -77,6 +104,7 @@ pub fn Week.tables(edit self, edit group: db_group.Tables) {
   group.row("closing (material, week)", edit @closing)
   group.rows("ticket (material, week, id)", edit @tickets)
   group.rows("deduction (material, week, id)", edit @deductions)
+  group.rows("adjustment (material, week, id)", edit @adjustments)
 }
 
 // A material's earliest week that hasn't closed, and the stock that it opens with.
@@ -142,11 +170,16 @@ fn Closing.is_within_tolerance(self) -> Bool {
   -@tolerance_kg <= imbalance_kg(@totals, @stock) <= @tolerance_kg
 }
 
+fn Week.has_pending(self) -> Bool {
+  @adjustments.any((_, adjustment) => adjustment.status is :pending)
+}
+
 // What has to be true of every stored week.
 pub fn Week.is_valid(self) -> Bool {
   if @tickets.any((_, ticket) => ticket.tare_kg > ticket.gross_kg) { return false }
   closing = @closing else return true
   closing.is_within_tolerance()
+    and not @has_pending()
     and closing.totals.inbound_kg == @weighed_kg(:inbound)
     and closing.totals.deducted_kg == @deducted_kg()
     and closing.totals.bales_kg == @weighed_kg(:bale)
@@ -168,6 +201,10 @@ pub spec fn tolerated_kg(week: Week, tolerance: Tolerance) -> Int {
 }
 
 pub spec fn accepted_kg(week: Week) -> Int { scale_kg(week, :inbound) - graded_off_kg(week) }
+
+pub spec fn is_all_decided(week: Week) -> Bool {
+  every _, adjustment in week.adjustments { adjustment.status is :approved | :rejected }
+}
 
 spec fn graded_off_kg(week: Week) -> Int {
   maps.sum(week.deductions, deduction => deduction.kg - deduction.replaced_kg)
@@ -234,6 +271,17 @@ pub fn Week.add_deduction(edit self, deduction: Deduction) {
   maps.add(edit @deductions, deduction)
 }
 
+pub fn Week.propose(edit self, proposal: Proposal) {
+  claim succeeds == ((old @closing) is none and (old @adjustments).size < 1_000)
+
+  @check_open()
+  if @adjustments.size >= max_adjustments {
+    fail error.conflict("that week has all the adjustments that it can hold", code: "week_full")
+  }
+
+  maps.add(edit @adjustments, Adjustment { proposal })
+}
+
 pub fn Week.close(edit self, terms: Terms, closing_stock_kg: StockKg, closed_by: Str) {
   spec counted = Stock { opening_stock_kg: terms.first_open.opening_stock_kg, closing_stock_kg }
   spec allowed_kg = tolerated_kg(old self, terms.tolerance)
@@ -241,6 +289,7 @@ pub fn Week.close(edit self, terms: Terms, closing_stock_kg: StockKg, closed_by:
     == ((old @closing) is none
       and calendar.days_from(terms.monday, terms.today) >= 7
       and terms.monday == terms.first_open.monday
+      and is_all_decided(old self)
       and -allowed_kg <= unaccounted_kg(old self, counted) <= allowed_kg)
   claim if succeeds {
     @closing is some(closed)
@@ -258,6 +307,10 @@ pub fn Week.close(edit self, terms: Terms, closing_stock_kg: StockKg, closed_by:
 
   if terms.monday != terms.first_open.monday {
     fail error.conflict("an earlier week has to close first", code: "earlier_week_open")
+  }
+
+  if @has_pending() {
+    fail error.conflict("an adjustment has to be decided first", code: "adjustment_pending")
   }
 
   stock = Stock { opening_stock_kg: terms.first_open.opening_stock_kg, closing_stock_kg }

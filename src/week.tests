@@ -85,6 +85,7 @@ test "a closed week takes nothing more" {
   deduction = Deduction { ticket_id: 1, kg: 0, reason: "wet", recorded_by: "gus" }
   expect week.add_ticket(ticket(:bale, 0)) fails error.Error { status: 409, .. }
   expect week.add_deduction(deduction) fails error.Error { status: 409, .. }
+  expect week.propose(proposal(:loss, 1)) fails error.Error { status: 409, .. }
   expect week.close(terms(500, 50), 2_001, "meg") fails error.Error { status: 409, .. }
   expect week == closed
 }
@@ -136,4 +137,16 @@ test "whatever filled a week, all of it can be withdrawn, and the week then clos
   expect week.tickets.size + week.deductions.size >= 20_000
   for at, slip in entered { week.enter(slip.kind, 0, at + 1, slip.kg) }
   week.close(terms(500, 0), 500, "meg")
+}
+
+fn proposal(kind: Direction, kg: AdjustedKg) -> Proposal {
+  Proposal { kind, kg, reason: "fire", recorded_by: "gus" }
+}
+
+test "a week has room for 1,000 adjustments and 20,000 lines, whichever come first" {
+  var week = Week {}
+  week.propose(proposal(:loss, 1))
+  for _ in 0..20_000 { week.add_ticket(ticket(:inbound, 10)) }
+  for _ in 1..1_000 { week.propose(proposal(:gain, 1)) }
+  expect week.propose(proposal(:loss, 1)) fails error.Error { status: 409, .. }
 }

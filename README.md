@@ -69,8 +69,8 @@ books that's sent again within a day, with the same `Idempotency-Key` header, is
 | `POST /deductions/:id/corrections` | Grader | The right `kg`, `reason` |
 | `POST /adjustments` | Grader | `material`, `week`, `kind` (`loss` or `gain`), `kg`, `reason` |
 | `GET /tickets/:id` | Any role | Shows the original, with its corrections and deductions |
-| `GET /weeks/:monday/tickets`, `/deductions` | Any role | `material?`, `limit?`, `after?` (the last page's `next`) |
-| `GET /weeks/:monday/tickets.csv`, `/deductions.csv` | Any role | `material?` |
+| `GET /weeks/:monday/tickets`, `/deductions`, `/adjustments` | Any role | `material?`, `limit?`, `after?` (the last page's `next`) |
+| `GET /weeks/:monday/tickets.csv`, `/deductions.csv`, `/adjustments.csv` | Any role | `material?` |
 | `GET /weeks/:monday/balances`, `/balances.csv` | Any role | `material?` |
 | `POST /weeks/:monday/balances/:name/close` | Manager | `closing_stock_kg`, as counted on the floor |
 

@@ -38,7 +38,7 @@ fn set_up_shift(name: Str) -> Customer {
   _ = revise(grader, deduct(grader, load, 2).int_at("id"), 1)
   _ = adjust(grader, "loss", 3, "2027-02-22", material)
   _ = manager.post("/weeks/2027-02-15/balances/{material}/close", `{"closing_stock_kg":0}`)
-  for report in ["tickets", "deductions", "balances"] {
+  for report in ["tickets", "deductions", "adjustments", "balances"] {
     for suffix in ["", ".csv"] { _ = auditor.get("/weeks/2027-02-15/{report}{suffix}") }
   }
 

@@ -198,6 +198,11 @@ fn adjustments() -> sql.Rows<StoredAdjustment> {
     """
 }
 
+pub fn adjustments_in(monday: Monday, only: Material?) -> sql.Rows<StoredAdjustment> {
+  rows = adjustments().where("week = {monday}")
+  if only is some(material) { rows.where("material = {material.name}") } else { rows }
+}
+
 pub fn find_adjustment(edit tx: Tx, id: Int) -> StoredAdjustment {
   tx.find<StoredAdjustment>(adjustments(), id)
     else fail error.not_found("there's no such adjustment")
@@ -219,6 +224,7 @@ pub data AdjustmentLine {
 }
 
 pub AdjustmentLine is Json { writes_null = true }
+pub AdjustmentLine is Csv
 
 pub fn StoredAdjustment.line(self) -> AdjustmentLine {
   AdjustmentLine {

@@ -1,4 +1,4 @@
-// A week's tickets, deductions and balances, as pages of JSON and as CSV downloads.
+// A week's tickets, deductions, adjustments and balances, as pages of JSON and as CSV downloads.
 import csv
 import server/db { Page, Tx }
 import server/http { Response, SignedIn }
@@ -7,14 +7,18 @@ import server/sheets
 import server/verbs { Verbs }
 import ./balances { Balance }
 import ./calendar { Monday }
-import ./lines { DeductionLine, StoredDeduction, StoredTicket, TicketLine }
+import ./lines {
+  AdjustmentLine, DeductionLine, StoredAdjustment, StoredDeduction, StoredTicket, TicketLine,
+}
 import ./materials { Filter }
 
 pub fn add_routes(edit router: http.Router<Text>) {
   router.read("GET /weeks/:monday/tickets", list_tickets)
   router.read("GET /weeks/:monday/deductions", list_deductions)
+  router.read("GET /weeks/:monday/adjustments", list_adjustments)
   router.read("GET /weeks/:monday/tickets.csv", download_tickets)
   router.read("GET /weeks/:monday/deductions.csv", download_deductions)
+  router.read("GET /weeks/:monday/adjustments.csv", download_adjustments)
   router.query("GET /weeks/:monday/balances.csv", download_balances)
 }
 
@@ -39,6 +43,17 @@ fn list_deductions(
 ) -> Page<DeductionLine> {
   rows = lines.deductions_in(monday, db.snapshot(tx => filter.only(edit tx)))
   page = db.page<StoredDeduction>(rows, "id", paging.page())
+  Page { items: page.items.map(stored => stored.line()), next: page.next }
+}
+
+fn list_adjustments(
+  _: SignedIn<Text>,
+  monday: Monday,
+  filter: Filter,
+  paging: Paging,
+) -> Page<AdjustmentLine> {
+  rows = lines.adjustments_in(monday, db.snapshot(tx => filter.only(edit tx)))
+  page = db.page<StoredAdjustment>(rows, "id", paging.page())
   Page { items: page.items.map(stored => stored.line()), next: page.next }
 }
 
@@ -71,6 +86,16 @@ fn download_deductions(_: SignedIn<Text>, monday: Monday, filter: Filter) -> Res
   })
 
   sheets.download("deductions-{monday}.csv", sheet)
+}
+
+fn download_adjustments(_: SignedIn<Text>, monday: Monday, filter: Filter) -> Response {
+  var sheet = new_sheet<AdjustmentLine>()
+  rows = lines.adjustments_in(monday, db.snapshot(tx => filter.only(edit tx)))
+  db.each_batch("select * from {rows} found order by id", (batch: List<StoredAdjustment>) => {
+    for stored in batch { add_row(edit sheet, stored.line()) }
+  })
+
+  sheets.download("adjustments-{monday}.csv", sheet)
 }
 
 fn download_balances(_: SignedIn<Text>, edit tx: Tx, monday: Monday, filter: Filter) -> Response {

@@ -1,11 +1,12 @@
 import server/scenarios { TestClient, anonymous }
+import ./adjustments { adjust }
 import ./balances { close_week }
 import ./deductions { deduct, revise }
 import ./main { hire, signed_in, with_plant, with_server }
 import ./tickets { correct, weigh }
 
 // Returns each row's cells with commas between them, since a sheet may quote a row that has a sign.
-fn download(by: TestClient, name: Str, monday: Str = "2027-02-15") -> List<Text> {
+pub fn download(by: TestClient, name: Str, monday: Str = "2027-02-15") -> List<Text> {
   reply = by.get("/weeks/{monday}/{name}")
   expect reply.status() == 200
   expect reply.header("content-type") == sheets.content_type
@@ -45,6 +46,26 @@ test "an auditor downloads a week's tickets, deductions and balances" with scena
   })
 }
 
+test "every role lists and downloads a week's adjustments, oldest first" with scenarios {
+  with_plant(people => {
+    gus = people.grader
+    _ = materials.add(people.manager, "steel")
+    first = adjust(gus, "loss", 70, material: "steel")
+    _ = adjust(gus, "loss", 9, "2027-02-22")
+    second = adjust(gus, "gain", 30, reason: "=1+1")
+    for reader in [people.manager, people.operator, gus, people.auditor] {
+      expect reader.get("/weeks/2027-02-15/adjustments").json_at("items")
+        == "[{first.body},{second.body}]"
+      expect download(reader, "adjustments.csv") == [
+        "id,material,week,kind,kg,reason,status,recorded_by,recorded_at,"
+          + "decided_by,decided_at,rejection_reason",
+        "1,steel,2027-02-15,loss,70,fire,pending,gus,{first.text_at("recorded_at")},,,",
+        "3,pet,2027-02-15,gain,30,'=1+1,pending,gus,{second.text_at("recorded_at")},,,",
+      ]
+    }
+  })
+}
+
 test "a closed week's downloads are the same after its lines are corrected" with scenarios {
   with_plant(people => {
     load = weigh(people.operator, "inbound", 900).int_at("id")
@@ -71,13 +92,18 @@ test "a week's lines come a page at a time" with scenarios {
   with_plant(people => {
     for kg in [10, 20, 30] {
       _ = deduct(people.grader, weigh(people.operator, "inbound", kg).int_at("id"), kg)
+      _ = adjust(people.grader, "loss", kg)
     }
 
-    for name in ["tickets", "deductions"] {
+    for (name, weight) in [
+      ("tickets", "counted_kg"),
+      ("deductions", "counted_kg"),
+      ("adjustments", "kg"),
+    ] {
       first = people.auditor.get("/weeks/2027-02-15/{name}?limit=2&material=pet")
       rest = people.auditor.get("/weeks/2027-02-15/{name}?after={first.text_at("next")}")
       expect first.int_at("items.size") == 2 and rest.int_at("items.size") == 1
-      expect rest.int_at("items.0.counted_kg") == 30
+      expect rest.int_at("items.0.{weight}") == 30
       expect people.auditor.get("/weeks/2027-02-22/{name}").int_at("items.size") == 0
     }
   })
@@ -103,11 +129,12 @@ test "every report has just the material that's asked for, and refuses any other
         weigh(people.operator, "inbound", 90, material: material).int_at("id"),
         3,
       )
+      _ = adjust(people.grader, "loss", 2, material: material)
     }
 
     patterns = scenarios.served_routes()
       .filter(((method, pattern)) => method == "GET" and pattern.starts_with("/weeks/"))
-    expect patterns.size >= 6
+    expect patterns.size >= 8
     for (_, pattern) in patterns {
       path = pattern.replace(":monday", "2027-02-15")
       whole = abe.get(path).body

@@ -68,6 +68,7 @@ books that's sent again within a day, with the same `Idempotency-Key` header, is
 | `POST /tickets/:id/deductions` | Grader | `kg`, `reason` |
 | `POST /deductions/:id/corrections` | Grader | The right `kg`, `reason` |
 | `POST /adjustments` | Grader | `material`, `week`, `kind` (`loss` or `gain`), `kg`, `reason` |
+| `POST /adjustments/:id/approve`, `/reject` | Manager | A rejection's `reason` |
 | `GET /tickets/:id` | Any role | Shows the original, with its corrections and deductions |
 | `GET /weeks/:monday/tickets`, `/deductions`, `/adjustments` | Any role | `material?`, `limit?`, `after?` (the last page's `next`) |
 | `GET /weeks/:monday/tickets.csv`, `/deductions.csv`, `/adjustments.csv` | Any role | `material?` |

@@ -4,7 +4,7 @@ import server/access_test { Customer }
 import server/request_search
 import server/scenarios { wait }
 import server/test_db
-import ./adjustments { adjust }
+import ./adjustments { adjust, approval, rejection }
 import ./deductions { deduct, revise }
 import ./main { add_account, hire, signed_in, with_server }
 import ./materials { add, put_opening }
@@ -36,6 +36,8 @@ fn set_up_shift(name: Str) -> Customer {
     `{"gross_kg":9,"tare_kg":0,"grade":"B","reason":"regraded"}`,
   )
   _ = revise(grader, deduct(grader, load, 2).int_at("id"), 1)
+  _ = approval(manager, adjust(grader, "loss", 1, material: material).int_at("id"))
+  _ = rejection(manager, adjust(grader, "gain", 2, material: material).int_at("id"))
   _ = adjust(grader, "loss", 3, "2027-02-22", material)
   _ = manager.post("/weeks/2027-02-15/balances/{material}/close", `{"closing_stock_kg":0}`)
   for report in ["tickets", "deductions", "adjustments", "balances"] {
@@ -52,6 +54,7 @@ fn set_up_shift(name: Str) -> Customer {
       ([auditor, manager, grader], "select * from ticket"),
       ([auditor, manager, operator], "select * from deduction"),
       ([auditor, manager, operator], "select id, kind, kg, reason, recorded_by from adjustment"),
+      ([auditor, operator, grader], "select * from adjustment where status <> 'pending'"),
     ],
     // The library keeps each password's hash in `stamp`.
     never_sees: [([manager, operator, grader, auditor], "select stamp from st_member")],
@@ -91,6 +94,8 @@ fn sample_write(route: Str) -> (Str, Str) {
       ("grader", `{"kg":1,"reason":"wet"}`)
     "POST /adjustments" =>
       ("grader", `{"material":"pet","week":"2027-02-15","kind":"loss","kg":9,"reason":"fire"}`)
+    "POST /adjustments/:id/approve" => ("manager", "\{}")
+    "POST /adjustments/:id/reject" => ("manager", `{"reason":"no fire"}`)
     "POST /weeks/:monday/balances/:name/close" => ("manager", `{"closing_stock_kg":500}`)
     else => panic("{route} needs a sample")
   }
@@ -120,6 +125,7 @@ test "no write is saved once its caller's session has ended, even if it began be
   main.with_plant(people => {
     meg = people.manager
     _ = deduct(people.grader, weigh(people.operator, "inbound", 10).int_at("id"), 2)
+    _ = adjust(people.grader, "loss", 3, "2027-02-22")
     other = add_account(meg, "kim", "grader").text_at("id")
     if pattern.ends_with("/enable") { _ = meg.post("/accounts/{other}/disable", "") }
     path = pattern

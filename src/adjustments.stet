@@ -5,15 +5,19 @@ import maps
 import server/db { Tx }
 import server/http { Created }
 import server/verbs { Verbs }
-import ./access { Grader }
+import ./access { Grader, Manager }
 import ./books
 import ./calendar { Monday }
 import ./lines { AdjustmentLine }
 import ./materials
 import ./plant
-import ./week { AdjustedKg, Direction, Proposal, Reason }
+import ./week { AdjustedKg, Direction, Proposal, Reason, Verdict }
 
-pub fn add_routes(edit router: http.Router<Text>) { router.change("POST /adjustments", propose) }
+pub fn add_routes(edit router: http.Router<Text>) {
+  router.change("POST /adjustments", propose)
+  router.change("POST /adjustments/:id/approve", approve)
+  router.change("POST /adjustments/:id/reject", reject)
+}
 
 data NewAdjustment is Json {
   material: materials.Name,
@@ -46,4 +50,46 @@ fn propose(grader: Grader, edit tx: Tx, new: NewAdjustment) -> Created<Adjustmen
   material = materials.find(edit tx, new.material)
   saved = books.update(edit tx, material, new.week, (stored, _) => stored.propose(proposal))
   Created(lines.find_adjustment(edit tx, maps.last_key(saved.adjustments)).line())
+}
+
+fn approve(manager: Manager, edit tx: Tx, id: Int) -> AdjustmentLine {
+  claim books.update.calls.size <= 1
+  claim before decide(by, _, named, verdict) {
+    by.id == manager.id and named == id and verdict is :approve
+  }
+
+  decide(manager, edit tx, id, :approve)
+}
+
+data Rejection is Json { reason: Reason }
+
+fn reject(manager: Manager, edit tx: Tx, id: Int, rejection: Rejection) -> AdjustmentLine {
+  claim books.update.calls.size <= 1
+  claim before decide(by, _, named, verdict) {
+    by.id == manager.id and named == id and verdict == :reject(rejection.reason)
+  }
+
+  decide(manager, edit tx, id, :reject(rejection.reason))
+}
+
+fn decide(manager: Manager, edit tx: Tx, id: Int, verdict: Verdict) -> AdjustmentLine {
+  // It decides the adjustment that was named, in that one's own week.
+  claim before books.update(_, material, monday, _) {
+    any lines.find_adjustment(_, named) returned found {
+      named == id and materials.find(_, found.material) returned material and monday == found.week
+    }
+  }
+
+  claim before week.Week.decide(_, named, given, decided_by, _) {
+    named == id and given == verdict and decided_by == manager.id
+  }
+
+  proposed = lines.find_adjustment(edit tx, id)
+  material = materials.find(edit tx, proposed.material)
+  now = Clock.now()
+  _ = books.update(edit tx, material, proposed.week, (stored, _) => {
+    stored.decide(id, verdict, manager.id, now)
+  })
+
+  lines.find_adjustment(edit tx, id).line()
 }

@@ -1,8 +1,8 @@
 import json
-import server/scenarios { Reply, TestClient, anonymous }
+import server/scenarios { Reply, TestClient, anonymous, wait }
 import server/test_db
 import ./balances { close_week }
-import ./main { with_plant }
+import ./main { add_account, signed_in, with_plant }
 import ./materials { put_opening }
 
 pub fn adjust(
@@ -15,6 +15,12 @@ pub fn adjust(
 ) -> Reply {
   body = json.object().put("material", material).put("week", monday).put("kind", kind)
   by.post("/adjustments", body.put("kg", kg).put("reason", reason).finish())
+}
+
+pub fn approval(by: TestClient, id: Int) -> Reply { by.post("/adjustments/{id}/approve", "") }
+
+pub fn rejection(by: TestClient, id: Int, reason: Str = "counted already") -> Reply {
+  by.post("/adjustments/{id}/reject", json.object().put("reason", reason).finish())
 }
 
 test "a grader proposes an adjustment for any open week that has begun" with scenarios {
@@ -84,5 +90,73 @@ test "a first week can move up to an adjustment, but not past it" with scenarios
     _ = adjust(people.grader, "gain", 10, "2027-02-22")
     expect put_opening(people.manager, "pet", "2027-03-01", 500).status() == 409
     expect put_opening(people.manager, "pet", "2027-02-22", 500).status() == 200
+  })
+}
+
+test "a manager decides an adjustment once, and for good" with scenarios {
+  is_approved = each(true, false)
+  with_plant(people => {
+    meg = people.manager
+    proposed = adjust(people.grader, "loss", 10)
+    id = proposed.int_at("id")
+    for other in [people.grader, people.operator, people.auditor] {
+      expect approval(other, id).status() == 403 and rejection(other, id).status() == 403
+    }
+
+    expect approval(meg, 999_999).status() == 404 and rejection(meg, 999_999).status() == 404
+    for reason in ["", " ", "r".repeat(501), "a\0b"] {
+      expect rejection(meg, id, reason).status() == 400
+    }
+
+    wait(2h)
+    decided = if is_approved { approval(meg, id) } else { rejection(meg, id, "wrong bay") }
+    expect decided.status() == 200 and decided.text_at("decided_by") == "meg"
+    expect decided.text_at("decided_at").starts_with("2027-03-01T11:")
+    expect decided.text_at("status") == if is_approved { "approved" } else { "rejected" }
+    expect decided.json_at("rejection_reason") == if is_approved { "null" } else { `"wrong bay"` }
+    for field in ["id", "material", "week", "kind", "kg", "reason", "recorded_by", "recorded_at"] {
+      expect decided.json_at(field) == proposed.json_at(field)
+    }
+
+    for is_closed in [false, true] {
+      if is_closed { expect close_week(meg, 500).status() == 200 }
+      for again in [approval(meg, id), rejection(meg, id)] {
+        expect again.status() == 409 and again.text_at("code") == "already_decided"
+      }
+    }
+
+    expect meg.get("/weeks/2027-02-15/adjustments").json_at("items") == "[{decided.body}]"
+  })
+}
+
+test "a proposal that's sent twice is kept once, and outlasts its grader's account" with scenarios {
+  with_plant(people => {
+    (meg, week) = (people.manager, "2026-12-14")
+    _ = materials.add(meg, "hdpe", week, 700)
+    account = add_account(meg, "gil", "grader").text_at("id")
+    gil = signed_in("gil").with_header("idempotency-key", "a")
+    proposed = adjust(gil, "loss", 10, week, "hdpe")
+    expect adjust(gil, "loss", 10, week, "hdpe").body == proposed.body
+    expect meg.get("/weeks/{week}/adjustments").int_at("items.size") == 1
+    expect meg.post("/accounts/{account}/disable", "").status() == 204
+
+    id = proposed.int_at("id")
+    expect meg.post("/adjustments/{id}/reject", "\{}").status() == 400
+    for _ in 0..2 {
+      rejected = rejection(meg.with_header("idempotency-key", "b"), id)
+      expect rejected.status() == 200 and rejected.text_at("recorded_by") == "gil"
+    }
+
+    expect put_opening(meg, "hdpe", "2026-12-21", 700).status() == 409
+    expect close_week(meg, 700, week, "hdpe").status() == 200
+  })
+}
+
+test "an approval that's sent again after a lost reply still gets 200" with scenarios {
+  with_plant(people => {
+    id = adjust(people.grader, "loss", 10).int_at("id")
+    meg = people.manager.with_header("idempotency-key", "a")
+    _ = simulate(only: [:lost_reply], () => approval(meg, id))
+    expect approval(meg, id).text_at("status") == "approved"
   })
 }

@@ -32,11 +32,13 @@ claim never uses books.update except [
   tickets.enter,
   deductions.enter,
   adjustments.propose,
+  adjustments.decide,
   balances.close,
 ]
 
 claim never uses tickets.enter except [tickets.record_ticket, tickets.correct_ticket]
 claim never uses deductions.enter except [deductions.record_deduction, deductions.correct_deduction]
+claim never uses adjustments.decide except [adjustments.approve, adjustments.reject]
 
 // Whether the request's caller has been found to have this role.
 spec fn caller_is(role: Role) -> Bool {
@@ -52,6 +54,7 @@ claim before books.update inside http.run_route {
 claim before week.Week.add_ticket inside http.run_route { caller_is(:operator) }
 claim before week.Week.add_deduction inside http.run_route { caller_is(:grader) }
 claim before week.Week.propose inside http.run_route { caller_is(:grader) }
+claim before week.Week.decide inside http.run_route { caller_is(:manager) }
 claim before week.Week.close inside http.run_route { caller_is(:manager) }
 claim before materials.add_material inside http.run_route { caller_is(:manager) }
 claim before materials.set_opening inside http.run_route { caller_is(:manager) }

@@ -77,6 +77,8 @@ pub data Adjustment {
 
 pub Adjustment is Row
 
+pub type Verdict = approve | reject(Reason)
+
 // A total can be negative, if the week corrects an earlier one downward.
 pub data Totals { inbound_kg: Int, deducted_kg: Int, bales_kg: Int, residue_kg: Int }
 pub Totals is Row
@@ -280,6 +282,37 @@ pub fn Week.propose(edit self, proposal: Proposal) {
   }
 
   maps.add(edit @adjustments, Adjustment { proposal })
+}
+
+// `id` has to be one of this week's adjustments.
+pub fn Week.decide(edit self, id: Int, verdict: Verdict, decided_by: Str, decided_at: Moment) {
+  // A pending adjustment can be decided however full its open week is.
+  claim succeeds
+    == ((old @closing) is none and (old @adjustments).get(id)?.status == some(Standing.pending))
+  claim if succeeds {
+    @adjustments.get(id) is some(decided) and decided.decided_by == decided_by and match verdict {
+      :approve => decided.status is :approved and decided.rejection_reason is none
+      :reject(reason) => decided.status is :rejected and decided.rejection_reason == reason
+    }
+  }
+
+  claim every other: Int {
+    if other != id { @adjustments.get(other) == (old @adjustments).get(other) }
+  }
+
+  found = @adjustments.get(id) else panic("an adjustment never leaves its week")
+  if found.status is not :pending {
+    fail error.conflict("that adjustment has been decided", code: "already_decided")
+  }
+
+  @check_open()
+  @adjustments[id] = Adjustment {
+    proposal: found.proposal,
+    status: if verdict is :approve { :approved } else { :rejected },
+    decided_by,
+    decided_at,
+    rejection_reason: if verdict is :reject(reason) { reason } else { none },
+  }
 }
 
 pub fn Week.close(edit self, terms: Terms, closing_stock_kg: StockKg, closed_by: Str) {

@@ -149,4 +149,9 @@ test "a week has room for 1,000 adjustments and 20,000 lines, whichever come fir
   for _ in 0..20_000 { week.add_ticket(ticket(:inbound, 10)) }
   for _ in 1..1_000 { week.propose(proposal(:gain, 1)) }
   expect week.propose(proposal(:loss, 1)) fails error.Error { status: 409, .. }
+
+  // Each can still be decided, which makes no more room.
+  for id in week.adjustments.keys() { week.decide(id, :reject("no fire"), "meg", Clock.now()) }
+  expect week.propose(proposal(:loss, 1)) fails error.Error { status: 409, .. }
+  week.close(terms(0, 0), 200_000, "meg")
 }

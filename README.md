@@ -1,10 +1,11 @@
 # Recycling bale mass balance
 
 An HTTP service on Postgres that keeps a sorting plant's books. Operators record weigh tickets,
-graders deduct contamination, and a manager closes each material's week once it balances. Auditors
-download it all. In whole kilograms,
+graders deduct contamination and propose losses and gains, and a manager decides those and closes
+each material's week once it balances. Auditors download it all. In whole kilograms,
 
     imbalance = inbound - deductions - bales - residue - (closing stock - opening stock)
+                - approved losses + approved gains
 
 and a week closes only if that's within its tolerance. NOTES.md has the other rules.
 
@@ -42,9 +43,9 @@ Then, in another shell:
     api $meg /weeks/2026-12-28/balances/pet/close '{"closing_stock_kg": 1060}'
     api $meg /weeks/2026-12-28/balances.csv
 
-On a database that has the `opening` table, a build from before it still runs, but gets 500 if it
-adds a material or changes one's figures. Another program has to add the opening in the same
-transaction.
+Stop any build from before adjustments when you upgrade, since it would show a closed week's
+imbalance without them. It won't start again on the upgraded database. Another program that adds a
+material or changes one's figures has to add the opening in the same transaction.
 
 ## Routes
 
@@ -79,7 +80,8 @@ A report without `material`, or with an empty one, has every material. A name th
 gets 404, and one that isn't well formed gets 400.
 
 To check a balance against a download, add up `counted_kg`. That's an original's own weight, and a
-correction's difference from the weight that it replaces.
+correction's difference from the weight that it replaces. For `loss_kg` and `gain_kg`, add up the
+`kg` of the adjustments of that `kind` whose `status` is `approved`.
 
 ## How the rules are checked
 

@@ -1,9 +1,12 @@
 import json
-import server/scenarios { Reply, TestClient, anonymous, wait }
+import sql
+import server/scenarios { Reply, TestClient, anonymous, kill, start, wait }
 import server/test_db
-import ./balances { close_week }
-import ./main { add_account, signed_in, with_plant }
+import ./balances { close_week, with_cardboard_and_cans }
+import ./main { People, add_account, signed_in, with_old_database, with_plant }
 import ./materials { put_opening }
+import ./reports { download }
+import ./tickets { correct }
 
 pub fn adjust(
   by: TestClient,
@@ -148,7 +151,7 @@ test "a proposal that's sent twice is kept once, and outlasts its grader's accou
     }
 
     expect put_opening(meg, "hdpe", "2026-12-21", 700).status() == 409
-    expect close_week(meg, 700, week, "hdpe").status() == 200
+    expect close_week(meg, 700, week, "hdpe").int_at("loss_kg") == 0
   })
 }
 
@@ -158,5 +161,99 @@ test "an approval that's sent again after a lost reply still gets 200" with scen
     meg = people.manager.with_header("idempotency-key", "a")
     _ = simulate(only: [:lost_reply], () => approval(meg, id))
     expect approval(meg, id).text_at("status") == "approved"
+  })
+}
+
+// ## The balance
+
+fn occ_balance(people: People, monday: Str) -> Reply {
+  people.auditor.get("/weeks/{monday}/balances?material=occ")
+}
+
+fn occ_downloads(people: People, monday: Str) -> List<List<Text>> {
+  ["tickets", "deductions", "adjustments", "balances"].map(
+    name => download(people.auditor, "{name}.csv?material=occ", monday)
+  )
+}
+
+// 6,000 kg of occ burn in a week with no tickets.
+fn close_after_a_fire(people: People, week: Str) {
+  (meg, gus, abe) = (people.manager, people.grader, people.auditor)
+  expect close_week(meg, 15_100, week, "occ").contains("the imbalance is 6000 kg")
+  fire = adjust(gus, "loss", 6_000, week, "occ", "fire in bay 2").int_at("id")
+  expect occ_balance(people, week).int_at("0.loss_kg") == 0
+  for counted_kg in [15_100, 21_100] {
+    expect close_week(meg, counted_kg, week, "occ").text_at("code") == "adjustment_pending"
+  }
+
+  _ = approval(meg, fire)
+  expect occ_balance(people, week).int_at("0.loss_kg") == 6_000
+  expect close_week(meg, 21_100, week, "occ").contains("the imbalance is -6000 kg")
+
+  _ = rejection(meg, adjust(gus, "gain", 300, week, "occ").int_at("id"))
+  for kind in ["loss", "gain"] {
+    _ = approval(meg, adjust(gus, kind, 200, week, "occ").int_at("id"))
+  }
+
+  expect close_week(meg, 15_100, week, "occ").status() == 200
+  row = download(abe, "balances.csv?material=occ", week)[1]
+  expect row.starts_with("occ,2026-12-21,closed,0,0,0,0,21100,15100,0,50,meg,")
+  expect row.ends_with(",6200,200")
+
+  cells =
+    download(abe, "adjustments.csv", week)[1..].map(line => line.split(',').map(cell => copy cell))
+  expect cells.map(line => "{line[6]} {line[11]}")
+    == ["approved ", "rejected counted already", "approved ", "approved "]
+  expect download(abe, "adjustments.csv?material=alu", week).size == 1
+  expect abe.get("/weeks/{week}/adjustments.csv?material=oc").status() == 404
+  expect adjust(gus, "loss", 1, week, "occ").text_at("code") == "week_closed"
+}
+
+test "approved adjustments close a week after a fire, and after a late correction" with scenarios {
+  with_cardboard_and_cans((people, load) => {
+    (meg, week) = (people.manager, "2026-12-28")
+    close_after_a_fire(people, "2026-12-21")
+    closed_weeks: [Str] = ["2026-12-14", "2026-12-21"]
+    before = closed_weeks.map(monday => occ_downloads(people, monday))
+
+    _ = correct(people.operator, load, 409_500, 10_000)
+    open = occ_balance(people, week)
+    expect open.int_at("0.inbound_kg") == -500 and open.int_at("0.opening_stock_kg") == 15_100
+    expect open.int_at("0.tolerance_kg") == 50
+    expect close_week(meg, 15_100, week, "occ").contains("the imbalance is -500 kg")
+    offset = adjust(people.grader, "gain", 500, week, "occ", "offsets the late correction")
+    _ = approval(meg, offset.int_at("id"))
+    expect close_week(meg, 15_100, week, "occ").int_at("imbalance_kg") == 0
+    last = occ_downloads(people, week)
+
+    kill()
+    start(["TOLERANCE_PER_MILLE=", "TOLERANCE_KG=10"])
+    expect closed_weeks.map(monday => occ_downloads(people, monday)) == before
+    expect occ_downloads(people, week) == last
+  })
+}
+
+const steps_before_adjustments = 39
+
+test "a week that closed before there were adjustments has none, and keeps its figures"
+    with scenarios {
+  rows: [Sql] = [
+    "insert into st_member (id, name, login_name, stamp) values ('1', 'max', 'max', '')",
+    """
+      with added as (insert into material values ('pet', '2027-02-15', 500) returning *)
+      insert into opening (material, first_week, opening_stock_kg) select * from added
+      """,
+    """
+      insert into closing
+      values ('pet', '2027-02-15', 0, 0, 0, 0, 500, 470, 30, '1', '2027-02-22T08:00:00Z')
+      """,
+  ]
+
+  with_old_database(steps_before_adjustments, rows, () => {
+    meg = signed_in("meg")
+    expect download(meg, "balances.csv")[1]
+      == "pet,2027-02-15,closed,0,0,0,0,500,470,30,30,max,2027-02-22T08:00:00.000Z,0,0"
+    expect download(meg, "adjustments.csv").size == 1
+    expect close_week(meg, 470, "2027-02-22").status() == 200
   })
 }

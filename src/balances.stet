@@ -37,6 +37,8 @@ pub data Balance {
   tolerance_kg: Int,
   closed_by: Text? = none,
   closed_at: Moment? = none,
+  loss_kg: Int,
+  gain_kg: Int,
 }
 
 pub Balance is Json { writes_null = true }
@@ -52,6 +54,8 @@ fn open_balance(material: Material, monday: Monday, totals: Totals) -> Balance {
     bales_kg: totals.bales_kg,
     residue_kg: totals.residue_kg,
     tolerance_kg: plant.tolerance().kg_for(totals),
+    loss_kg: totals.loss_kg,
+    gain_kg: totals.gain_kg,
   }
 }
 

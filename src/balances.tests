@@ -31,7 +31,7 @@ test "a week closes only within the tolerance, and then takes no ticket" with sc
       == `{"material":"pet","week":"2027-02-15","status":"open",`
         + `"inbound_kg":6000,"deducted_kg":0,"bales_kg":4000,"residue_kg":1000,`
         + `"opening_stock_kg":500,"closing_stock_kg":null,"imbalance_kg":null,"tolerance_kg":50,`
-        + `"closed_by":null,"closed_at":null}`
+        + `"closed_by":null,"closed_at":null,"loss_kg":0,"gain_kg":0}`
 
     expect close_week(meg, 1_449).text_at("error")
       == "the imbalance is 51 kg, and the tolerance is 50 kg"
@@ -125,6 +125,7 @@ pub fn with_cardboard_and_cans(scene: fn(People, Int)) {
     expect close_week(meg, 21_099, week, "occ").text_at("code") == "out_of_tolerance"
     closed = close_week(meg, 21_100, week, "occ")
     expect closed.int_at("imbalance_kg") == 3_899 and closed.int_at("tolerance_kg") == 3_899
+    expect closed.int_at("loss_kg") == 0 and closed.int_at("gain_kg") == 0
 
     _ = materials.add(meg, "alu", week, 0)
     _ = weigh(olga, "inbound", 4_000, 0, week, "alu")

@@ -6,7 +6,7 @@ import server/db_group
 import ./calendar { Monday }
 import ./materials { Material }
 import ./plant
-import ./week { Deduction, OpenWeek, Terms, Ticket, Totals, Week }
+import ./week { Adjustment, Deduction, OpenWeek, Terms, Ticket, Totals, Week }
 import ./access
 
 // These claims are proved for each change that any route passes to `update`.
@@ -132,8 +132,9 @@ pub fn update(
 
 data TicketRow is Row { id: Int, ticket: Ticket }
 data DeductionRow is Row { id: Int, deduction: Deduction }
+data AdjustmentRow is Row { id: Int, adjustment: Adjustment }
 
-// Adds up a week's lines so far, without locking it.
+// Adds up a week's lines and adjustments so far, without locking it.
 pub fn totals(edit tx: Tx, material: Material, monday: Monday) -> Totals {
   tickets = tx.all<TicketRow>(
     "select * from {access.tickets()} where material = {material.name} and week = {monday}"
@@ -141,9 +142,13 @@ pub fn totals(edit tx: Tx, material: Material, monday: Monday) -> Totals {
   deductions = tx.all<DeductionRow>(
     "select * from {access.deductions()} where material = {material.name} and week = {monday}"
   )
+  adjustments = tx.all<AdjustmentRow>(
+    "select * from {access.adjustments()} where material = {material.name} and week = {monday}"
+  )
   week.totals_of(
     Map.of(tickets, row => (row.id, row.ticket)),
     Map.of(deductions, row => (row.id, row.deduction)),
+    Map.of(adjustments, row => (row.id, row.adjustment)),
   )
 }
 

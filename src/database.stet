@@ -353,5 +353,36 @@ pub Migrations is db.Schema {
       "not exists (select 1 from adjustment where material = new.name and week < new.first_week)",
       message: "there are adjustments before that week",
     ),
+
+    // An older build would leave these out of a closed week's imbalance, so it must not start.
+    db.step(
+      "add_closing_adjustments",
+      """
+        alter table closing
+          add column loss_kg bigint not null default 0,
+          add column gain_kg bigint not null default 0
+        """,
+    ).block_rollback(),
+    db_rules.on_insert(
+      "adjusted_closing_is_within_tolerance",
+      "closing",
+      """
+        abs(new.opening_stock_kg + new.inbound_kg + new.gain_kg - new.loss_kg
+          - new.deducted_kg - new.bales_kg - new.residue_kg - new.closing_stock_kg)
+        <= new.tolerance_kg
+        """,
+    ),
+    db_rules.on_insert(
+      "closing_adds_up_its_adjustments",
+      "closing",
+      """
+        exists (
+          select 1 from adjustment
+          where material = new.material and week = new.week and status = 'approved'
+          having new.loss_kg = coalesce(sum(kg) filter (where kind = 'loss'), 0)
+          and new.gain_kg = coalesce(sum(kg) filter (where kind = 'gain'), 0))
+        """,
+    ),
+    db_rules.drop("closing_is_within_its_tolerance"),
   ]
 }

@@ -41,7 +41,7 @@ test "an auditor downloads a week's tickets, deductions and balances" with scena
 
     balances_sheet = download(abe, "balances.csv")
     expect balances_sheet[1].starts_with("pet,2027-02-15,closed,900,30,0,0,500,1380,-10,50,meg,")
-    expect balances_sheet[2] == "steel,2027-02-15,open,0,0,400,0,0,,,50,,"
+    expect balances_sheet[2] == "steel,2027-02-15,open,0,0,400,0,0,,,50,,,0,0"
     expect anonymous().get("/weeks/2027-02-15/tickets.csv").status() == 401
   })
 }
@@ -189,7 +189,8 @@ test "a real material has no balance only before its first week" with scenarios 
     expect abe.get("/weeks/{week}/balances?material=alu").body == "[{both.json_at("0")}]"
 
     sheet = download(abe, "balances.csv", week)
-    (alu, pet) = ("alu,2026-12-21,open,0,0,0,0,0,,,50,,", "pet,2026-12-21,open,0,0,0,0,5000,,,50,,")
+    (alu, pet) =
+      ("alu,2026-12-21,open,0,0,0,0,0,,,50,,,0,0", "pet,2026-12-21,open,0,0,0,0,5000,,,50,,,0,0")
     expect sheet[1..] == [alu, pet]
     expect download(abe, "balances.csv?material=", week) == sheet
     expect download(abe, "balances.csv?material=pet", week) == [sheet[0], pet]

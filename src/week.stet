@@ -79,8 +79,16 @@ pub Adjustment is Row
 
 pub type Verdict = approve | reject(Reason)
 
-// A total can be negative, if the week corrects an earlier one downward.
-pub data Totals { inbound_kg: Int, deducted_kg: Int, bales_kg: Int, residue_kg: Int }
+// A total of lines can be negative, if the week corrects an earlier one downward.
+pub data Totals {
+  inbound_kg: Int,
+  deducted_kg: Int,
+  bales_kg: Int,
+  residue_kg: Int,
+  loss_kg: Int,
+  gain_kg: Int,
+}
+
 pub Totals is Row
 
 pub data Stock { opening_stock_kg: StockKg, closing_stock_kg: StockKg }
@@ -137,29 +145,45 @@ fn Week.weighed_kg(self, kind: Kind) -> i128 {
 
 fn Week.deducted_kg(self) -> i128 { maps.sum(@deductions, deduction => deduction.counted_kg()) }
 
+fn Week.adjusted_kg(self, kind: Direction) -> i128 {
+  maps.sum(@adjustments, adjustment => {
+    counts = adjustment.status is :approved and adjustment.proposal.kind == kind
+    if counts { adjustment.proposal.kg } else { 0 }
+  })
+}
+
 pub fn Week.totals(self) -> Totals {
   claim result.inbound_kg == scale_kg(self, :inbound)
   claim result.deducted_kg == graded_off_kg(self)
   claim result.bales_kg == scale_kg(self, :bale)
   claim result.residue_kg == scale_kg(self, :residue)
+  claim result.loss_kg == signed_off_kg(self, :loss)
+  claim result.gain_kg == signed_off_kg(self, :gain)
 
   Totals {
     inbound_kg: Int(@weighed_kg(:inbound)),
     deducted_kg: Int(@deducted_kg()),
     bales_kg: Int(@weighed_kg(:bale)),
     residue_kg: Int(@weighed_kg(:residue)),
+    loss_kg: Int(@adjusted_kg(:loss)),
+    gain_kg: Int(@adjusted_kg(:gain)),
   }
 }
 
-pub fn totals_of(take tickets: Map<Int, Ticket>, take deductions: Map<Int, Deduction>) -> Totals {
-  Week { tickets, deductions }.totals()
+pub fn totals_of(
+  take tickets: Map<Int, Ticket>,
+  take deductions: Map<Int, Deduction>,
+  take adjustments: Map<Int, Adjustment>,
+) -> Totals {
+  Week { tickets, deductions, adjustments }.totals()
 }
 
 // It's positive if material is missing, and negative if there's more than came in.
 pub fn imbalance_kg(totals: Totals, stock: Stock) -> i128 {
   accepted = i128(totals.inbound_kg) - totals.deducted_kg
   shipped = i128(totals.bales_kg) + totals.residue_kg
-  accepted - shipped - (stock.closing_stock_kg - stock.opening_stock_kg)
+  written_off = i128(totals.loss_kg) - totals.gain_kg
+  accepted - shipped - written_off - (stock.closing_stock_kg - stock.opening_stock_kg)
 }
 
 // The largest imbalance that a week with these totals may close with.
@@ -186,14 +210,17 @@ pub fn Week.is_valid(self) -> Bool {
     and closing.totals.deducted_kg == @deducted_kg()
     and closing.totals.bales_kg == @weighed_kg(:bale)
     and closing.totals.residue_kg == @weighed_kg(:residue)
+    and closing.totals.loss_kg == @adjusted_kg(:loss)
+    and closing.totals.gain_kg == @adjusted_kg(:gain)
 }
 
 // The kilograms that came in or were on the floor, and that nothing accounts for. This is for
-// claims, so it's worked out from the scale's own readings, with none of the functions above.
+// claims, so it's worked out from the scale's own readings and the approvals, with none of the
+// functions above.
 pub spec fn unaccounted_kg(week: Week, stock: Stock) -> Int {
-  had = stock.opening_stock_kg + scale_kg(week, :inbound)
+  had = stock.opening_stock_kg + scale_kg(week, :inbound) + signed_off_kg(week, :gain)
   gone = graded_off_kg(week) + scale_kg(week, :bale) + scale_kg(week, :residue)
-  had - gone - stock.closing_stock_kg
+  had - gone - signed_off_kg(week, :loss) - stock.closing_stock_kg
 }
 
 // This is for claims too: the tolerance that the settings give a week.
@@ -206,6 +233,12 @@ pub spec fn accepted_kg(week: Week) -> Int { scale_kg(week, :inbound) - graded_o
 
 pub spec fn is_all_decided(week: Week) -> Bool {
   every _, adjustment in week.adjustments { adjustment.status is :approved | :rejected }
+}
+
+spec fn signed_off_kg(week: Week, kind: Direction) -> Int {
+  maps.sum(week.adjustments, entry => {
+    if entry.status is :approved and entry.proposal.kind == kind { entry.proposal.kg } else { 0 }
+  })
 }
 
 spec fn graded_off_kg(week: Week) -> Int {
@@ -276,6 +309,9 @@ pub fn Week.add_deduction(edit self, deduction: Deduction) {
 pub fn Week.propose(edit self, proposal: Proposal) {
   claim succeeds == ((old @closing) is none and (old @adjustments).size < 1_000)
 
+  // A proposal counts for nothing by itself.
+  claim every kind: Direction { signed_off_kg(self, kind) == signed_off_kg(old self, kind) }
+
   @check_open()
   if @adjustments.size >= max_adjustments {
     fail error.conflict("that week has all the adjustments that it can hold", code: "week_full")
@@ -298,6 +334,15 @@ pub fn Week.decide(edit self, id: Int, verdict: Verdict, decided_by: Str, decide
 
   claim every other: Int {
     if other != id { @adjustments.get(other) == (old @adjustments).get(other) }
+  }
+
+  // An approval counts once, toward its own kind alone, and a rejection not at all.
+  claim every kind: Direction {
+    if (old @adjustments).get(id) is some(named) {
+      counts = succeeds and verdict is :approve and named.proposal.kind == kind
+      added = if counts { named.proposal.kg } else { 0 }
+      signed_off_kg(self, kind) == signed_off_kg(old self, kind) + added
+    }
   }
 
   found = @adjustments.get(id) else panic("an adjustment never leaves its week")

@@ -27,8 +27,14 @@ fn busy_week() -> Week {
   week
 }
 
-expect busy_week().totals()
-  == Totals { inbound_kg: 10_000, deducted_kg: 300, bales_kg: 7_000, residue_kg: 1_200 }
+expect busy_week().totals() == Totals {
+  inbound_kg: 10_000,
+  deducted_kg: 300,
+  bales_kg: 7_000,
+  residue_kg: 1_200,
+  loss_kg: 0,
+  gain_kg: 0,
+}
 
 expect imbalance_kg(busy_week().totals(), stock(500, 2_000)) == 0
 expect imbalance_kg(busy_week().totals(), stock(500, 1_900)) == 100

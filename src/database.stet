@@ -384,5 +384,35 @@ pub Migrations is db.Schema {
         """,
     ),
     db_rules.drop("closing_is_within_its_tolerance"),
+
+    // books.stet is proved to keep these too.
+    db_rules.on_insert(
+      "adjustment_is_proposed_in_an_open_week",
+      "adjustment",
+      """
+        new.status = 'pending'
+        and not exists (select 1 from closing where material = new.material and week = new.week)
+        """,
+    ),
+    db_rules.on_update(
+      "adjustment_is_only_decided_once",
+      "adjustment",
+      """
+        old.status = 'pending' and new.status <> 'pending'
+        and new.id = old.id and new.material = old.material and new.week = old.week
+        and new.kind = old.kind and new.kg = old.kg and new.reason = old.reason
+        and new.recorded_by = old.recorded_by and new.recorded_at = old.recorded_at
+        """,
+    ),
+    db_rules.on_delete("adjustment_is_never_removed", "adjustment", "false"),
+    db_rules.on_insert(
+      "closing_has_no_pending_adjustment",
+      "closing",
+      """
+        not exists (
+          select 1 from adjustment
+          where material = new.material and week = new.week and status = 'pending')
+        """,
+    ),
   ]
 }

@@ -1,6 +1,7 @@
 import sql
 import server/scenarios
 import server/test_db
+import ./adjustments { adjust, approval, rejection }
 import ./balances { close_week }
 import ./deductions { deduct }
 import ./main { People, with_plant }
@@ -60,11 +61,14 @@ fn closing(
   totals: [Int; 4] = [0; 4],
   stock_change_kg: Int = 0,
   tolerance_kg: Int = 0,
+  loss_kg: Int = 0,
+  gain_kg: Int = 0,
 ) -> Sql {
   """
     insert into closing
     select material, {week}::date, {totals[0]}, {totals[1]}, {totals[2]}, {totals[3]},
-      {opening_stock_kg}, {opening_stock_kg + stock_change_kg}, {tolerance_kg}, closed_by
+      {opening_stock_kg}, {opening_stock_kg + stock_change_kg}, {tolerance_kg}, closed_by,
+      now(), {loss_kg}, {gain_kg}
     from closing where week = '2027-02-15'
     """
 }
@@ -305,5 +309,103 @@ test "the database takes just the dates that the server can read" with scenarios
     expect is_saved(deduction(monday)) == takes_lines
     expect not is_saved(ticket("9998-12-28", day: "9999-01-01"))
     expect_usable_books(people)
+  })
+}
+
+// ## Adjustments
+
+fn adjustment(week: Str, kg: Int = 5, kind: Str = "loss") -> Sql {
+  """
+    insert into adjustment (material, week, kind, kg, reason, recorded_by, status)
+    select 'pet', {week}::date, {kind}, {kg}, 'fire', id, 'pending' from st_member where name = 'gus'
+    """
+}
+
+// Decides every adjustment, and makes one more change to it.
+fn decision(status: Str, by: Str? = "meg", reason: Str? = none, also: Sql = "kg = kg") -> Sql {
+  """
+    update adjustment set status = {status}, rejection_reason = {reason}, decided_at = now(),
+      decided_by = (select id from st_member where name = {by}), {also}
+    """
+}
+
+test "the database takes only a readable, pending adjustment in an open week" with scenarios {
+  with_closed_week(people => {
+    week = "2027-02-22"
+    for refused in ["2027-02-08", "2027-02-15", "2027-02-23", "9999-01-04", "infinity"] {
+      expect not is_saved(adjustment(refused))
+    }
+
+    for kg in [0, 1_000_001] { expect not is_saved(adjustment(week, kg)) }
+    expect not is_saved(adjustment(week, kind: "Loss"))
+    expect is_saved(adjustment(week, 1_000_000)) and is_saved(adjustment(week, 1, "gain"))
+    expect not is_saved("""
+      insert into adjustment (
+        material, week, kind, kg, reason, recorded_by, status, decided_by, decided_at)
+      select material, adjustment.week, kind, kg, reason, recorded_by, 'approved', closed_by, now()
+      from adjustment join closing using (material)
+      """)
+    expect people.auditor.get("/weeks/{week}/adjustments").int_at("items.size") == 2
+    expect_usable_books(people)
+  })
+}
+
+test "the database lets a second person decide an adjustment once, and change nothing else"
+    with scenarios {
+  with_closed_week(people => {
+    _ = materials.add(people.manager, "steel")
+    _ = adjust(people.grader, "loss", 5, "2027-02-22")
+    changes: [Sql] = [
+      "id = 9",
+      "material = 'steel'",
+      "week = '2027-03-01'",
+      "kind = 'gain'",
+      "kg = 6",
+      "reason = 'flood'",
+      "recorded_at = '2027-01-01'",
+      "recorded_by = (select id from st_member where name = 'olga')",
+    ]
+
+    for change in changes {
+      expect not is_saved("update adjustment set {change}")
+      expect not is_saved(decision("approved", also: change))
+    }
+
+    expect not is_saved(decision("approved", by: "gus"))
+    expect not is_saved(decision("approved", by: none))
+    expect not is_saved(decision("approved", reason: "no fire"))
+    expect not is_saved(decision("rejected"))
+    expect not is_saved("delete from adjustment")
+
+    expect is_saved(decision("approved"))
+    expect not is_saved(decision("rejected", reason: "no fire"))
+    expect not is_saved("update adjustment set decided_at = '2027-01-01'")
+    expect not is_saved(
+      "update adjustment set status = 'pending', decided_by = null, decided_at = null"
+    )
+    expect not is_saved("delete from adjustment") and not is_saved("truncate adjustment")
+  })
+}
+
+test "the database refuses a closing that misstates its adjustments or leaves one pending"
+    with scenarios {
+  with_closed_week(people => {
+    (meg, gus, week) = (people.manager, people.grader, "2027-02-22")
+    _ = approval(meg, adjust(gus, "loss", 300, week).int_at("id"))
+    _ = approval(meg, adjust(gus, "gain", 100, week).int_at("id"))
+    _ = approval(meg, adjust(gus, "gain", 70, "2027-03-01").int_at("id"))
+    last = adjust(gus, "loss", 40, week).int_at("id")
+    expect not is_saved(closing(week, 1_370, [0; 4], -200, 50, 300, 100))
+
+    _ = rejection(meg, last)
+    for (loss_kg, gain_kg) in [(200, 0), (340, 100), (300, 101)] {
+      expect not is_saved(closing(week, 1_370, [0; 4], -200, 50, loss_kg, gain_kg))
+    }
+
+    for stock_change_kg in [0, -149, -251] {
+      expect not is_saved(closing(week, 1_370, [0; 4], stock_change_kg, 50, 300, 100))
+    }
+
+    expect is_saved(closing(week, 1_370, [0; 4], -250, 50, 300, 100))
   })
 }

@@ -2,6 +2,7 @@
 // and a running total for each week, where the server sums lines.
 import csv
 import server/scenarios { Reply, TestClient, start }
+import ./adjustments { adjust, approval, rejection }
 import ./balances { close_week }
 import ./deductions { deduct, revise }
 import ./main { People, with_plant }
@@ -35,12 +36,16 @@ type Action =
   | close(Stuff, WeekNumber, Miscount)
   | set_opening(Stuff, WeekNumber, Weight, Bool)
   | restart(LeastKg, Share)
+  | propose(Stuff, WeekNumber, Bool, Weight, Bool?)
+  | decide(Pick, Bool)
 
-type Actions = List<Action> where it.size <= 20
+type Actions = List<Action> where it.size <= 28
 
 // `ids` has the original's id, and then its corrections'.
 data Load { ids: List<Int>, stuff: Stuff, kind: Text, week: Int, day: Text, net: Int }
 data Cut { ids: List<Int>, load: Int, kg: Int }
+
+data WriteOff { id: Int, stuff: Stuff, week: Int, kind: Text, kg: Int, status: Text = "pending" }
 
 // `stocks` has the opening stock, and then the count that each week closed with.
 data Book { first_week: Int, stocks: List<Int> }
@@ -56,6 +61,16 @@ const deduction_fields: [Str] = [
   "id", "material", "week", "counted_kg", "corrects", "ticket_id", "kg",
 ]
 
+const adjustment_fields: [Str] = [
+  "id", "material", "week", "kind", "kg", "status", "recorded_by", "decided_by", "rejection_reason",
+]
+
+fn WriteOff.cells(self) -> List<Text> {
+  decider = if @status == "pending" { "" } else { "meg" }
+  why = if @status == "rejected" { "counted already" } else { "" }
+  ["{@id}", @stuff.name, mondays[@week], @kind, "{@kg}", @status, "gus", decider, why]
+}
+
 // A row that `report` has to show, with a cell for each of that report's fields.
 data Line { report: Text, stuff: Stuff, week: Int, cells: List<Text> }
 
@@ -67,6 +82,7 @@ data Model {
   openings: List<List<Text>> = [["2027-02-15 500 null meg"], ["2027-02-08 300 null meg"]],
   loads: List<Load> = [],
   cuts: List<Cut> = [],
+  write_offs: List<WriteOff> = [],
   totals: Map<(Stuff, Int, Text), Int> = Map(),
   lines: List<Line> = [],
   least_kg: Int = 50,
@@ -82,8 +98,8 @@ fn Model.total(self, stuff: Stuff, number: Int, kind: Str) -> Int {
 
 // How much the stock should have grown in that week.
 fn Model.gain(self, stuff: Stuff, number: Int) -> Int {
-  @total(stuff, number, "inbound")
-    - ["deducted", "bale", "residue"].sum(kind => @total(stuff, number, kind))
+  ["inbound", "gain"].sum(kind => @total(stuff, number, kind))
+    - ["deducted", "bale", "residue", "loss"].sum(kind => @total(stuff, number, kind))
 }
 
 fn Model.tolerance(self, stuff: Stuff, number: Int) -> Int {
@@ -184,13 +200,45 @@ fn Model.correct_cut(edit self, people: People, pick: Pick, kg: Int) {
   if reply.status() == 201 { @count_cut(at, reply.int_at("id"), kg) }
 }
 
+// With a verdict, it's decided at once, so that pending ones don't hold up most closings.
+fn Model.propose(
+  edit self,
+  people: People,
+  stuff: Stuff,
+  number: Int,
+  kind: Str,
+  kg: Int,
+  approves: Bool?,
+) {
+  reply = adjust(people.grader, kind, kg, mondays[number], stuff.name)
+  expect reply.status()
+    == if kg == 0 { 400 } else if number < @book(stuff).open_week() { 409 } else { 201 }
+  if reply.status() != 201 { return }
+  @write_offs.push(WriteOff { id: reply.int_at("id"), stuff, week: number, kind, kg })
+  if approves is some(verdict) { @decide(people, @write_offs.size - 1, verdict) }
+}
+
+fn Model.decide(edit self, people: People, at: Int, approves: Bool) {
+  (meg, named) = (people.manager, copy @write_offs[at])
+  reply = if approves { approval(meg, named.id) } else { rejection(meg, named.id) }
+  expect reply.status() == if named.status == "pending" { 200 } else { 409 }
+  if reply.status() != 200 { return }
+  @write_offs[at].status = if approves { "approved" } else { "rejected" }
+  if approves {
+    @totals.get_or_insert((named.stuff, named.week, named.kind), 0) += named.kg
+  }
+}
+
 // A miscount of 50 stands for one that's just at the week's tolerance.
 fn Model.close(edit self, people: People, stuff: Stuff, number: Int, miscount: Int) {
   book = @book(stuff)
   tolerance = @tolerance(stuff, number)
   off_by = miscount.sign() * max(miscount.abs() - 50 + tolerance, 0)
   counted = book.stocks[book.stocks.size - 1] + @gain(stuff, number) + off_by
-  closes = number == book.open_week() and number < this_week and off_by.abs() <= tolerance
+  waits =
+    @write_offs.any(one => (one.stuff, one.week) == (stuff, number) and one.status == "pending")
+  closes =
+    number == book.open_week() and number < this_week and not waits and off_by.abs() <= tolerance
   status = close_week(people.manager, counted, mondays[number], stuff.name).status()
   expect status == if counted < 0 { 400 } else if closes { 200 } else { 409 }
   if status != 200 { return }
@@ -206,8 +254,9 @@ fn Model.set_opening(
   stock: Int,
   reason: Str?,
 ) {
-  is_fixed =
-    @book(stuff).stocks.size > 1 or @loads.any(load => load.stuff == stuff and load.week < number)
+  is_fixed = @book(stuff).stocks.size > 1
+    or @loads.any(load => load.stuff == stuff and load.week < number)
+    or @write_offs.any(one => one.stuff == stuff and one.week < number)
   status = put_opening(people.manager, stuff.name, mondays[number], stock, reason).status()
   expect status == if is_fixed { 409 } else { 200 }
   if status == 200 {
@@ -232,6 +281,18 @@ fn Model.act(edit self, people: People, action: Action) {
     :set_opening(stuff, number, extra, has_reason) => {
       @set_opening(people, stuff, number, 400 + extra, if has_reason { "recounted" } else { none })
     }
+    :propose(stuff, number, is_loss, kg, approves) => {
+      @propose(people, stuff, number, if is_loss { "loss" } else { "gain" }, kg, approves)
+    }
+    :decide(pick, approves) => if not @write_offs.is_empty() {
+      pending = if pick.line < 8 {
+        @write_offs.find_where(one => one.status == "pending")
+      } else {
+        none
+      }
+
+      @decide(people, pending else (pick.item % @write_offs.size), approves)
+    }
     :restart(least_kg, per_mille) => {
       start(["TOLERANCE_KG={least_kg}", "TOLERANCE_PER_MILLE={per_mille}"])
       @least_kg = least_kg
@@ -249,6 +310,8 @@ const balance_fields: [Str] = [
   "deducted_kg",
   "bales_kg",
   "residue_kg",
+  "loss_kg",
+  "gain_kg",
   "opening_stock_kg",
   "closing_stock_kg",
   "imbalance_kg",
@@ -266,7 +329,9 @@ fn Model.balances(self, number: Int) -> List<List<Text>> {
     opening = book.stocks.get(number - book.first_week)
     closing = book.stocks.get(number - book.first_week + 1)
     imbalance = closing.map(counted => (opening else 0) + @gain(stuff, number) - counted)
-    totals = ["inbound", "deducted", "bale", "residue"].map(kind => "{@total(stuff, number, kind)}")
+    totals = ["inbound", "deducted", "bale", "residue", "loss", "gain"].map(
+      kind => "{@total(stuff, number, kind)}"
+    )
     names: List<Text> = [stuff.name, if closing is none { "open" } else { "closed" }]
     names
       + totals
@@ -295,14 +360,22 @@ fn downloaded(reply: Reply, fields: [Str]) -> List<List<Text>> {
 
 fn Model.compare_week(self, auditor: TestClient, number: Int) {
   path = "/weeks/{mondays[number]}"
+  expected = @lines + @write_offs.map(one => {
+    Line { report: "adjustments", stuff: one.stuff, week: one.week, cells: one.cells() }
+  })
+
   for only in ["", "pet", "steel"] {
     query = if only == "" { "" } else { "material={only}" }
     balances = @balances(number).filter(row => only == "" or only == row[0])
     expect listed(auditor.get("{path}/balances?{query}"), "", balance_fields) == balances
     expect downloaded(auditor.get("{path}/balances.csv?{query}"), balance_fields) == balances
 
-    for (report, fields) in [("tickets", ticket_fields), ("deductions", deduction_fields)] {
-      rows = @lines
+    for (report, fields) in [
+      ("tickets", ticket_fields),
+      ("deductions", deduction_fields),
+      ("adjustments", adjustment_fields),
+    ] {
+      rows = expected
         .filter(line => line.report == report and line.week == number)
         .filter(line => only == "" or only == line.stuff.name)
         .map(line => copy line.cells)
@@ -342,7 +415,7 @@ test "the server agrees with a plain model of the books" (actions: Actions) with
 }
 
 // A short list seldom corrects a correction, or gets past a material's first closing.
-test "it still agrees after a long run" (actions: [Action; 120]) with scenarios {
+test "it still agrees after a long run" (actions: [Action; 170]) with scenarios {
   set_time_limit(5m)
   play(actions)
 }

@@ -3,8 +3,9 @@
 import sql
 import tasks
 import server/db
-import server/scenarios { Reply, set_peer, wait }
+import server/scenarios { Reply, TestClient, set_peer, wait }
 import server/test_db
+import ./adjustments { adjust, approval, rejection }
 import ./balances { close_week }
 import ./deductions { deduct, revise }
 import ./main { People, with_plant }
@@ -286,20 +287,98 @@ test "the later of two corrections replaces the earlier" {
   ]
 }
 
+// ## Adjustments
+
+// Proposes a loss of 100 kg in the first week.
+fn Heat.fire(self, by: TestClient) -> Reply { adjust(by, "loss", 100, material: @material) }
+
+// Returns each adjustment's status, and the loss that the first week shows.
+fn Heat.adjusted(self, people: People) -> Text {
+  shown = people.auditor.get("/weeks/{first_week}/balances?material={@material}")
+  statuses = stored("select status from adjustment where material = {@material} order by id")
+  "[{statuses}]; {shown.text_at("0.status")} with {shown.int_at("0.loss_kg")} lost"
+}
+
+test "a proposal holds up a closing that it races, or is refused" {
+  seen = outcomes((people, heat) => {
+    statuses = heat.run(
+      () => heat.fire(people.grader),
+      () => close_week(people.manager, 500, first_week, heat.material),
+    )
+    "{statuses}; {heat.adjusted(people)}"
+  })
+
+  expect seen == ["201 409; [pending]; open with 0 lost", "409 200; []; closed with 0 lost"]
+}
+
+test "a closing counts an approval that it races, or is refused" {
+  seen = outcomes((people, heat) => {
+    id = heat.fire(people.grader).int_at("id")
+    statuses = heat.run(
+      () => approval(people.manager, id),
+      () => close_week(people.manager, 400, first_week, heat.material),
+    )
+    "{statuses}; {heat.adjusted(people)}"
+  })
+
+  expect seen
+    == ["200 200; [approved]; closed with 100 lost", "200 409; [approved]; open with 100 lost"]
+}
+
+test "of an approval and a rejection, only one is kept" {
+  seen = outcomes((people, heat) => {
+    id = heat.fire(people.grader).int_at("id")
+    statuses = heat.run(() => approval(people.manager, id), () => rejection(people.manager, id))
+    "{statuses}; {heat.adjusted(people)}"
+  })
+
+  expect seen
+    == ["200 409; [approved]; open with 100 lost", "409 200; [rejected]; open with 0 lost"]
+}
+
+test "a proposal that races its own retry is kept once" {
+  seen = outcomes((people, heat) => {
+    gus = people.grader.with_header("idempotency-key", heat.material)
+    "{heat.run(() => heat.fire(gus), () => heat.fire(gus))}; {heat.adjusted(people)}"
+  })
+
+  expect seen == ["201 201; [pending]; open with 0 lost"]
+}
+
+test "a first week that moves as a proposal arrives leaves no adjustment behind" {
+  seen = outcomes((people, heat) => {
+    statuses = heat.run(
+      () => put_opening(people.manager, heat.material, second_week, 500),
+      () => heat.fire(people.grader),
+    )
+    weeks = stored("select week from adjustment where material = {heat.material}")
+    "{statuses}; opens {heat.opening()}; adjusts {weeks}"
+  })
+
+  expect seen == [
+    "200 409; opens 2027-02-22 500; adjusts ",
+    "409 201; opens 2027-02-15 500; adjusts 2027-02-15",
+  ]
+}
+
 // ## Another program
 
-// Adds a load of 10 kg to the first week as psql would, at read committed and with no week's lock.
-fn Heat.insert_ticket(self) -> Text {
-  statement: Sql = """
-    insert into ticket (material, week, kind, day, gross_kg, tare_kg, replaced_kg, recorded_by)
-    select {@material}, {first_week}::date, 'inbound', {first_week}::date, 10, 0, 0, id
-    from st_member where name = 'olga'
-    """
+// Sends a statement as psql would, at read committed and with no week's lock.
+fn send(statement: Sql) -> Text {
   with db.Pool = db.new_pool(), db.Db = test_db.of_scene() {
     db.read_committed(tx => tx.execute(db.unchecked(statement))) catch _ { return "refused" }
   }
 
   "saved"
+}
+
+// Adds a load of 10 kg to the first week.
+fn Heat.insert_ticket(self) -> Text {
+  send("""
+    insert into ticket (material, week, kind, day, gross_kg, tare_kg, replaced_kg, recorded_by)
+    select {@material}, {first_week}::date, 'inbound', {first_week}::date, 10, 0, 0, id
+    from st_member where name = 'olga'
+    """)
 }
 
 test "a closing counts a ticket that another program adds meanwhile, or that's refused" {
@@ -330,4 +409,21 @@ test "a first week can't move past a ticket that another program adds meanwhile"
     "refused 200; opens 2027-02-22 500; tickets ",
     "saved 409; opens 2027-02-15 500; tickets 2027-02-15 10",
   ]
+}
+
+test "a week can't close over a proposal that another program adds meanwhile" {
+  seen = outcomes((people, heat) => {
+    proposal: Sql = """
+      insert into adjustment (material, week, kind, kg, reason, status, recorded_by)
+      select {heat.material}, {first_week}::date, 'loss', 100, 'fire', 'pending', id
+      from st_member where name = 'gus'
+      """
+    endings = heat.run_any(
+      () => send(proposal),
+      () => "{close_week(people.manager, 500, first_week, heat.material).status()}",
+    )
+    "{endings}; {heat.adjusted(people)}"
+  })
+
+  expect seen == ["refused 200; []; closed with 0 lost", "saved 409; [pending]; open with 0 lost"]
 }

@@ -1,6 +1,6 @@
 #!/usr/bin/env python3
-"""Runs the built server: many operators at once, a week at its quota of lines and corrections, and
-many changes to one opening."""
+"""Runs the built server: many operators at once, a week at its quota of lines, corrections and
+adjustments, closings that race adjustments, and many changes to one opening."""
 import csv
 import io
 import json
@@ -82,6 +82,31 @@ def restate_tickets(count):
     run_sql(statement)
 
 
+def fill_with_adjustments(manager, grader):
+    """Races for a week's last adjustments, and for their decisions. Returns the approved losses."""
+    proposal = {"material": "pet", "week": "2024-01-01", "kind": "loss", "kg": 1_000_000,
+                "reason": '"' * 500}
+    first = json.loads(expect(201, "POST", "/adjustments", proposal, grader))["id"]
+    columns = "material, week, kind, kg, reason, recorded_by, status"
+    run_sql(f"""
+        insert into adjustment ({columns}) select {columns} from adjustment, generate_series(1, 997)""")
+    run_sql(f"""
+        update adjustment set status = 'rejected', rejection_reason = reason, decided_at = now(),
+          decided_by = (select id from st_member where name = 'meg')
+        where id <> {first}""")
+    with ThreadPoolExecutor(3) as pool:
+        replies = sorted(pool.map(lambda _: call("POST", "/adjustments", proposal, grader), range(3)))
+    assert [status for status, _ in replies] == [201, 201, 409] and "week_full" in replies[2][1]
+
+    second, third = (json.loads(text)["id"] for _, text in replies[:2])
+    expect(200, "POST", f"/adjustments/{first}/approve", token=manager)
+    expect(200, "POST", f"/adjustments/{second}/reject", {"reason": '"' * 500}, manager)
+    with ThreadPoolExecutor(2) as pool:
+        replies = pool.map(lambda _: call("POST", f"/adjustments/{third}/approve", None, manager), range(2))
+    assert sorted(status for status, _ in replies) == [200, 409]
+    return 2_000_000
+
+
 def run_week():
     manager = sign_in("meg")
     operator, grader, auditor = (hire(manager, role) for role in ["operator", "grader", "auditor"])
@@ -114,20 +139,58 @@ def run_week():
     expect(201, "POST", f"/tickets/{last}/corrections", correction, operator)
     assert "week_full" in expect(409, "POST", f"/tickets/{last}/corrections", correction, operator)
 
+    lost = fill_with_adjustments(manager, grader)
     inbound = tickets * 10_000 - 1_000
     [balance] = json.loads(expect(200, "GET", f"{WEEK}/balances", token=auditor))
     assert (balance["inbound_kg"], balance["deducted_kg"]) == (inbound, 500)
-    expect(409, "POST", f"{WEEK}/balances/pet/close", {"closing_stock_kg": inbound - 551}, manager)
-    expect(200, "POST", f"{WEEK}/balances/pet/close", {"closing_stock_kg": inbound - 550}, manager)
+    tolerance = (inbound - 500) * 3 // 1000
+    least = inbound - 500 - lost - tolerance
+    expect(409, "POST", f"{WEEK}/balances/pet/close", {"closing_stock_kg": least - 1}, manager)
+    expect(200, "POST", f"{WEEK}/balances/pet/close", {"closing_stock_kg": least}, manager)
 
     def download(name):
         return list(csv.DictReader(io.StringIO(expect(200, "GET", f"{WEEK}/{name}", token=auditor))))
 
     assert sum(int(row["counted_kg"]) for row in download("tickets.csv")) == inbound
     assert sum(int(row["counted_kg"]) for row in download("deductions.csv")) == 500
-    assert download("balances.csv")[0]["imbalance_kg"] == "50"
-    for name in ["tickets.csv", "deductions.csv", "balances.csv"]:
+    adjustments = download("adjustments.csv")
+    assert len(adjustments) == 1_000
+    assert sum(int(row["kg"]) for row in adjustments if row["status"] == "approved") == lost
+    assert len(json.loads(expect(200, "GET", f"{WEEK}/adjustments", token=auditor))["items"]) == 500
+    assert download("balances.csv")[0]["imbalance_kg"] == str(tolerance)
+    for name in ["tickets.csv", "deductions.csv", "adjustments.csv", "balances.csv"]:
         assert download(f"{name}?material=pet") == download(name)
+
+
+def run_races():
+    """Three gains are proposed and approved at once, as a manager keeps trying to close their week."""
+    manager, grader = sign_in("meg"), sign_in("grader")
+    for heat in range(20):
+        name = f"heat-{heat}"
+        material = {"name": name, "first_week": "2024-01-01", "opening_stock_kg": 0}
+        assert call("POST", "/materials", material, manager)[0] == 201
+
+        def adjust(kg):
+            body = {"material": name, "week": "2024-01-01", "kind": "gain", "kg": kg, "reason": "r"}
+            status, text = call("POST", "/adjustments", body, grader)
+            if status != 201:
+                assert "week_closed" in text, text
+                return 0
+            assert call("POST", f"/adjustments/{json.loads(text)['id']}/approve", None, manager)[0] == 200
+            return kg
+
+        def close():
+            time.sleep(heat / 2000)
+            for _ in range(1000):
+                status, text = call("POST", f"{WEEK}/balances/{name}/close", {"closing_stock_kg": 0}, manager)
+                if status == 200:
+                    return json.loads(text)
+                assert "adjustment_pending" in text, text
+
+        with ThreadPoolExecutor(4) as pool:
+            closing = pool.submit(close)
+            gained = sum(pool.map(adjust, [1, 2, 4]))
+        assert (closing.result()["gain_kg"], closing.result()["imbalance_kg"]) == (gained, gained)
 
 
 def run_openings():
@@ -162,11 +225,13 @@ def run_openings():
     assert (len(kept), kept[-1]["opening_stock_kg"]) == (100_000, 7)
 
 
-settings = {"MANAGER_NAME": "meg", "MANAGER_PASSWORD": PASSWORD, "TOLERANCE_KG": "50"}
+settings = {"MANAGER_NAME": "meg", "MANAGER_PASSWORD": PASSWORD, "TOLERANCE_KG": "50",
+            "TOLERANCE_PER_MILLE": "3"}
 with subprocess.Popen([os.environ["PROGRAM"]], env={**os.environ, **settings}) as server:
     try:
         wait_until_serving(server)
         run_week()
+        run_races()
         run_openings()
     finally:
         server.terminate()

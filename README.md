@@ -88,20 +88,27 @@ correction's difference from the weight that it replaces. For `loss_kg` and `gai
 **Proved, of every route:**
 - No ticket is stored whose tare exceeds its gross. A ticket that's added to a week counts its gross
   minus its tare, less whatever it replaces.
-- A week closes only if its imbalance, worked out from the scale's readings, is within the plant's
-  tolerance, which is recorded with it.
-- Only a material's earliest open week closes, only once its Sunday is over, and only from the stock
-  that it opened with. A week that meets all of these isn't refused for any of them.
-- A closed week never changes, and no ticket or deduction is edited or removed.
+- A week closes only if its imbalance, worked out from the scale's readings and its approved
+  adjustments, is within the tolerance that the settings give it, which is recorded with it. That
+  imbalance is never more than both `TOLERANCE_KG` and a tenth of its inbound less its deductions.
+- Only a material's earliest open week closes, only once its Sunday is over, only with no adjustment
+  pending, and only from the stock that it opened with. A week that meets all of these isn't refused
+  for any of them.
+- A closed week never changes, and no ticket, deduction, proposal or decision is edited or removed.
+- An adjustment begins as pending. It counts only once it's approved, and then once, toward its own
+  week's losses or gains.
 - An auditor isn't staff, and everyone else is. Every route that writes requires staff, apart from
   signing in, signing out and changing one's own password, and no route that reads does.
 - A request changes the books, or adds, disables or enables an account, only once its caller has
   been found to have a role other than auditor. For materials and accounts that's a manager.
 
-**Proved, of the five routes that may change a week:**
-- Only an operator adds a ticket, only a grader a deduction, and only a manager closes a week. Each
-  passes on the weights or the stock count that was sent, under its sender's name.
-- A request for a ticket, a deduction or a correction adds one line at most.
+**Proved, of the eight routes that may change a week:**
+- Only an operator adds a ticket, only a grader a deduction or a proposal, and only a manager decides
+  an adjustment or closes a week. Each passes on the weights, the decision or the stock count that
+  was sent, under its sender's name.
+- A request for a ticket, a deduction, a correction or an adjustment adds one at most.
+- A proposal goes in the material and week that it names, which has begun. A decision changes only
+  the adjustment that it names. No quota keeps a pending one from being decided.
 - An original ticket goes in its material's books, in the week of its day, which isn't in the future.
 - A correction names the original and replaces its latest weight. A deduction is from an inbound
   load. Both go in the books of their ticket's material, in its week or the earliest open one,
@@ -112,9 +119,10 @@ one opening, with the figures that it stored, its sender and any reason that was
 that saves it, and the list that shows it, are only tested.
 
 **Where the proofs stop.** They take these as given, so these are only tested:
-- Reading `TOLERANCE_KG` and `TIME_ZONE`, and working out the plant's date from the clock.
-- What each query finds: a material, its earliest open week and that week's opening stock, and a
-  line's original and latest version. The database checks most of what depends on those, as below.
+- Reading the settings, and working out the plant's date from the clock.
+- What each query finds: a material, its earliest open week and that week's opening stock, a line's
+  original and latest version, and an adjustment's week. The database checks most of what depends on
+  those, as below.
 - That the libraries sign in the right person, keep a caller who isn't staff from a staff route,
   and lock, load and save the week that was named.
 
@@ -130,23 +138,33 @@ The proofs say what may be saved, and not that a valid request is. They don't co
 - A deduction is from an original inbound ticket of the same material, in that week or a later one.
   A load's deductions stay within its net weight.
 - A correction replaces exactly what had been counted.
+- An adjustment begins as pending, in an open week that isn't before its material's first. It's never
+  deleted, and its only change is one decision, by another account than the one that proposed it.
 - Weights, stocks and dates are within the limits that the server can read.
-- A closing has the totals of its week's lines, and is within the tolerance that it records. Weeks
-  close in order, each opening with the last one's stock, and a material's opening is then final.
+- A closing has the totals of its week's lines and approved adjustments, leaves none pending, and is
+  within the tolerance that it records. Weeks close in order, each opening with the last one's
+  stock, and a material's opening is then final.
 
-The database doesn't know the plant's tolerance or its date, and doesn't stop its own owner from
-dropping a table or a rule. Most rules don't look at rows that were stored before they were added.
+The database doesn't know the plant's tolerance or its date, doesn't look at anyone's role, and
+doesn't stop its own owner from dropping a table or a rule. Most rules don't look at rows that were
+stored before they were added.
 
 **Only tested,** besides the above:
 - That valid requests are accepted, and what the replies and downloads show. A plain model of two
-  materials is compared with every balance, list, download, ticket's history and list of openings.
+  materials is compared with every balance, list, download, ticket's history and list of openings,
+  under tolerances that change as it runs.
 - That each of a week's reports has just the material that's asked for, and refuses any other name.
 - That a material from before openings were kept begins with one.
+- That a week which closed before there were adjustments keeps its figures.
+- That an adjustment can be decided after its grader is disabled, and the order of refusals.
 - That an auditor gets an answer from every route that reads, and who may list the accounts.
 - That a week ends at the plant's midnight, in six time zones, including when the clocks change.
-- Requests that race or are sent again. Fifteen pairs, two with another program's write, are each
-  tried at 121 offsets, half a database round trip apart. Races of more callers get about ten orders.
+- Requests that race or are sent again. Twenty-one pairs, three with another program's write, are
+  each tried at 121 offsets, half a database round trip apart. Races of more callers get about ten
+  orders.
 - That no route saves a write whose caller is disabled or signs out while it's being sent.
 - That no password is stored, logged or sent back, and that no reply shows a password's hash.
-- That each line of a full week can be corrected, and a week of 40,000 lines through the built server.
+- That each line of a full week can be corrected.
+- A week of 40,000 lines and 1,000 adjustments, and closings that race three adjustments, through
+  the built server.
 - Eight callers changing one opening at once, and a list of 100,000, through the built server.

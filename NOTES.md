@@ -5,6 +5,9 @@
 1. An adjustment "takes two people", but the server only knows accounts. A manager can add a
    grader's account and choose its password, and so propose and approve alone. Is that acceptable?
    For now it's allowed, and only the log shows who added the account.
+2. Rejected proposals count toward a week's 1,000, as the ticket says. So a grader can use them all
+   up, and that week then has no room for a real loss, or to offset a wrong approval. Should it keep
+   some, as it does for corrections? For now it doesn't.
 
 ## Rules that must always hold
 

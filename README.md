@@ -90,7 +90,7 @@ correction's difference from the weight that it replaces. For `loss_kg` and `gai
   minus its tare, less whatever it replaces.
 - A week closes only if its imbalance, worked out from the scale's readings and its approved
   adjustments, is within the tolerance that the settings give it, which is recorded with it. That
-  imbalance is never more than both `TOLERANCE_KG` and a tenth of its inbound less its deductions.
+  imbalance is at most the larger of `TOLERANCE_KG` and a tenth of its inbound less its deductions.
 - Only a material's earliest open week closes, only once its Sunday is over, only with no adjustment
   pending, and only from the stock that it opened with. A week that meets all of these isn't refused
   for any of them.

@@ -308,7 +308,9 @@ pub fn Week.add_deduction(edit self, deduction: Deduction) {
 
 pub fn Week.propose(edit self, proposal: Proposal) {
   claim succeeds == ((old @closing) is none and (old @adjustments).size < 1_000)
-  claim if succeeds { any _, added in @adjustments { added.proposal == proposal } }
+  claim if succeeds {
+    any _, added in @adjustments { added.proposal == proposal }
+  }
 
   // A proposal counts for nothing by itself.
   claim every kind: Direction { signed_off_kg(self, kind) == signed_off_kg(old self, kind) }

@@ -2,12 +2,11 @@
 
 ## Open questions about the spec
 
-1. An adjustment "takes two people", but the server only knows accounts. A manager can add a
-   grader's account and choose its password, and so propose and approve alone. Is that acceptable?
-   For now it's allowed, and only the log shows who added the account.
-2. Rejected proposals count toward a week's 1,000, as the ticket says. So a grader can use them all
-   up, and that week then has no room for a real loss, or to offset a wrong approval. Should it keep
-   some, as it does for corrections? For now it doesn't.
+1. Should a load's deductions move with it? For now they don't, and the move is refused until a
+   grader has withdrawn them. Only a grader may deduct, and what contaminates one material may not
+   contaminate another.
+2. Should a ticket move once its week has closed, for either material? For now it does, and counts
+   in that material's earliest open week, as a correction would.
 
 ## Rules that must always hold
 
@@ -31,6 +30,8 @@
     once, in its own week. No proposal or decision is ever edited or lost.
 12. A closed week has no pending adjustment and never gains one, even when proposals, decisions and
     closings race.
+13. A move is saved whole or not at all, even when moves in opposite directions race.
+14. Only an operator moves a ticket.
 
 ## Other rules
 
@@ -60,8 +61,16 @@
 - A correction counts in that open week, by its difference from the weight that it replaces. So a
   large one can keep the week from closing, unless the stock count, another correction or an
   adjustment offsets it.
-- A correction can't change a ticket's material, kind or day. Correct it to 0 kg, and record it
-  again. Its deductions have to be corrected first.
+- A correction can't change a ticket's material, kind or day. For the material, move it. For the
+  others, correct it to 0 kg, and record it again. Its deductions have to be corrected first.
+- A move is two lines: a last correction, to 0 kg, in the old material, and a new ticket in the
+  other, with the same kind and day, and the label, grade and weights as last corrected. Each goes
+  in the week of that day while its material has that open, and otherwise in its earliest open week.
+- A moved ticket's old ids take no more corrections, deductions or moves, and nor do its old
+  deductions. They get 409 `ticket_moved`, with the id to use.
+- A move gets 422 `same_material` if it's to the ticket's own material, and 409 if the ticket is
+  dated before the new one's first week (`before_first_week`), if its deductions don't come to 0 kg
+  (`has_deductions`), or if either week has no room (`week_full`). Each 409 says what to do instead.
 - Only an inbound load has deductions. Every bale has a grade, and nothing else has one.
 - A material's first week and opening stock can be changed until that week closes, but the first
   week can't move past a ticket, or an adjustment of any status. A material can't be renamed or
@@ -79,8 +88,9 @@
 - A weighing is at most 1,000,000 kg, a stock 1,000,000,000 kg, a label or a grade 100 bytes, and
   a reason 500 bytes.
 - A material's week takes new tickets and deductions until it has 20,000 lines, and corrections
-  until it has 40,000. Apart from those it holds 1,000 adjustments, whatever their status. A week
-  that's full of both can still close, but if it doesn't balance once they're decided, it never can.
+  until it has 40,000. A move counts as a correction in one week and a new ticket in the other.
+  Apart from those a week holds 1,000 adjustments, rejected ones included. One that's full of both
+  can still close, but if it doesn't balance once they're decided, it never can.
 - A real material with nothing in a week has empty lists and downloads. It has a balance in every
   week from its first.
 - A download is built in memory. One of all materials that's over about 100 MB gets 507, and has to

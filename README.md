@@ -9,6 +9,9 @@ each material's week once it balances. Auditors download it all. In whole kilogr
 
 and a week closes only if that's within its tolerance. NOTES.md has the other rules.
 
+An adjustment takes two people, which means two accounts: a grader's and a manager's. The server
+can't tell whether one person holds both, and a manager can add a grader's account.
+
 ## Running it
 
 It needs Postgres 14 or later, and about 450 MB to change a week that's at its quota of lines

@@ -8,6 +8,7 @@ import ./adjustments { adjust, approval, rejection }
 import ./deductions { deduct, revise }
 import ./main { add_account, hire, signed_in, with_server }
 import ./materials { add, put_opening }
+import ./moves { move }
 import ./tickets { correct, weigh }
 
 // The access test calls this for two customers. Here they're two shifts at one plant.
@@ -34,6 +35,11 @@ fn set_up_shift(name: Str) -> Customer {
   _ = operator.post(
     "/tickets/{bale}/corrections",
     `{"gross_kg":9,"tare_kg":0,"grade":"B","reason":"regraded"}`,
+  )
+  _ = move(
+    operator,
+    weigh(operator, "residue", 5, material: material).int_at("id"),
+    "{material}-film",
   )
   _ = revise(grader, deduct(grader, load, 2).int_at("id"), 1)
   _ = approval(manager, adjust(grader, "loss", 1, material: material).int_at("id"))
@@ -90,6 +96,7 @@ fn sample_write(route: Str) -> (Str, Str) {
     "PUT /materials/:name" => ("manager", `{"first_week":"2027-02-15","opening_stock_kg":0}`)
     "POST /tickets" => ("operator", `{"material":"pet","kind":"inbound","gross_kg":9,"tare_kg":0}`)
     "POST /tickets/:id/corrections" => ("operator", `{"gross_kg":9,"tare_kg":0,"reason":"misread"}`)
+    "POST /tickets/:id/move" => ("operator", `{"material":"steel","reason":"wrong button"}`)
     "POST /tickets/:id/deductions" | "POST /deductions/:id/corrections" =>
       ("grader", `{"kg":1,"reason":"wet"}`)
     "POST /adjustments" =>
@@ -126,6 +133,11 @@ test "no write is saved once its caller's session has ended, even if it began be
     meg = people.manager
     _ = deduct(people.grader, weigh(people.operator, "inbound", 10).int_at("id"), 2)
     _ = adjust(people.grader, "loss", 3, "2027-02-22")
+    if pattern.ends_with("/move") {
+      _ = add(meg, "steel")
+      _ = revise(people.grader, 1, 0)
+    }
+
     other = add_account(meg, "kim", "grader").text_at("id")
     if pattern.ends_with("/enable") { _ = meg.post("/accounts/{other}/disable", "") }
     path = pattern

@@ -414,5 +414,16 @@ pub Migrations is db.Schema {
           where material = new.material and week = new.week and status = 'pending')
         """,
     ),
+    db.step(
+      "add_ticket_moves",
+      """
+        alter table ticket
+          add column moved_to text references material,
+          add column moved_from text references material,
+          add column continues bigint references ticket;
+        create unique index ticket_is_continued_once on ticket (continues)
+          where continues is not null
+        """,
+    ),
   ]
 }

@@ -72,6 +72,9 @@ pub data TicketLine {
   reason: Text?,
   recorded_by: Text,
   recorded_at: Moment,
+  moved_to: Text?,
+  moved_from: Text?,
+  continues: Int?,
 }
 
 pub TicketLine is Json { writes_null = true }
@@ -94,6 +97,9 @@ pub fn StoredTicket.line(self) -> TicketLine {
     reason: @ticket.reason,
     recorded_by: @recorder_name,
     recorded_at: @recorded_at,
+    moved_to: @ticket.moved_to,
+    moved_from: @ticket.moved_from,
+    continues: @ticket.continues,
   }
 }
 

@@ -19,6 +19,7 @@ import ./books
 import ./database
 import ./deductions
 import ./materials
+import ./moves
 import ./plant
 import ./reports
 import ./tickets
@@ -36,7 +37,12 @@ claim never uses books.update except [
   balances.close,
 ]
 
-claim never uses tickets.enter except [tickets.record_ticket, tickets.correct_ticket]
+claim never uses tickets.enter except [
+  tickets.record_ticket,
+  tickets.correct_ticket,
+  moves.move_ticket,
+]
+
 claim never uses deductions.enter except [deductions.record_deduction, deductions.correct_deduction]
 claim never uses adjustments.decide except [adjustments.approve, adjustments.reject]
 
@@ -95,6 +101,7 @@ fn add_routes(edit router: http.Router<Text>) {
   router.with(http.Options { cpu: 5s }, group => reports.add_routes(edit group))
   router.with(http.Options { cpu: 5s, memory: 640 << 20 }, group => {
     tickets.add_routes(edit group)
+    moves.add_routes(edit group)
     deductions.add_routes(edit group)
     adjustments.add_routes(edit group)
     balances.add_routes(edit group)

@@ -28,7 +28,7 @@ test "an auditor downloads a week's tickets, deductions and balances" with scena
     expect tickets_sheet.size == 4
     expect tickets_sheet[0]
       == "id,material,week,day,kind,label,grade,gross_kg,tare_kg,net_kg,"
-        + "counted_kg,corrects,reason,recorded_by,recorded_at"
+        + "counted_kg,corrects,reason,recorded_by,recorded_at,moved_to,moved_from,continues"
     expect tickets_sheet[3].starts_with(
       "3,pet,2027-02-15,2027-02-16,inbound,,,8900,8000,900,-100,1,misread,olga,2027-03-01T09:"
     )

@@ -128,7 +128,12 @@ fn correct_ticket(
   enter(edit tx, material, monday, correction)
 }
 
-fn enter(edit tx: Tx, material: Material, monday: Monday, ticket: Ticket) -> Created<TicketLine> {
+pub fn enter(
+  edit tx: Tx,
+  material: Material,
+  monday: Monday,
+  ticket: Ticket,
+) -> Created<TicketLine> {
   claim before books.update(_, whose, which, _) { whose == material and which == monday }
   claim before week.Week.add_ticket(_, added) { added == ticket }
 

@@ -25,6 +25,9 @@ pub Kind is Row
 
 // A correction is a line too. It has the original's id in `corrects`, and in `replaced_kg` the
 // weight that had been counted until then. An original replaces 0 kg.
+//
+// A move is a correction to 0 kg that has the new material in `moved_to`, and an original in that
+// material's books that has the old one in `moved_from`, and the old original's id in `continues`.
 pub data Ticket {
   kind: Kind,
   day: Day,
@@ -36,6 +39,9 @@ pub data Ticket {
   corrects: Int? = none,
   replaced_kg: Kg = 0,
   reason: Text? = none,
+  moved_to: Text? = none,
+  moved_from: Text? = none,
+  continues: Int? = none,
 }
 
 pub Ticket is Row

@@ -1,0 +1,63 @@
+// Operators move a ticket that was put under the wrong material.
+import error
+import json { Json }
+import server/db { Tx }
+import server/http { Created }
+import server/verbs { Verbs }
+import ./access { Operator }
+import ./calendar
+import ./lines { TicketLine }
+import ./materials
+import ./tickets
+import ./week { Kg, Reason, Ticket }
+
+pub fn add_routes(edit router: http.Router<Text>) {
+  router.change("POST /tickets/:id/move", move_ticket)
+}
+
+data Move is Json { material: materials.Name, reason: Reason }
+
+fn move_ticket(operator: Operator, edit tx: Tx, id: Int, move: Move) -> Created<TicketLine> {
+  versions = lines.ticket_versions(edit tx, id)
+  (original, latest) = (versions.original, versions.latest())
+  from = materials.find(edit tx, original.material)
+  to = materials.find(edit tx, move.material)
+  if to.name == from.name {
+    fail error.new(422, "the ticket is under that material already", code: "same_material")
+  }
+
+  if latest.day < to.first_week {
+    fail error.conflict(
+      "the ticket is dated before that material's first week, so have a manager make that earlier, or correct the ticket to 0 kg and record it again with a later day",
+      code: "before_first_week",
+    )
+  }
+
+  restated = Ticket {
+    kind: latest.kind,
+    day: latest.day,
+    label: latest.label,
+    grade: latest.grade,
+    gross_kg: latest.gross_kg,
+    tare_kg: latest.tare_kg,
+    recorded_by: operator.id,
+    reason: move.reason,
+  }
+
+  arrival = Ticket { ..restated, moved_from: from.name.value, continues: original.id.value }
+  departure = Ticket {
+    ..restated,
+    gross_kg: 0,
+    tare_kg: 0,
+    corrects: original.id.value,
+    replaced_kg: Kg(latest.net_kg()),
+    moved_to: to.name.value,
+  }
+
+  // Each line locks its week. Going in order of name keeps opposite moves from deadlocking.
+  leaves_first = from.name.value < to.name.value
+  if leaves_first { _ = tickets.enter(edit tx, from, original.week, departure) }
+  arrived = tickets.enter(edit tx, to, calendar.week_of(latest.day), arrival)
+  if not leaves_first { _ = tickets.enter(edit tx, from, original.week, departure) }
+  arrived
+}

@@ -1,0 +1,138 @@
+import csv
+import json
+import server/scenarios { Reply, TestClient, anonymous, kill, start }
+import ./balances { close_week }
+import ./deductions { deduct }
+import ./main { People, hire, signed_in, with_plant, with_server }
+import ./tickets { correct, weigh }
+
+with scenarios
+
+pub fn move(by: TestClient, id: Int, material: Str, reason: Str = "wrong button") -> Reply {
+  body = json.object().put("material", material).put("reason", reason).finish()
+  by.post("/tickets/{id}/move", body)
+}
+
+// Returns some of a reply's fields, with spaces between them. `names` has spaces too.
+fn fields(reply: Reply, names: Str, path: Str = "") -> Text {
+  names.words().map(name => copy reply.json_at("{path}{name}").trim_chars("\"")).join(" ")
+}
+
+// Returns some fields of pet's balance and of hdpe's, as in "0 50, 8000 80".
+fn both(people: People, names: Str, monday: Str = "2027-02-15") -> Text {
+  ["pet", "hdpe"]
+    .map(
+      name => fields(people.auditor.get("/weeks/{monday}/balances?material={name}"), names, "0.")
+    )
+    .join(", ")
+}
+
+// Returns every list and balance of a week.
+fn reports(people: People, monday: Str = "2027-02-15") -> List<Text> {
+  ["tickets", "deductions", "balances"].map(
+    name => people.auditor.get("/weeks/{monday}/{name}").body
+  )
+}
+
+// Returns some columns of a material's tickets.csv, with commas between them.
+fn sheet(people: People, material: Str, names: Str, monday: Str = "2027-02-15") -> List<Text> {
+  rows = csv.rows(people.auditor.get("/weeks/{monday}/tickets.csv?material={material}").body, ',')
+  columns =
+    names.words().map(name => rows[0].find_where(top => top == name) else panic("no {name}"))
+  rows[1..].map(row => columns.map(at => copy row[at]).join(","))
+}
+
+test "a load, a bale and residue are moved, and both materials' weeks then close" {
+  with_server(() => {
+    kill()
+    start(["TOLERANCE_PER_MILLE=10"])
+    (meg, week) = (signed_in("meg"), "2026-12-14")
+    (olga, gus) = (hire(meg, "olga", "operator"), hire(meg, "gus", "grader"))
+    people = People {
+      manager: meg,
+      operator: olga,
+      grader: gus,
+      auditor: hire(meg, "abe", "auditor"),
+    }
+
+    for name in ["pet", "hdpe"] { _ = materials.add(meg, name, week) }
+
+    truck = `{"material":"pet","kind":"inbound","day":"2026-12-15","label":"T-1001",`
+      + `"gross_kg":18000,"tare_kg":10000}`
+    load = move(olga, olga.post("/tickets", truck).int_at("id"), "hdpe")
+    expect load.status() == 201
+    expect fields(load, "material kind day label gross_kg tare_kg net_kg")
+      == "hdpe inbound 2026-12-15 T-1001 18000 10000 8000"
+    expect both(people, "inbound_kg tolerance_kg", week) == "0 50, 8000 80"
+
+    expect correct(olga, load.int_at("id"), 17_500, 10_000).status() == 201
+    expect deduct(gus, load.int_at("id"), 300).status() == 201
+    expect both(people, "inbound_kg deducted_kg tolerance_kg", week) == "0 0 50, 7500 300 72"
+
+    first = weigh(olga, "bale", 520, 20, "2026-12-16").int_at("id")
+    regraded = `{"gross_kg":620,"tare_kg":20,"grade":"B","reason":"regraded"}`
+    bale = move(olga, olga.post("/tickets/{first}/corrections", regraded).int_at("id"), "hdpe")
+    expect fields(bale, "grade net_kg") == "B 600" and both(people, "bales_kg", week) == "0, 600"
+
+    residue = weigh(olga, "residue", 400, 0, "2026-12-17", "hdpe").int_at("id")
+    retrying = olga.with_header("idempotency-key", "residue-1")
+    moved = move(retrying, residue, "pet").int_at("id")
+    expect move(retrying, residue, "pet").int_at("id") == moved
+    expect both(people, "residue_kg", week) == "400, 0"
+    expect move(olga, moved, "hdpe").status() == 201
+    expect both(people, "residue_kg", week) == "0, 400"
+
+    _ = materials.add(meg, "alu", "2026-12-21")
+    (id, before) = (bale.int_at("id"), reports(people, week) + reports(people, "2026-12-21"))
+    for other in [meg, gus, people.auditor] { expect move(other, id, "pet").status() == 403 }
+    expect move(anonymous(), id, "pet").status() == 401
+    expect move(olga, id, "hdpe").status() == 422 and move(olga, id, "tin").status() == 404
+    too_early = move(olga, id, "alu")
+    expect too_early.status() == 409 and too_early.text_at("code") == "before_first_week"
+    for reason in ["", " ", "r".repeat(501)] {
+      expect move(olga, id, "pet", reason).status() == 400
+    }
+
+    expect move(olga, 999_999, "pet").status() == 404
+    expect reports(people, week) + reports(people, "2026-12-21") == before
+
+    expect sheet(people, "pet", "kind counted_kg", week) == [
+      "inbound,8000", "inbound,-8000", "bale,500", "bale,100", "bale,-600", "residue,400",
+      "residue,-400",
+    ]
+    expect sheet(people, "hdpe", "kind counted_kg", week)
+      == ["inbound,8000", "inbound,-500", "bale,600", "residue,400", "residue,-400", "residue,400"]
+
+    trail = "corrects reason recorded_by moved_to moved_from continues"
+    expect sheet(people, "pet", trail, week)[1] == "1,wrong button,olga,hdpe,,"
+    expect sheet(people, "hdpe", trail, week)[0] == ",wrong button,olga,,pet,1"
+    for (name, stock_kg) in [("pet", 0), ("hdpe", 6_200)] {
+      closed = close_week(meg, stock_kg, week, name)
+      expect closed.status() == 200 and closed.int_at("imbalance_kg") == 0
+    }
+  })
+}
+
+// Ticket 1 is a pet load of 900 kg, and hdpe begins in the same week with nothing in stock.
+fn with_load(scene: fn(People)) {
+  with_plant(people => {
+    _ = materials.add(people.manager, "hdpe")
+    expect weigh(people.operator, "inbound", 1_000, 100).int_at("id") == 1
+    scene(people)
+  })
+}
+
+test "each material's list shows who moved a ticket, why, and where to or from" {
+  with_load(people => {
+    relabeled = `{"gross_kg":1000,"tare_kg":100,"label":"T-7","reason":"no plate"}`
+    _ = people.operator.post("/tickets/1/corrections", relabeled)
+    _ = move(hire(people.manager, "otto", "operator"), 1, "hdpe")
+
+    names = "label net_kg counted_kg corrects reason recorded_by moved_to moved_from continues"
+    path = "/weeks/2027-02-15/tickets?material="
+    (pet, hdpe) = (people.auditor.get("{path}pet"), people.auditor.get("{path}hdpe"))
+    expect fields(pet, names, "items.0.") == "null 900 900 null null olga null null null"
+    expect fields(pet, names, "items.2.") == "T-7 0 -900 1 wrong button otto hdpe null null"
+    expect fields(hdpe, names, "items.0.") == "T-7 900 900 null wrong button otto null pet 1"
+  })
+}

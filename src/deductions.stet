@@ -91,6 +91,7 @@ fn enter(edit tx: Tx, load: StoredTicket, deduction: Deduction) -> Created<Deduc
 
   claim before week.Week.add_deduction(_, added) { added == deduction }
 
+  lines.check_not_moved(edit tx, load)
   material = materials.find(edit tx, load.material)
   monday = books.week_for_amending(edit tx, material, load.week)
   saved = books.update(edit tx, material, monday, (stored, _) => stored.add_deduction(deduction))

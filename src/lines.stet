@@ -55,6 +55,21 @@ pub fn ticket_versions(edit tx: Tx, id: Int) -> TicketVersions {
 
 pub fn TicketVersions.latest(self) -> Ticket { (@corrections.last() else @original).ticket }
 
+// The ticket that continues this original under another material, if it has been moved.
+pub fn successor(edit tx: Tx, original: StoredTicket) -> StoredTicket? {
+  tx.one<StoredTicket>("select * from {tickets()} found where continues = {original.id}")
+}
+
+// Another line about a ticket that has been moved would count its weight in two materials.
+pub fn check_not_moved(edit tx: Tx, original: StoredTicket) {
+  if successor(edit tx, original) is some(moved) {
+    fail error.conflict(
+      "that ticket has been moved, so use ticket {moved.id.value} instead",
+      code: "ticket_moved",
+    )
+  }
+}
+
 // This has nothing that a later line could change, so a closed week always reads the same.
 pub data TicketLine {
   id: Id<Tickets>,

@@ -22,6 +22,7 @@ fn move_ticket(operator: Operator, edit tx: Tx, id: Int, move: Move) -> Created<
   (original, latest) = (versions.original, versions.latest())
   from = materials.find(edit tx, original.material)
   to = materials.find(edit tx, move.material)
+  lines.check_not_moved(edit tx, original)
   if to.name == from.name {
     fail error.new(422, "the ticket is under that material already", code: "same_material")
   }
@@ -30,6 +31,14 @@ fn move_ticket(operator: Operator, edit tx: Tx, id: Int, move: Move) -> Created<
     fail error.conflict(
       "the ticket is dated before that material's first week, so have a manager make that earlier, or correct the ticket to 0 kg and record it again with a later day",
       code: "before_first_week",
+    )
+  }
+
+  // Deductions stay in the old material's books, and only a grader may change them.
+  if lines.deductions_from(edit tx, original.id.value).sum(cut => cut.deduction.counted_kg()) > 0 {
+    fail error.conflict(
+      "the load has deductions, so have a grader correct them to 0 kg first, and deduct again after the move",
+      code: "has_deductions",
     )
   }
 

@@ -2,7 +2,7 @@ import csv
 import json
 import server/scenarios { Reply, TestClient, anonymous, kill, start }
 import ./balances { close_week }
-import ./deductions { deduct }
+import ./deductions { deduct, revise }
 import ./main { People, hire, signed_in, with_plant, with_server }
 import ./tickets { correct, weigh }
 
@@ -134,5 +134,56 @@ test "each material's list shows who moved a ticket, why, and where to or from" 
     expect fields(pet, names, "items.0.") == "null 900 900 null null olga null null null"
     expect fields(pet, names, "items.2.") == "T-7 0 -900 1 wrong button otto hdpe null null"
     expect fields(hdpe, names, "items.0.") == "T-7 900 900 null wrong button otto null pet 1"
+  })
+}
+
+// Returns a refusal's status, code and message.
+fn refusal(reply: Reply) -> Text { "{reply.status()} {fields(reply, "code error")}" }
+
+test "a moved ticket's old ids take nothing more, and lead to its new one" {
+  with_load(people => {
+    (olga, gus, abe) = (people.operator, people.grader, people.auditor)
+    _ = materials.add(people.manager, "alu")
+    withdrawn = revise(gus, deduct(gus, 1, 30).int_at("id"), 0).int_at("id")
+    expect correct(olga, 1, 800).int_at("id") == 2
+    expect not abe.get("/tickets/1").body.contains("continued_by")
+    moved = move(olga, 1, "hdpe")
+    before = reports(people)
+
+    new_id = moved.int_at("id")
+    stale = "409 ticket_moved that ticket has been moved, so use ticket {new_id} instead"
+    for id in [1, 2, abe.get("/tickets/1").int_at("corrections.1.id")] {
+      expect abe.get("/tickets/{id}").json_at("continued_by") == moved.body
+      for material in ["pet", "hdpe", "alu"] { expect refusal(move(olga, id, material)) == stale }
+      for kg in [0, 30] {
+        expect refusal(correct(olga, id, kg)) == stale and refusal(deduct(gus, id, kg)) == stale
+        expect refusal(revise(gus, withdrawn, kg)) == stale
+      }
+    }
+
+    expect reports(people) == before
+
+    // Moving it back makes a third ticket, and doesn't revive the first.
+    expect move(olga, new_id, "pet").int_at("continues") == new_id
+    expect refusal(correct(olga, 1, 800)) == stale
+    expect both(people, "inbound_kg") == "800, 0"
+  })
+}
+
+test "a load moves only once a grader has withdrawn its deductions" {
+  with_load(people => {
+    (olga, gus) = (people.operator, people.grader)
+    for cut in [30, 1].map(kg => deduct(gus, 1, kg).int_at("id")) {
+      before = reports(people)
+      expect refusal(move(olga, 1, "hdpe"))
+        == "409 has_deductions the load has deductions, so have a grader correct them to 0 kg "
+          + "first, and deduct again after the move"
+      expect reports(people) == before
+      _ = revise(gus, cut, 0)
+    }
+
+    moved = move(olga, 1, "hdpe").int_at("id")
+    expect deduct(gus, moved, 901).status() == 409 and deduct(gus, moved, 900).status() == 201
+    expect both(people, "inbound_kg deducted_kg") == "0 0, 900 900"
   })
 }

@@ -109,6 +109,7 @@ fn correct_ticket(
   }
 
   versions = lines.ticket_versions(edit tx, id)
+  lines.check_not_moved(edit tx, versions.original)
   latest = versions.latest()
   correction = Ticket {
     kind: latest.kind,
@@ -149,6 +150,7 @@ data History is Json {
   ticket: TicketLine,
   corrections: List<TicketLine>,
   deductions: List<DeductionLine>,
+  continued_by: TicketLine?,
 }
 
 fn show_ticket(_: SignedIn<Text>, edit tx: Tx, id: Int) -> History {
@@ -158,5 +160,6 @@ fn show_ticket(_: SignedIn<Text>, edit tx: Tx, id: Int) -> History {
     corrections: versions.corrections.map(stored => stored.line()),
     deductions: lines.deductions_from(edit tx, versions.original.id.value)
       .map(stored => stored.line()),
+    continued_by: lines.successor(edit tx, versions.original).map(stored => stored.line()),
   }
 }

@@ -425,5 +425,20 @@ pub Migrations is db.Schema {
           where continues is not null
         """,
     ),
+
+    // A moved ticket keeps its day, so it goes in a later week if its day's has closed.
+    db_rules.on_insert(
+      "ticket_is_in_its_week_or_moved_after",
+      "ticket",
+      """
+        (new.corrects is null and new.day between new.week and new.week + 6)
+        or exists (
+          select 1 from ticket original
+          where original.id = new.corrects and original.day = new.day and original.week <= new.week)
+        or (new.continues is not null and new.day < new.week and exists (
+          select 1 from closing where material = new.material and new.day between week and week + 6))
+        """,
+    ),
+    db_rules.drop("ticket_is_in_its_own_week"),
   ]
 }

@@ -37,12 +37,9 @@ claim never uses books.update except [
   balances.close,
 ]
 
-claim never uses tickets.enter except [
-  tickets.record_ticket,
-  tickets.correct_ticket,
-  moves.move_ticket,
-]
+claim never uses tickets.enter except [tickets.record_ticket, tickets.correct_ticket, moves.enter]
 
+claim never uses moves.enter except [moves.move_ticket]
 claim never uses deductions.enter except [deductions.record_deduction, deductions.correct_deduction]
 claim never uses adjustments.decide except [adjustments.approve, adjustments.reject]
 

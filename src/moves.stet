@@ -5,9 +5,10 @@ import server/db { Tx }
 import server/http { Created }
 import server/verbs { Verbs }
 import ./access { Operator }
-import ./calendar
+import ./books
+import ./calendar { Monday }
 import ./lines { TicketLine }
-import ./materials
+import ./materials { Material }
 import ./tickets
 import ./week { Kg, Reason, Ticket }
 
@@ -65,8 +66,13 @@ fn move_ticket(operator: Operator, edit tx: Tx, id: Int, move: Move) -> Created<
 
   // Each line locks its week. Going in order of name keeps opposite moves from deadlocking.
   leaves_first = from.name.value < to.name.value
-  if leaves_first { _ = tickets.enter(edit tx, from, original.week, departure) }
-  arrived = tickets.enter(edit tx, to, calendar.week_of(latest.day), arrival)
-  if not leaves_first { _ = tickets.enter(edit tx, from, original.week, departure) }
+  if leaves_first { _ = enter(edit tx, from, original.week, departure) }
+  arrived = enter(edit tx, to, calendar.week_of(latest.day), arrival)
+  if not leaves_first { _ = enter(edit tx, from, original.week, departure) }
   arrived
+}
+
+fn enter(edit tx: Tx, material: Material, own_week: Monday, line: Ticket) -> Created<TicketLine> {
+  monday = books.week_for_amending(edit tx, material, own_week)
+  tickets.enter(edit tx, material, monday, line)
 }

@@ -187,3 +187,51 @@ test "a load moves only once a grader has withdrawn its deductions" {
     expect both(people, "inbound_kg deducted_kg") == "0 0, 900 900"
   })
 }
+
+test "each half of a move goes in its ticket's week, or if that's closed, the open one" {
+  (pet_closed, hdpe_closed) = (each(false, true), each(false, true))
+  with_load(people => {
+    var closed = List<Text>()
+    for (name, stock_kg, closes) in [("pet", 1_400, pet_closed), ("hdpe", 0, hdpe_closed)] {
+      if not closes { continue }
+      expect close_week(people.manager, stock_kg, material: name).status() == 200
+      for report in ["tickets", "balances"] {
+        closed.push("/weeks/2027-02-15/{report}.csv?material={name}")
+      }
+    }
+
+    before = closed.map(path => people.auditor.get(path).body)
+    moved = move(people.operator, 1, "hdpe")
+    week = if hdpe_closed { "2027-02-22" } else { "2027-02-15" }
+    expect fields(moved, "week day") == "{week} 2027-02-16"
+    expect correct(people.operator, moved.int_at("id"), 800).text_at("week") == week
+    expect deduct(people.grader, moved.int_at("id"), 5).text_at("week") == week
+    expect closed.map(path => people.auditor.get(path).body) == before
+
+    expect [both(people, "inbound_kg"), both(people, "inbound_kg", "2027-02-22")]
+      == match (pet_closed, hdpe_closed) {
+        (false, false) => ["0, 800", "0, 0"]
+        (false, true) => ["0, 0", "0, 800"]
+        (true, false) => ["900, 800", "-900, 0"]
+        (true, true) => ["900, 0", "-900, 800"]
+      }
+  })
+}
+
+test "a ticket's day decides where it can go, and not the week that it was moved into" {
+  with_load(people => {
+    (meg, olga) = (people.manager, people.operator)
+    _ = materials.add(meg, "alu", "2027-02-22")
+    _ = close_week(meg, 0, material: "hdpe")
+    late = move(olga, 1, "hdpe").int_at("id")
+    expect refusal(move(olga, late, "alu"))
+      == "409 before_first_week the ticket is dated before that material's first week, so have a "
+        + "manager make that earlier, or correct the ticket to 0 kg and record it again with a "
+        + "later day"
+
+    _ = materials.put_opening(meg, "alu", "2027-02-15", 0)
+    expect move(olga, late, "alu").text_at("week") == "2027-02-15"
+    expect materials.put_opening(meg, "alu", "2027-02-22", 0).status() == 409
+    expect both(people, "inbound_kg", "2027-02-22") == "0, 0"
+  })
+}

@@ -440,5 +440,45 @@ pub Migrations is db.Schema {
         """,
     ),
     db_rules.drop("ticket_is_in_its_own_week"),
+
+    // A move is both of its lines or neither, and what leaves one material arrives in the other.
+    db.step(
+      "keep_moves_in_shape",
+      """
+        alter table ticket
+          add constraint departure_is_a_correction_to_nothing check (
+            moved_to is null or (corrects is not null and gross_kg = 0 and moved_to <> material)),
+          add constraint arrival_is_an_original check (
+            num_nulls(moved_from, continues) = 2
+            or (num_nulls(moved_from, continues) = 0 and corrects is null))
+        """,
+    ),
+    db_rules.on_insert(
+      "departure_has_its_arrival",
+      "ticket",
+      "new.moved_to is null or exists (select 1 from ticket arrival where arrival.continues = new.corrects)",
+    ),
+    db_rules.on_insert(
+      "arrival_has_its_departure",
+      "ticket",
+      """
+        new.continues is null or exists (
+          select 1 from ticket departure where departure.corrects = new.continues
+          and departure.material = new.moved_from and departure.moved_to = new.material
+          and departure.kind = new.kind and departure.day = new.day
+          and departure.replaced_kg = new.gross_kg - new.tare_kg)
+        """,
+    ),
+
+    // It looks at later ids too, since a line can get its id before a move and commit after it.
+    db_rules.on_insert(
+      "moved_ticket_is_not_corrected",
+      "ticket",
+      """
+        new.corrects is null or not exists (
+          select 1 from ticket departure where departure.corrects = new.corrects
+          and departure.moved_to is not null and departure.id <> new.id)
+        """,
+    ),
   ]
 }

@@ -5,6 +5,7 @@ import ./adjustments { adjust, approval, rejection }
 import ./balances { close_week }
 import ./deductions { deduct }
 import ./main { People, with_plant }
+import ./moves { move }
 import ./tickets { correct, weigh }
 import ./materials
 import ./week { Kg, StockKg }
@@ -407,5 +408,102 @@ test "the database refuses a closing that misstates its adjustments or leaves on
     }
 
     expect is_saved(closing(week, 1_370, [0; 4], -250, 50, 300, 100))
+  })
+}
+
+// ## Moves
+
+// Unless it's changed, this is the line that brings ticket 1 into steel's books.
+data Half {
+  material: Text = "steel",
+  week: Text = "2027-02-22",
+  kind: Text = "inbound",
+  day: Text = "2027-02-16",
+  gross_kg: Int = 900,
+  corrects: Int? = none,
+  replaced_kg: Int = 0,
+  moved_to: Text? = none,
+  moved_from: Text? = "pet",
+  continues: Int? = 1,
+}
+
+fn departure() -> Half {
+  Half {
+    material: "pet",
+    gross_kg: 0,
+    corrects: 1,
+    replaced_kg: 900,
+    moved_to: "steel",
+    moved_from: none,
+    continues: none,
+  }
+}
+
+fn Half.insert(self) -> Sql {
+  """
+    insert into ticket (
+      material, week, kind, day, gross_kg, tare_kg, corrects, replaced_kg, moved_to, moved_from,
+      continues, recorded_by)
+    select {@material}, {@week}::date, {@kind}, {@day}::date, {@gross_kg}, 0, {@corrects},
+      {@replaced_kg}, {@moved_to}, {@moved_from}, {@continues}, recorded_by
+    from ticket where id = 1
+    """
+}
+
+fn are_saved(first: Half, second: Half) -> Bool {
+  is_saved("with first as ({first.insert()}) {second.insert()}")
+}
+
+// Ticket 1 is as in `with_closed_week`. Steel's first week has closed too, and tin's hasn't.
+fn with_movable_load(scene: fn(People)) {
+  with_closed_week(people => {
+    for name in ["steel", "tin"] { _ = materials.add(people.manager, name) }
+    _ = close_week(people.manager, 0, material: "steel")
+    scene(people)
+  })
+}
+
+test "the database takes a move only whole, with the weight that left, and once" with scenarios {
+  with_movable_load(people => {
+    expect not are_saved(departure(), Half {})  // The load still has its deduction.
+    _ = deductions.revise(people.grader, 1, 0)
+    expect not is_saved(departure().insert()) and not is_saved(Half {}.insert())
+    for arrival in [
+      Half { gross_kg: 901 },
+      Half { gross_kg: 899 },
+      Half { kind: "residue" },
+      Half { day: "2027-02-17" },
+      Half { material: "tin", week: "2027-02-15" },
+      Half { moved_from: "tin" },
+      Half { moved_from: none },
+      Half { continues: none },
+    ] {
+      expect not are_saved(departure(), arrival)
+    }
+
+    expect not are_saved(Half { ..departure(), gross_kg: 1 }, Half {})
+    expect not are_saved(Half { ..departure(), moved_to: none }, Half {})
+    expect not are_saved(Half { ..departure(), moved_to: "pet" }, Half { material: "pet" })
+    expect are_saved(departure(), Half {})
+
+    expect not is_saved(Half {}.insert())
+    expect not is_saved(Half { ..departure(), replaced_kg: 0, moved_to: "tin" }.insert())
+    expect not is_saved(ticket("2027-02-22", corrects: 1))
+    expect not is_saved(deduction("2027-02-22"))
+    expect_usable_books(people)
+  })
+}
+
+test "the database takes a moved ticket in a later week only if its own has closed" with scenarios {
+  with_movable_load(people => {
+    _ = deductions.revise(people.grader, 1, 0)
+    _ = materials.add(people.manager, "alu", "2027-02-22")
+    for material in ["tin", "alu"] {
+      expect not are_saved(Half { ..departure(), moved_to: material }, Half { material })
+    }
+
+    expect not are_saved(departure(), Half { week: "2027-02-15" })
+    expect not is_saved(Half { moved_from: none, continues: none }.insert())
+    expect move(people.operator, 1, "steel").text_at("week") == "2027-02-22"
   })
 }

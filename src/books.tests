@@ -7,6 +7,7 @@ import ./balances { close_week }
 import ./deductions { deduct, revise }
 import ./main { People, with_plant }
 import ./materials { openings, put_opening }
+import ./moves { move }
 import ./tickets { correct, weigh }
 
 // Today is the last of these, so its week can't close, and its Sunday hasn't come.
@@ -31,6 +32,7 @@ type Action =
   | weigh_in(Stuff, When, Weight, Tare)
   | weigh_out(Stuff, When, Bool, Weight, Tare)
   | correct_load(Pick, Weight, Tare)
+  | move_load(Pick, Stuff)
   | deduct_from(Pick, Tare)
   | correct_cut(Pick, Weight)
   | close(Stuff, WeekNumber, Miscount)
@@ -41,8 +43,18 @@ type Action =
 
 type Actions = List<Action> where it.size <= 28
 
-// `ids` has the original's id, and then its corrections'.
-data Load { ids: List<Int>, stuff: Stuff, kind: Text, week: Int, day: Text, net: Int }
+// `ids` has the original's id, and then its corrections'. A move ends one load and begins another.
+data Load {
+  ids: List<Int>,
+  stuff: Stuff,
+  kind: Text,
+  week: Int,
+  day: Text,
+  net: Int = 0,
+  tare: Int = 0,
+  is_moved: Bool = false,
+}
+
 data Cut { ids: List<Int>, load: Int, kg: Int }
 
 data WriteOff { id: Int, stuff: Stuff, week: Int, kind: Text, kg: Int, status: Text = "pending" }
@@ -54,7 +66,7 @@ fn Book.open_week(self) -> Int { @first_week + @stocks.size - 1 }
 
 const ticket_fields: [Str] = [
   "id", "material", "week", "counted_kg", "corrects", "day", "kind", "gross_kg", "tare_kg",
-  "net_kg",
+  "net_kg", "moved_to", "moved_from", "continues",
 ]
 
 const deduction_fields: [Str] = [
@@ -122,12 +134,23 @@ fn Model.count(edit self, load: Load, kind: Str, kg: Int, ids: [Int], rest: [Tex
   @lines.push(Line { report, stuff, week, cells: cells + rest })
 }
 
-fn Model.count_weighing(edit self, at: Int, id: Int, gross: Int, tare: Int) {
+const unmoved: [Text] = ["", "", ""]
+
+// `trail` has the line's last three cells.
+fn Model.count_weighing(
+  edit self,
+  at: Int,
+  id: Int,
+  gross: Int,
+  tare: Int,
+  trail: [Text] = unmoved,
+) {
   @loads[at].ids.push(id)
   load = copy @loads[at]
   rest: List<Text> = [load.day, load.kind, "{gross}", "{tare}", "{gross - tare}"]
-  @count(load, load.kind, gross - tare - load.net, load.ids, rest)
+  @count(load, load.kind, gross - tare - load.net, load.ids, rest + trail)
   @loads[at].net = gross - tare
+  @loads[at].tare = tare
 }
 
 fn Model.count_cut(edit self, at: Int, id: Int, kg: Int) {
@@ -167,7 +190,7 @@ fn Model.weigh(
   }
 
   if reply.status() != 201 { return }
-  @loads.push(Load { ids: [], stuff, kind, week: when.week, day, net: 0 })
+  @loads.push(Load { ids: [], stuff, kind, week: when.week, day })
   @count_weighing(@loads.size - 1, reply.int_at("id"), gross, tare)
 }
 
@@ -175,17 +198,46 @@ fn Model.correct_load(edit self, people: People, pick: Pick, gross: Int, tare: I
   at = pick.item % @loads.size
   load = copy @loads[at]
   reply = correct(people.operator, pick.id_in(load.ids), gross, tare)
-  expect reply.status()
-    == if tare > gross { 422 } else if gross - tare < @cut_from(at) { 409 } else { 201 }
+  expect reply.status() == match () {
+    _ if load.is_moved => 409
+    _ if tare > gross => 422
+    _ if gross - tare < @cut_from(at) => 409
+    else => 201
+  }
+
   if reply.status() == 201 { @count_weighing(at, reply.int_at("id"), gross, tare) }
+}
+
+fn Model.move_load(edit self, people: People, pick: Pick, to: Stuff) {
+  at = pick.item % @loads.size
+  load = copy @loads[at]
+  reply = move(people.operator, pick.id_in(load.ids), to.name)
+  expect reply.status() == match () {
+    _ if load.is_moved => 409
+    _ if to == load.stuff => 422
+    _ if load.week < @book(to).first_week or @cut_from(at) > 0 => 409
+    else => 201
+  }
+
+  if reply.status() != 201 { return }
+  history = people.auditor.get("/tickets/{load.ids[0]}")
+  (left, came) = (history.int_at("corrections.{load.ids.size - 1}.id"), reply.int_at("id"))
+  @loads[at].is_moved = true
+  @count_weighing(at, left, 0, 0, [to.name, "", ""])
+  @loads.push(Load { ids: [], stuff: to, kind: load.kind, week: load.week, day: load.day })
+  trail: List<Text> = ["", load.stuff.name, "{load.ids[0]}"]
+  @count_weighing(@loads.size - 1, came, load.net + load.tare, load.tare, trail)
+
+  // Either line may come first.
+  if came < left { @lines.swap(@lines.size - 2, @lines.size - 1) }
 }
 
 fn Model.deduct_from(edit self, people: People, pick: Pick, kg: Int) {
   at = pick.item % @loads.size
   load = copy @loads[at]
   reply = deduct(people.grader, pick.id_in(load.ids), kg)
-  expect reply.status()
-    == if load.kind != "inbound" { 422 } else if @cut_from(at) + kg > load.net { 409 } else { 201 }
+  fits = not load.is_moved and @cut_from(at) + kg <= load.net
+  expect reply.status() == if load.kind != "inbound" { 422 } else if fits { 201 } else { 409 }
   if reply.status() != 201 { return }
   @cuts.push(Cut { ids: [], load: at, kg: 0 })
   @count_cut(@cuts.size - 1, reply.int_at("id"), kg)
@@ -196,7 +248,8 @@ fn Model.correct_cut(edit self, people: People, pick: Pick, kg: Int) {
   cut = copy @cuts[at]
   load = copy @loads[cut.load]
   reply = revise(people.grader, pick.id_in(cut.ids), kg)
-  expect reply.status() == if @cut_from(cut.load) - cut.kg + kg > load.net { 409 } else { 201 }
+  fits = not load.is_moved and @cut_from(cut.load) - cut.kg + kg <= load.net
+  expect reply.status() == if fits { 201 } else { 409 }
   if reply.status() == 201 { @count_cut(at, reply.int_at("id"), kg) }
 }
 
@@ -275,6 +328,7 @@ fn Model.act(edit self, people: People, action: Action) {
     :correct_load(pick, gross, tare) => if not @loads.is_empty() {
       @correct_load(people, pick, gross, tare)
     }
+    :move_load(pick, to) => if not @loads.is_empty() { @move_load(people, pick, to) }
     :deduct_from(pick, kg) => if not @loads.is_empty() { @deduct_from(people, pick, kg) }
     :correct_cut(pick, kg) => if not @cuts.is_empty() { @correct_cut(people, pick, kg) }
     :close(stuff, number, miscount) => @close(people, stuff, number, miscount)

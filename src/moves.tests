@@ -1,6 +1,6 @@
 import csv
 import json
-import server/scenarios { Reply, TestClient, anonymous, kill, start }
+import server/scenarios { Reply, TestClient, anonymous, kill, start, wait }
 import ./balances { close_week }
 import ./deductions { deduct, revise }
 import ./main { People, hire, signed_in, with_plant, with_server }
@@ -233,5 +233,17 @@ test "a ticket's day decides where it can go, and not the week that it was moved
     expect move(olga, late, "alu").text_at("week") == "2027-02-15"
     expect materials.put_opening(meg, "alu", "2027-02-22", 0).status() == 409
     expect both(people, "inbound_kg", "2027-02-22") == "0, 0"
+  })
+}
+
+test "a move is saved whole or not at all whatever fails, and once if it's sent again" {
+  with_load(people => {
+    olga = people.operator.with_header("idempotency-key", "move-1")
+    _ = simulate(() => move(olga, 1, "hdpe"))
+    wait(1m)
+    expect both(people, "inbound_kg") is "900, 0" | "0, 900"
+    expect move(olga, 1, "hdpe").status() == 201
+    expect sheet(people, "pet", "counted_kg") == ["900", "-900"]
+    expect sheet(people, "hdpe", "counted_kg") == ["900"]
   })
 }

@@ -10,6 +10,7 @@ import ./balances { close_week }
 import ./deductions { deduct, revise }
 import ./main { People, with_plant }
 import ./materials { openings, put_opening }
+import ./moves { move }
 import ./tickets { correct, weigh }
 
 with scenarios
@@ -18,10 +19,9 @@ const first_week = "2027-02-15"
 const second_week = "2027-02-22"
 
 const round_trip = 10ms
-const longest_lead = 300ms
 
 // A material that's new for one race, and how long before the second request the first one starts.
-data Heat { material: Text, lead: Duration }
+data Heat { material: Text, lead: Duration, longest_lead: Duration }
 
 // Returns the two statuses, with a space between them.
 fn Heat.run(self, first: concurrent fn() -> Reply, second: concurrent fn() -> Reply) -> Text {
@@ -36,8 +36,8 @@ fn Heat.run_any(self, first: concurrent fn() -> Text, second: concurrent fn() ->
     ending = if i == 0 { first() } else { second() }
 
     // The leads have to reach past each end of a request, or some overlaps would go untried.
-    if @lead.ms().abs() == longest_lead.ms() {
-      expect round_trip * 2 <= Clock.monotonic() - began < longest_lead
+    if @lead.ms().abs() == @longest_lead.ms() {
+      expect round_trip * 2 <= Clock.monotonic() - began < @longest_lead
     }
 
     ending
@@ -49,11 +49,13 @@ fn Heat.run_any(self, first: concurrent fn() -> Text, second: concurrent fn() ->
 
 // Runs `race` for each lead, half a round trip apart, and returns the different things that it
 // returned. Each heat's material begins in `first_week` with 500 kg.
-fn outcomes(race: fn(People, Heat) -> Text) -> List<Text> {
+fn outcomes(race: fn(People, Heat) -> Text) -> List<Text> { outcomes_within(300ms, race) }
+
+fn outcomes_within(longest_lead: Duration, race: fn(People, Heat) -> Text) -> List<Text> {
   var seen = List<Text>()
   with_plant(people => {
     for lead_ms in -longest_lead.ms()..=longest_lead.ms() by round_trip.ms() / 2 {
-      heat = Heat { material: "heat{lead_ms}", lead: Duration.from_ms(lead_ms) }
+      heat = Heat { material: "heat{lead_ms}", lead: Duration.from_ms(lead_ms), longest_lead }
       expect materials.add(people.manager, heat.material, first_week, 500).status() == 201
       seen.push_unique(race(people, heat))
     }
@@ -359,6 +361,114 @@ test "a first week that moves as a proposal arrives leaves no adjustment behind"
     "200 409; opens 2027-02-22 500; adjusts ",
     "409 201; opens 2027-02-15 500; adjusts 2027-02-15",
   ]
+}
+
+// ## Moves
+
+// A move changes two weeks, so it needs longer leads. The second heat has the material to move to.
+fn move_outcomes(race: fn(People, Heat, Heat) -> Text) -> List<Text> {
+  outcomes_within(400ms, (people, heat) => {
+    other = Heat { ..heat, material: "{heat.material}-b" }
+    expect materials.add(people.manager, other.material, first_week, 500).status() == 201
+    race(people, heat, other)
+  })
+}
+
+// Returns the weights that a material's lines count, and marks those in the second week.
+fn Heat.counted(self) -> Text {
+  stored("""
+    select (gross_kg - tare_kg - replaced_kg)::text
+      || case when week = {second_week}::date then ' later' else '' end
+    from ticket where material = {@material} order by id
+    """)
+}
+
+test "moves in opposite directions are both saved whole" {
+  seen = move_outcomes((people, heat, other) => {
+    olga = people.operator
+    (load, bale) =
+      (heat.load(people), weigh(olga, "bale", 7, material: other.material).int_at("id"))
+    statuses =
+      heat.run(() => move(olga, load, other.material), () => move(olga, bale, heat.material))
+    "{statuses}; {heat.counted()}; {other.counted()}"
+  })
+
+  expect seen == ["201 201; 100, -100, 7; 7, 100, -7", "201 201; 100, 7, -100; 7, -7, 100"]
+}
+
+test "of two moves of one ticket, only one is kept" {
+  seen = move_outcomes((people, heat, other) => {
+    (olga, load, third) =
+      (people.operator, heat.load(people), Heat { ..heat, material: "a{heat.material}" })
+    _ = materials.add(people.manager, third.material)
+    statuses =
+      heat.run(() => move(olga, load, other.material), () => move(olga, load, third.material))
+    "{statuses}; {heat.counted()}; [{other.counted()}] [{third.counted()}]"
+  })
+
+  expect seen == ["201 409; 100, -100; [100] []", "409 201; 100, -100; [] [100]"]
+}
+
+test "a move takes along a correction that it races, or that's refused" {
+  seen = move_outcomes((people, heat, other) => {
+    (olga, load) = (people.operator, heat.load(people))
+    statuses = heat.run(() => move(olga, load, other.material), () => correct(olga, load, 110))
+    "{statuses}; {heat.counted()}; {other.counted()}"
+  })
+
+  expect seen == ["201 201; 100, 10, -110; 110", "201 409; 100, -100; 100"]
+}
+
+test "of a move and a deduction from its load, only one is kept" {
+  seen = move_outcomes((people, heat, other) => {
+    load = heat.load(people)
+    statuses = heat.run(
+      () => move(people.operator, load, other.material),
+      () => deduct(people.grader, load, 30),
+    )
+    "{statuses}; {heat.counted()}; [{other.counted()}] [{heat.deductions()}]"
+  })
+
+  expect seen == ["201 409; 100, -100; [100] []", "409 201; 100; [] [2027-02-15 30]"]
+}
+
+test "either material's closing counts a move that it races, or leaves it to the next week" {
+  closes_old = each(true, false)
+  seen = move_outcomes((people, heat, other) => {
+    (load, closing) = (heat.load(people), if closes_old { heat } else { other })
+    statuses = heat.run(
+      () => move(people.operator, load, other.material),
+      () => close_week(people.manager, 550, first_week, closing.material),
+    )
+    "{statuses}; {heat.counted()}; {other.counted()}; closed {closing.closings()}"
+  })
+
+  expect seen
+    == if closes_old {
+      [
+        "201 200; 100, -100 later; 100; closed 2027-02-15 500 100 550",
+        "201 200; 100, -100; 100; closed 2027-02-15 500 0 550",
+      ]
+    } else {
+      [
+        "201 200; 100, -100; 100 later; closed 2027-02-15 500 0 550",
+        "201 200; 100, -100; 100; closed 2027-02-15 500 100 550",
+      ]
+    }
+}
+
+test "a first week that changes as a ticket is moved in leaves no half of it behind" {
+  seen = move_outcomes((people, heat, other) => {
+    load = heat.load(people)
+    statuses = heat.run(
+      () => move(people.operator, load, other.material),
+      () => put_opening(people.manager, other.material, second_week, 500),
+    )
+    "{statuses}; {heat.counted()}; [{other.counted()}]; opens {other.opening()}"
+  })
+
+  expect seen
+    == ["201 409; 100, -100; [100]; opens 2027-02-15 500", "409 200; 100; []; opens 2027-02-22 500"]
 }
 
 // ## Another program

@@ -74,5 +74,12 @@ fn move_ticket(operator: Operator, edit tx: Tx, id: Int, move: Move) -> Created<
 
 fn enter(edit tx: Tx, material: Material, own_week: Monday, line: Ticket) -> Created<TicketLine> {
   monday = books.week_for_amending(edit tx, material, own_week)
-  tickets.enter(edit tx, material, monday, line)
+  tickets.enter(edit tx, material, monday, line) catch error.Error(refusal) {
+    if refusal.client_code() != "week_full" { fail refusal }
+    side: Literal = if line.moved_to is none { "new" } else { "old" }
+    fail error.conflict(
+      "the {side} material's week has all the lines that it can hold, so move the ticket once that week has closed",
+      code: "week_full",
+    )
+  }
 }

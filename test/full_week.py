@@ -1,6 +1,7 @@
 #!/usr/bin/env python3
 """Runs the built server: many operators at once, a week at its quota of lines, corrections and
-adjustments, closings that race adjustments, and many changes to one opening."""
+adjustments, closings that race adjustments, many changes to one opening, and moves that cross or
+meet a full week."""
 import csv
 import io
 import json
@@ -225,6 +226,79 @@ def run_openings():
     assert (len(kept), kept[-1]["opening_stock_kg"]) == (100_000, 7)
 
 
+def move_ticket(operator, ticket_id, material, status=201):
+    body = {"material": material, "reason": '"' * 500}
+    return json.loads(expect(status, "POST", f"/tickets/{ticket_id}/move", body, operator))
+
+
+def add_loads(manager, operator, name, weights):
+    """Adds a material with a load of each weight, and returns their ids."""
+    material = {"name": name, "first_week": "2024-01-01", "opening_stock_kg": 0}
+    expect(201, "POST", "/materials", material, manager)
+    load = {"material": name, "kind": "inbound", "day": "2024-01-02", "label": "x" * 100, "tare_kg": 0}
+    return [json.loads(expect(201, "POST", "/tickets", {**load, "gross_kg": kg}, operator))["id"]
+            for kg in weights]
+
+
+def counted(token, name):
+    """Returns a material's number of lines, and the inbound weight that they and its balance show."""
+    sheet = expect(200, "GET", f"{WEEK}/tickets.csv?material={name}", token=token)
+    weights = [int(row["counted_kg"]) for row in csv.DictReader(io.StringIO(sheet))]
+    [balance] = json.loads(expect(200, "GET", f"{WEEK}/balances?material={name}", token=token))
+    assert balance["inbound_kg"] == sum(weights)
+    return len(weights), sum(weights)
+
+
+def run_crossing_moves():
+    """Eight operators each move a load 15 times, half of them starting in each direction."""
+    manager, operator = sign_in("meg"), sign_in("operator")
+    loads = [(load, ["west", "east"]) for load in add_loads(manager, operator, "east", [1, 2, 4, 8])]
+    loads += [(load, ["east", "west"]) for load in add_loads(manager, operator, "west", [16, 32, 64, 128])]
+
+    def shuttle(load, stops):
+        for turn in range(15):
+            body = {"material": stops[turn % 2], "reason": "r"}
+            status, text = call("POST", f"/tickets/{load}/move", body, operator)
+            assert status == 201, text
+            load = json.loads(text)["id"]
+
+    began = time.monotonic()
+    with ThreadPoolExecutor(8) as pool:
+        list(pool.map(lambda pair: shuttle(*pair), loads))
+    print(f"120 crossing moves: {time.monotonic() - began:.3f} s")
+    assert (counted(manager, "east"), counted(manager, "west")) == ((124, 240), (124, 15))
+
+
+def run_full_moves():
+    """Moves from a week with room for one correction, to one with room for one ticket. Each week
+    then refuses a move, as its first half and as its second."""
+    manager, operator = sign_in("meg"), sign_in("operator")
+    smalls = {name: add_loads(manager, operator, name, [7])[0] for name in ["alloy", "zinc"]}
+    first, second = add_loads(manager, operator, "glass", [900, 900])
+    [other] = add_loads(manager, operator, "paper", [0])
+    columns = "material, week, kind, day, gross_kg, tare_kg, recorded_by"
+    for load, count in [(second, 2 * QUOTA - 3), (other, QUOTA - 2)]:
+        run_sql(f"""
+            insert into ticket ({columns}, replaced_kg, label, reason)
+            select material, week, kind, day, 0, 0, recorded_by, 0, repeat('"', 100), repeat('"', 500)
+            from ticket, generate_series(1, {count}) where id = {load};
+            analyze ticket""")
+
+    move_ticket(operator, first, "paper")
+    for name, small in smalls.items():
+        for load, to, side in [(second, name, "old"), (small, "paper", "new")]:
+            assert move_ticket(operator, load, to, 409) == {
+                "code": "week_full",
+                "error": f"the {side} material's week has all the lines that it can hold, "
+                         "so move the ticket once that week has closed"}
+        assert counted(manager, name) == (1, 7)
+    assert (counted(manager, "glass"), counted(manager, "paper")) == ((2 * QUOTA, 900), (QUOTA, 900))
+
+    for name in ["glass", "paper"]:
+        expect(200, "POST", f"{WEEK}/balances/{name}/close", {"closing_stock_kg": 900}, manager)
+    assert move_ticket(operator, second, "paper")["week"] == "2024-01-08"
+
+
 settings = {"MANAGER_NAME": "meg", "MANAGER_PASSWORD": PASSWORD, "TOLERANCE_KG": "50",
             "TOLERANCE_PER_MILLE": "3"}
 with subprocess.Popen([os.environ["PROGRAM"]], env={**os.environ, **settings}) as server:
@@ -233,5 +307,7 @@ with subprocess.Popen([os.environ["PROGRAM"]], env={**os.environ, **settings}) a
         run_week()
         run_races()
         run_openings()
+        run_crossing_moves()
+        run_full_moves()
     finally:
         server.terminate()

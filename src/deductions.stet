@@ -89,6 +89,7 @@ fn enter(edit tx: Tx, load: StoredTicket, deduction: Deduction) -> Created<Deduc
       and books.is_amending_week(monday, material, load.week)
   }
 
+  claim before books.update { lines.successor(_, load) returned none }
   claim before week.Week.add_deduction(_, added) { added == deduction }
 
   lines.check_not_moved(edit tx, load)

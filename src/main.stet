@@ -55,6 +55,7 @@ claim before books.update inside http.run_route {
 }
 
 claim before week.Week.add_ticket inside http.run_route { caller_is(:operator) }
+claim before moves.move_ticket inside http.run_route { caller_is(:operator) }
 claim before week.Week.add_deduction inside http.run_route { caller_is(:grader) }
 claim before week.Week.propose inside http.run_route { caller_is(:grader) }
 claim before week.Week.decide inside http.run_route { caller_is(:manager) }

@@ -19,6 +19,53 @@ pub fn add_routes(edit router: http.Router<Text>) {
 data Move is Json { material: materials.Name, reason: Reason }
 
 fn move_ticket(operator: Operator, edit tx: Tx, id: Int, move: Move) -> Created<TicketLine> {
+  // A move that's answered as done has entered one line of each sort, and no more.
+  claim books.update.calls.size <= 2
+  claim if succeeds {
+    any enter(_, _, _, line) returned _ { line.corrects is not none }
+      and any enter(_, _, _, line) returned reply { line.corrects is none and reply == result }
+  }
+
+  // One takes the ticket's latest net weight out of its own material. The other puts its latest
+  // readings under the material that was asked for, in the week of its day.
+  claim before enter(_, material, own_week, line) {
+    any lines.ticket_versions(_, named) returned found {
+      (first, last) = (found.original, (found.corrections.last() else found.original).ticket)
+      named == id
+        and lines.successor(_, first) returned none
+        and (line.kind, line.day) == (last.kind, last.day)
+        and line.label == last.label
+        and line.grade == last.grade
+        and if line.corrects is some(corrected) {
+          corrected == first.id.value
+            and materials.find(_, first.material) returned material
+            and own_week == first.week
+            and (line.gross_kg, line.tare_kg) == (0, 0)
+            and line.replaced_kg == last.gross_kg - last.tare_kg
+        } else {
+          line.continues == first.id.value
+            and materials.find(_, move.material) returned material
+            and 0 <= calendar.days_from(own_week, line.day) <= 6
+            and line.day >= material.first_week
+            and (line.gross_kg, line.tare_kg, line.replaced_kg) == (last.gross_kg, last.tare_kg, 0)
+        }
+    }
+  }
+
+  claim before enter(_, _, _, line) {
+    line.recorded_by == operator.id and line.reason == move.reason
+  }
+
+  // No kilogram is made or lost on the way, and none changes its kind.
+  claim before enter(_, whose, _, second) {
+    every enter(_, other, _, first) returned _ {
+      other.name != whose.name
+        and first.kind == second.kind
+        and first.gross_kg + second.gross_kg
+          == first.tare_kg + second.tare_kg + first.replaced_kg + second.replaced_kg
+    }
+  }
+
   versions = lines.ticket_versions(edit tx, id)
   (original, latest) = (versions.original, versions.latest())
   from = materials.find(edit tx, original.material)
@@ -73,6 +120,11 @@ fn move_ticket(operator: Operator, edit tx: Tx, id: Int, move: Move) -> Created<
 }
 
 fn enter(edit tx: Tx, material: Material, own_week: Monday, line: Ticket) -> Created<TicketLine> {
+  claim if succeeds { week.Week.add_ticket(_, line) returned _ }
+  claim before tickets.enter(_, whose, monday, added) {
+    whose == material and added == line and books.is_amending_week(monday, material, own_week)
+  }
+
   monday = books.week_for_amending(edit tx, material, own_week)
   tickets.enter(edit tx, material, monday, line) catch error.Error(refusal) {
     if refusal.client_code() != "week_full" { fail refusal }

@@ -108,6 +108,11 @@ fn correct_ticket(
       }
   }
 
+  // A ticket that has been moved isn't corrected.
+  claim before enter {
+    any lines.ticket_versions returned found { lines.successor(_, found.original) returned none }
+  }
+
   versions = lines.ticket_versions(edit tx, id)
   lines.check_not_moved(edit tx, versions.original)
   latest = versions.latest()

@@ -67,7 +67,7 @@
   other, with the same kind and day, and the label, grade and weights as last corrected. Each goes
   in the week of that day while its material has that open, and otherwise in its earliest open week.
 - A moved ticket's old ids take no more corrections, deductions or moves, and nor do its old
-  deductions. They get 409 `ticket_moved`, with the id to use.
+  deductions. They get 409 `ticket_moved`, with the id that the move gave it.
 - A move gets 422 `same_material` if it's to the ticket's own material, and 409 if the ticket is
   dated before the new one's first week (`before_first_week`), if its deductions don't come to 0 kg
   (`has_deductions`), or if either week has no room (`week_full`). Each 409 says what to do instead.

@@ -14,7 +14,7 @@ can't tell whether one person holds both, and a manager can add a grader's accou
 
 ## Running it
 
-It needs Postgres 14 or later, and about 450 MB to change a week that's at its quota of lines
+It needs Postgres 14 or later, and about 500 MB to change a week that's at its quota of lines
 (NOTES.md). This builds it, and serves it at 127.0.0.1:8080:
 
     stet build
@@ -69,11 +69,12 @@ books that's sent again within a day, with the same `Idempotency-Key` header, is
 | `GET /materials/:name/openings` | Any role | Shows every opening, oldest first, with who recorded it, when and why |
 | `POST /tickets` | Operator | `material`, `kind` (`inbound`, `bale` or `residue`), `gross_kg`, `tare_kg`, a bale's `grade`, `day?`, `label?` (a plate or a tag) |
 | `POST /tickets/:id/corrections` | Operator | The right `gross_kg` and `tare_kg`, `reason`, `label?`, `grade?` |
+| `POST /tickets/:id/move` | Operator | The right `material`, `reason`. The reply has the ticket's new `id`, to use from then on |
 | `POST /tickets/:id/deductions` | Grader | `kg`, `reason` |
 | `POST /deductions/:id/corrections` | Grader | The right `kg`, `reason` |
 | `POST /adjustments` | Grader | `material`, `week`, `kind` (`loss` or `gain`), `kg`, `reason` |
 | `POST /adjustments/:id/approve`, `/reject` | Manager | A rejection's `reason` |
-| `GET /tickets/:id` | Any role | Shows the original, with its corrections and deductions |
+| `GET /tickets/:id` | Any role | Shows the original, with its corrections and deductions, and if it was moved, the ticket that it's `continued_by` |
 | `GET /weeks/:monday/tickets`, `/deductions`, `/adjustments` | Any role | `material?`, `limit?`, `after?` (the last page's `next`) |
 | `GET /weeks/:monday/tickets.csv`, `/deductions.csv`, `/adjustments.csv` | Any role | `material?` |
 | `GET /weeks/:monday/balances`, `/balances.csv` | Any role | `material?` |
@@ -85,6 +86,20 @@ gets 404, and one that isn't well formed gets 400.
 To check a balance against a download, add up `counted_kg`. That's an original's own weight, and a
 correction's difference from the weight that it replaces. For `loss_kg` and `gain_kg`, add up the
 `kg` of the adjustments of that `kind` whose `status` is `approved`.
+
+A move is a row in each material's tickets, and both have its `reason` and who made it. Here olga
+moved ticket 1 from pet to hdpe:
+
+| `id` | `material` | `net_kg` | `counted_kg` | `corrects` | `reason` | `recorded_by` | `moved_to` | `moved_from` | `continues` |
+|-|-|-|-|-|-|-|-|-|-|
+| 1 | pet | 8000 | 8000 | | | otto | | | |
+| 2 | hdpe | 8000 | 8000 | | wrong button | olga | | pet | 1 |
+| 3 | pet | 0 | -8000 | 1 | wrong button | olga | hdpe | | |
+
+The row with `moved_to` takes the weight out, by correcting the ticket to 0 kg. The row with
+`moved_from` brings it in as a new ticket, whose `continues` has the same id as the other's
+`corrects`. Either may come first. If a material had closed the ticket's week, its row is in its
+earliest week that was still open, so the two may be in different weeks. `GET /tickets/1` shows both.
 
 ## How the rules are checked
 
@@ -105,17 +120,24 @@ correction's difference from the weight that it replaces. For `loss_kg` and `gai
 - A request changes the books, or adds, disables or enables an account, only once its caller has
   been found to have a role other than auditor. For materials and accounts that's a manager.
 
-**Proved, of the eight routes that may change a week:**
-- Only an operator adds a ticket, only a grader a deduction or a proposal, and only a manager decides
-  an adjustment or closes a week. Each passes on the weights, the decision or the stock count that
-  was sent, under its sender's name.
+**Proved, of the nine routes that may change a week:**
+- Only an operator adds or moves a ticket, only a grader adds a deduction or a proposal, and only a
+  manager decides an adjustment or closes a week. Each passes on the weights, the decision or the
+  stock count that was sent, under its sender's name.
 - A request for a ticket, a deduction, a correction or an adjustment adds one at most.
 - A proposal goes in the material and week that it names, which has begun. A decision changes only
   the adjustment that it names. No quota keeps a pending one from being decided.
-- An original ticket goes in its material's books, in the week of its day, which isn't in the future.
+- A newly weighed ticket goes in its material's books, in the week of its day, which isn't in the
+  future.
 - A correction names the original and replaces its latest weight. A deduction is from an inbound
   load. Both go in the books of their ticket's material, in its week or the earliest open one,
   whichever is later.
+- A move that succeeds adds exactly two lines, with its sender and its reason. One takes the ticket's
+  latest net weight out of its material. The other adds the same weight to the material that was
+  named, with the same kind, day, label and grade. Each goes in the ticket's week or its material's
+  earliest open one, whichever is later. That a move which fails saves neither is left to its
+  transaction, and to the database's rule below.
+- A ticket that's found to have been moved gets no correction, deduction or second move.
 
 **Proved, of the two routes that add or change a material:** each one that succeeds records exactly
 one opening, with the figures that it stored, its sender and any reason that was sent. The statement
@@ -124,8 +146,8 @@ that saves it, and the list that shows it, are only tested.
 **Where the proofs stop.** They take these as given, so these are only tested:
 - Reading the settings, and working out the plant's date from the clock.
 - What each query finds: a material, its earliest open week and that week's opening stock, a line's
-  original and latest version, and an adjustment's week. The database checks most of what depends on
-  those, as below.
+  original and latest version, whether it has been moved, and an adjustment's week. The database
+  checks most of what depends on those, as below.
 - That the libraries sign in the right person, keep a caller who isn't staff from a staff route,
   and lock, load and save the week that was named.
 
@@ -136,8 +158,10 @@ The proofs say what may be saved, and not that a valid request is. They don't co
   closed week.
 - A material's first week and opening stock are those of its last opening.
 - A ticket's tare is within its gross, and only a bale has a grade. No ticket is in a week before
-  its material's first. An original is in the week of its day, and a correction in none before its
-  original's.
+  its material's first. An original is in the week of its day, or if it was moved in after that week
+  closed, a later one. A correction is in none before its original's.
+- A move has both of its lines, with the same weight, kind and day, and each names the other's
+  material. A ticket is moved once at most, and isn't corrected afterwards.
 - A deduction is from an original inbound ticket of the same material, in that week or a later one.
   A load's deductions stay within its net weight.
 - A correction replaces exactly what had been counted.
@@ -159,15 +183,19 @@ stored before they were added.
 - That each of a week's reports has just the material that's asked for, and refuses any other name.
 - That a material from before openings were kept begins with one.
 - That a week which closed before there were adjustments keeps its figures.
+- That a refused move says what to do instead, and that one which meets a fault or a full week leaves
+  no half behind.
 - That an adjustment can be decided after its grader is disabled, and the order of refusals.
 - That an auditor gets an answer from every route that reads, and who may list the accounts.
 - That a week ends at the plant's midnight, in six time zones, including when the clocks change.
-- Requests that race or are sent again. Twenty-one pairs, three with another program's write, are
-  each tried at 121 offsets, half a database round trip apart. Races of more callers get about ten
-  orders.
+- Requests that race or are sent again. Twenty-eight pairs, three with another program's write and
+  seven with a move, are each tried at 121 offsets or more, half a database round trip apart. Races
+  of more callers get about ten orders.
 - That no route saves a write whose caller is disabled or signs out while it's being sent.
 - That no password is stored, logged or sent back, and that no reply shows a password's hash.
 - That each line of a full week can be corrected.
 - A week of 40,000 lines and 1,000 adjustments, and closings that race three adjustments, through
   the built server.
 - Eight callers changing one opening at once, and a list of 100,000, through the built server.
+- Eight callers moving loads in opposite directions, and a move that fills both of its weeks, through
+  the built server.

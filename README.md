@@ -106,38 +106,44 @@ earliest week that was still open, so the two may be in different weeks. `GET /t
 **Proved, of every route:**
 - No ticket is stored whose tare exceeds its gross. A ticket that's added to a week counts its gross
   minus its tare, less whatever it replaces.
-- A week closes only if its imbalance, worked out from the scale's readings and its approved
-  adjustments, is within the tolerance that the settings give it, which is recorded with it. That
-  imbalance is at most the larger of `TOLERANCE_KG` and a tenth of its inbound less its deductions.
+- A week closes only if its imbalance, as defined at the top, is within the tolerance that the
+  settings give it. That tolerance is recorded with the week.
+- Whatever the settings, a week closes with an imbalance of no more than `TOLERANCE_KG` or a tenth
+  of its inbound weight after deductions, whichever is larger.
 - Only a material's earliest open week closes, only once its Sunday is over, only with no adjustment
   pending, and only from the stock that it opened with. A week that meets all of these isn't refused
   for any of them.
 - A closed week never changes, and no ticket, deduction, proposal or decision is edited or removed.
 - An adjustment begins as pending. It counts only once it's approved, and then once, toward its own
   week's losses or gains.
-- An auditor isn't staff, and everyone else is. Every route that writes requires staff, apart from
-  signing in, signing out and changing one's own password, and no route that reads does.
+- Every route that writes is marked as staff only, which means every role but auditor. The
+  exceptions are signing in, signing out and changing one's own password. No route that reads has
+  that mark.
 - A request changes the books, or adds, disables or enables an account, only once its caller has
   been found to have a role other than auditor. For materials and accounts that's a manager.
 
 **Proved, of the nine routes that may change a week:**
-- Only an operator adds or moves a ticket, only a grader adds a deduction or a proposal, and only a
-  manager decides an adjustment or closes a week. Each passes on the weights, the decision or the
-  stock count that was sent, under its sender's name.
+- Only an operator adds or moves a ticket, only a grader adds a deduction or proposes an adjustment,
+  and only a manager decides an adjustment or closes a week.
+- Each uses the weights, the decision or the stock count that was sent, and its sender's name.
 - A request for a ticket, a deduction, a correction or an adjustment adds one at most.
 - A proposal goes in the material and week that it names, which has begun. A decision changes only
   the adjustment that it names. No quota keeps a pending one from being decided.
 - A newly weighed ticket goes in its material's books, in the week of its day, which isn't in the
   future.
 - A correction names the original and replaces its latest weight. A deduction is from an inbound
-  load. Both go in the books of their ticket's material, in its week or the earliest open one,
-  whichever is later.
-- A move that succeeds adds exactly two lines, with its sender and its reason. One takes the ticket's
-  latest net weight out of its material. The other adds the same weight to the material that was
-  named, with the same kind, day, label and grade. Each goes in the ticket's week or its material's
-  earliest open one, whichever is later. That a move which fails saves neither is left to its
-  transaction, and to the database's rule below.
+  load. Both go in the books of their ticket's material, in the ticket's week, or if that has closed,
+  the earliest open one.
+- A move that succeeds makes exactly two lines, each with its sender and its reason. One takes the
+  ticket's latest net weight out of its material, and goes in the week that a correction would. The
+  other adds the same weight to the new material, with the same kind, day, label and grade. It goes
+  in the week of that day, or if the new material has closed that, its earliest open one.
 - A ticket that's found to have been moved gets no correction, deduction or second move.
+
+For a ticket, deduction, correction or move, those rules are proved of the line that the route
+makes, and its week is proved to count its kilograms correctly. That the line's other details are
+stored unchanged, such as its sender, day, reason and original, is only tested. That a failed move
+saves neither line rests on its transaction, and on the database's rule below.
 
 **Proved, of the two routes that add or change a material:** each one that succeeds records exactly
 one opening, with the figures that it stored, its sender and any reason that was sent. The statement
@@ -148,10 +154,11 @@ that saves it, and the list that shows it, are only tested.
 - What each query finds: a material, its earliest open week and that week's opening stock, a line's
   original and latest version, whether it has been moved, and an adjustment's week. The database
   checks most of what depends on those, as below.
-- That the libraries sign in the right person, keep a caller who isn't staff from a staff route,
-  and lock, load and save the week that was named.
+- That the libraries sign in the right person, and keep an auditor from a route that's staff only.
+- That the week which is locked, loaded and saved is the one that the route chose.
 
-The proofs say what may be saved, and not that a valid request is. They don't cover other programs.
+The proofs limit what may be saved, and don't promise that a valid request succeeds. They don't
+cover other programs that write to the database.
 
 **Checked by the database at each commit,** whichever program writes:
 - No line, opening or closing is edited or deleted, even by `truncate`, and no line is added to a

@@ -61,3 +61,18 @@ pub fn open_plant() -> People {
 }
 
 pub fn with_plant(scene: fn(People)) { with_server(() => scene(open_plant())) }
+
+// Here pet begins on 2026-12-14 with no stock, and ticket 1 is a load of 8,000 kg in that week.
+pub fn with_one_load(scene: fn(People)) {
+  with_plant(people => {
+    scenarios.start(["TOLERANCE_PER_MILLE=10"])
+    expect materials.put_opening(people.manager, "pet", "2026-12-14", 0).status() == 200
+    expect tickets.weigh(people.operator, "inbound", 8_000, day: "2026-12-15").int_at("id") == 1
+    scene(people)
+  })
+}
+
+// One figure of pet's balance for that week.
+pub fn People.figure(self, name: Str) -> Int {
+  @auditor.get("/weeks/2026-12-14/balances?material=pet").int_at("0.{name}")
+}

@@ -4,9 +4,11 @@ import sql
 import tasks
 import server/db
 import server/scenarios { Reply, wait }
+import server/test_db
 import ./balances { close_week }
 import ./deductions { deduct, revise }
-import ./main { with_one_load }
+import ./main { People, with_one_load }
+import ./materials
 import ./tickets { correct }
 
 with scenarios
@@ -81,5 +83,93 @@ test "a deduction that's withdrawn twice at once is withdrawn once" {
     expect endings == "refused 201"
     expect revise(gus, cut, 100).status() == 201
     expect people.figure("deducted_kg") == 100 and people.figure("tolerance_kg") == 79
+  })
+}
+
+// These are few, so that writers overlap and their figures repeat.
+type Tick = Int where 0 <= it <= 3
+type Figure = Int where 0 <= it <= 2
+
+type Writer = server | read_committed | serializable
+data Write { by: Writer, figure: Figure, begins: Tick, lasts: Tick }
+data Crowd { first: Write, second: Write, third: Write, fourth: Write }
+
+// Corrects line 1 of its table, and returns whether that was saved. Another program replaces the
+// last figure that it can see.
+fn Write.run(self, people: People, is_load: Bool) -> Bool {
+  wait(100ms * @begins)
+  kg = 300 * @figure
+  if @by is :server {
+    reply = if is_load { correct(people.operator, 1, kg) } else { revise(people.grader, 1, kg) }
+    expect reply.status() == 201
+    return true
+  }
+
+  seen = figures(is_load).last() else panic("there's an original")
+  statement = if is_load {
+    ticket_correction(1, seen, kg)
+  } else {
+    deduction_correction(1, seen, kg)
+  }
+
+  send(statement, 100ms * @lasts + 50ms, @by is :serializable) == "saved"
+}
+
+// One column of a table, in the order of its lines.
+fn column(query: Sql) -> List<Int> {
+  test_db.rows(query).map(row => (row[0] else "").to_int() else panic("it's a number"))
+}
+
+fn figures(is_load: Bool) -> List<Int> {
+  if is_load { return column("select gross_kg from ticket order by id") }
+  column("select kg from deduction order by id")
+}
+
+test "a load or a deduction counts its last figure, whoever corrects it at once" (
+  crowd: Crowd,
+  is_load: Bool,
+) {
+  set_time_limit(5m)
+  writes = [crowd.first, crowd.second, crowd.third, crowd.fourth]
+  with_one_load(people => {
+    if not is_load { _ = deduct(people.grader, 1, 300) }
+    saved = tasks.map_index(writes.size, i => writes[i].run(people, is_load))
+
+    stored = figures(is_load)
+    expect saved.has(true) and stored.size == 1 + saved.count(is_saved => is_saved)
+    expect people.figure(if is_load { "inbound_kg" } else { "deducted_kg" }) == stored.last()
+
+    // Each line replaced the one before it, so errors can't have canceled out.
+    replaced = if is_load {
+      column("select replaced_kg from ticket order by id")
+    } else {
+      column("select replaced_kg from deduction order by id")
+    }
+
+    expect replaced[1..] == stored[..stored.size - 1]
+    expect Write { by: :server, figure: 1, begins: 0, lasts: 0 }.run(people, is_load)
+  })
+}
+
+test "another program can't move a ticket that's corrected before it commits" {
+  kg = each(0, 8_000)
+  with_one_load(people => {
+    _ = materials.add(people.manager, "hdpe", monday)
+    _ = correct(people.operator, 1, kg)
+    whole_move: Sql = """
+      with departure as (
+        insert into ticket (
+          material, week, kind, day, gross_kg, tare_kg, corrects, replaced_kg, moved_to, recorded_by)
+        select material, week, kind, day, 0, 0, id, {kg}, 'hdpe', recorded_by from ticket where id = 1)
+      insert into ticket (
+        material, week, kind, day, gross_kg, tare_kg, replaced_kg, moved_from, continues, recorded_by)
+      select 'hdpe', week, kind, day, {kg}, 0, 0, material, id, recorded_by from ticket where id = 1
+      """
+    expect overlap(whole_move, () => correct(people.operator, 1, 7_500)) == "refused 201"
+    expect people.figure("inbound_kg") == 7_500
+
+    // Nothing else was wrong with it.
+    _ = correct(people.operator, 1, kg)
+    expect send(whole_move) == "saved" and people.figure("inbound_kg") == 0
   })
 }

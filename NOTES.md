@@ -32,6 +32,7 @@
     closings race.
 13. A move is saved whole or not at all, even when moves in opposite directions race.
 14. Only an operator moves a ticket.
+15. A ticket or a deduction counts exactly its last figure, whichever programs write at once.
 
 ## Other rules
 
@@ -61,6 +62,9 @@
 - A correction counts in that open week, by its difference from the weight that it replaces. So a
   large one can keep the week from closing, unless the stock count, another correction or an
   adjustment offsets it.
+- A ticket or a deduction that's already stored with lines that don't add up to its last figure keeps
+  them, and can't be corrected or moved by a request. Another program can put it right, with a
+  correction whose `replaced_kg` is the sum of its `counted_kg`.
 - A correction can't change a ticket's material, kind or day. For the material, move it. For the
   others, correct it to 0 kg, and record it again. Its deductions have to be corrected first.
 - A move is two lines: a last correction, to 0 kg, in the old material, and a new ticket in the

@@ -171,7 +171,8 @@ cover other programs that write to the database.
   material. A ticket is moved once at most, and isn't corrected afterwards.
 - A deduction is from an original inbound ticket of the same material, in that week or a later one.
   A load's deductions stay within its net weight.
-- A correction replaces exactly what had been counted.
+- A correction replaces exactly what had been counted. Of two that race, at any isolation level, one
+  follows the other or is refused.
 - An adjustment begins as pending, in an open week that isn't before its material's first. It's never
   deleted, and its only change is one decision, by another account than the one that proposed it.
 - Weights, stocks and dates are within the limits that the server can read.

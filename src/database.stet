@@ -480,5 +480,28 @@ pub Migrations is db.Schema {
           and departure.moved_to is not null and departure.id <> new.id)
         """,
     ),
+
+    // The `counted_once` rules look at earlier ids, but a correction can also commit after one with
+    // a later id. That one then has to have replaced its figure, and nothing may follow a move.
+    db_rules.on_insert(
+      "ticket_agrees_with_its_next_line",
+      "ticket",
+      """
+        new.corrects is null or (
+          select new.moved_to is null and later.replaced_kg = new.gross_kg - new.tare_kg
+          from ticket later where later.corrects = new.corrects and later.id > new.id
+          order by later.id limit 1) is not false
+        """,
+    ),
+    db_rules.on_insert(
+      "deduction_agrees_with_its_next_line",
+      "deduction",
+      """
+        new.corrects is null or (
+          select later.replaced_kg = new.kg
+          from deduction later where later.corrects = new.corrects and later.id > new.id
+          order by later.id limit 1) is not false
+        """,
+    ),
   ]
 }

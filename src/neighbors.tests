@@ -7,9 +7,10 @@ import server/scenarios { Reply, wait }
 import server/test_db
 import ./balances { close_week }
 import ./deductions { deduct, revise }
-import ./main { People, with_one_load }
+import ./main { People, hire, signed_in, with_old_database, with_one_load }
 import ./materials
-import ./tickets { correct }
+import ./reports { download }
+import ./tickets { correct, weigh }
 
 with scenarios
 
@@ -171,5 +172,66 @@ test "another program can't move a ticket that's corrected before it commits" {
     // Nothing else was wrong with it.
     _ = correct(people.operator, 1, kg)
     expect send(whole_move) == "saved" and people.figure("inbound_kg") == 0
+  })
+}
+
+// ## Rows from before these rules
+
+const steps_before_these_rules = 57
+
+// Starts the server on a database that has ticket 1, as in `with_one_load`, and then `rows`.
+fn with_stored(rows: [Sql], scene: fn(People)) {
+  load: [Sql] = [
+    "insert into st_member (id, name, login_name, stamp) values ('1', 'max', 'max', '')",
+    """
+      with added as (insert into material values ('pet', '2026-12-14', 0) returning *)
+      insert into opening (material, first_week, opening_stock_kg) select * from added
+      """,
+    """
+      insert into ticket (material, week, kind, day, gross_kg, tare_kg, replaced_kg, recorded_by)
+      values ('pet', '2026-12-14', 'inbound', '2026-12-15', 8000, 0, 0, '1')
+      """,
+  ]
+
+  with_old_database(steps_before_these_rules, load + rows, () => {
+    manager = signed_in("meg")
+    scene(People {
+      manager,
+      operator: hire(manager, "olga", "operator"),
+      grader: hire(manager, "gus", "grader"),
+      auditor: hire(manager, "abe", "auditor"),
+    })
+  })
+}
+
+test "a load that was counted wrongly keeps its figures, and its week takes more" {
+  // Each ends its own transaction, so that the lower id commits last.
+  rows: [Sql] = [
+    "select setval('ticket_id_seq', 3)",
+    """
+      insert into ticket (id, material, week, kind, day, gross_kg, tare_kg, corrects, replaced_kg, recorded_by)
+      values (3, 'pet', '2026-12-14', 'inbound', '2026-12-15', 7500, 0, 1, 8000, '1')
+      """,
+    """
+      insert into ticket (id, material, week, kind, day, gross_kg, tare_kg, corrects, replaced_kg, recorded_by)
+      values (2, 'pet', '2026-12-14', 'inbound', '2026-12-15', 7000, 0, 1, 8000, '1')
+      """,
+  ]
+
+  with_stored(rows, people => {
+    sheet = download(people.auditor, "tickets.csv", monday)
+    expect sheet.map(row => copy row.split(',').list()[10])
+      == ["counted_kg", "8000", "-1000", "-500"]
+    expect people.figure("inbound_kg") == 6_500
+
+    added = weigh(people.operator, "inbound", 1_000, day: "2026-12-15")
+    expect added.status() == 201 and added.int_at("net_kg") == 1_000
+    expect people.figure("inbound_kg") == 7_500
+
+    // NOTES.md says how to put such a load right.
+    expect correct(people.operator, 1, 7_400).status() == 500
+    expect send(ticket_correction(1, 6_500, 7_500)) == "saved"
+    expect correct(people.operator, 1, 7_400).status() == 201
+    expect people.figure("inbound_kg") == 8_400
   })
 }

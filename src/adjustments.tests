@@ -3,7 +3,7 @@ import sql
 import server/scenarios { Reply, TestClient, anonymous, kill, start, wait }
 import server/test_db
 import ./balances { close_week, with_cardboard_and_cans }
-import ./main { People, add_account, signed_in, with_old_database, with_plant }
+import ./main { People, add_account, signed_in, with_old_database, with_one_load, with_plant }
 import ./materials { put_opening }
 import ./reports { download }
 import ./tickets { correct }
@@ -161,6 +161,23 @@ test "an approval that's sent again after a lost reply still gets 200" with scen
     meg = people.manager.with_header("idempotency-key", "a")
     _ = simulate(only: [:lost_reply], () => approval(meg, id))
     expect approval(meg, id).text_at("status") == "approved"
+  })
+}
+
+test "a manager can't approve part of a loss" with scenarios {
+  with_one_load(people => {
+    (meg, gus, week) = (people.manager, people.grader, "2026-12-14")
+    path = "/adjustments/{adjust(gus, "loss", 500, week).int_at("id")}/approve"
+    part = `{"kg": 100, "reason": "only 100"}`
+    for body in [part, `{"reason": "fine"}`, "junk"] { expect meg.post(path, body).status() == 400 }
+    expect gus.post(path, part).status() == 403
+    expect meg.get("/weeks/{week}/adjustments").text_at("items.0.status") == "pending"
+    expect people.figure("loss_kg") == 0
+
+    expect meg.post(path, "\{}").status() == 200
+    expect approval(meg, adjust(gus, "loss", 40, week).int_at("id")).status() == 200
+    expect people.figure("loss_kg") == 540
+    expect close_week(meg, 7_460, week).int_at("imbalance_kg") == 0
   })
 }
 

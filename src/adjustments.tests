@@ -181,6 +181,48 @@ test "a manager can't approve part of a loss" with scenarios {
   })
 }
 
+// Bodies that a reader might take for an empty one.
+const nearly_empty: [Str] = [
+  " ",
+  "null",
+  "[]",
+  `""`,
+  "\{",
+  "\{}x",
+  "\{}\{}",
+  "[\{}]",
+  `{"kg":null}`,
+  `{"":0}`,
+]
+
+test "an approval is saved just if its body says nothing" (
+  values: [json.Sample; 4],
+  junk: [[u8; 3]; 4],
+) with scenarios {
+  set_time_limit(5m)
+  var bodies = nearly_empty.map(text => copy text.bytes)
+  for bytes in junk { bodies.push(copy bytes[..]) }
+  for value in values { bodies.push(json.encode_deep(value.tree()).into_bytes()) }
+  empty: [Str] = ["", "\{}", " \{ }\n"]
+  for text in empty { bodies.push(copy text.bytes) }
+
+  with_plant(people => {
+    var id = adjust(people.grader, "loss", 1).int_at("id"), approved_kg = 0
+    for body in bodies {
+      says_nothing =
+        body.is_empty() or body.filter(byte => byte is not ' ' | '\t' | '\r' | '\n') == "\{}".bytes
+      reply = people.manager.call_with_bytes("POST", "/adjustments/{id}/approve", body)
+      expect reply.status() == if says_nothing { 200 } else { 400 }
+      if says_nothing {
+        approved_kg += 1
+        id = adjust(people.grader, "loss", 1).int_at("id")
+      }
+    }
+
+    expect people.auditor.get("/weeks/2027-02-15/balances").int_at("0.loss_kg") == approved_kg
+  })
+}
+
 // ## The balance
 
 fn occ_balance(people: People, monday: Str) -> Reply {

@@ -33,6 +33,7 @@
 13. A move is saved whole or not at all, even when moves in opposite directions race.
 14. Only an operator moves a ticket.
 15. A ticket or a deduction counts exactly its last figure, whichever programs write at once.
+16. An approval never ignores its body.
 
 ## Other rules
 

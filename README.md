@@ -73,7 +73,8 @@ books that's sent again within a day, with the same `Idempotency-Key` header, is
 | `POST /tickets/:id/deductions` | Grader | `kg`, `reason` |
 | `POST /deductions/:id/corrections` | Grader | The right `kg`, `reason` |
 | `POST /adjustments` | Grader | `material`, `week`, `kind` (`loss` or `gain`), `kg`, `reason` |
-| `POST /adjustments/:id/approve`, `/reject` | Manager | A rejection's `reason` |
+| `POST /adjustments/:id/approve` | Manager | No body, or `{}`. There's no partial approval, so any other body gets 400 |
+| `POST /adjustments/:id/reject` | Manager | `reason` |
 | `GET /tickets/:id` | Any role | Shows the original, with its corrections and deductions, and if it was moved, the ticket that it's `continued_by` |
 | `GET /weeks/:monday/tickets`, `/deductions`, `/adjustments` | Any role | `material?`, `limit?`, `after?` (the last page's `next`) |
 | `GET /weeks/:monday/tickets.csv`, `/deductions.csv`, `/adjustments.csv` | Any role | `material?` |
@@ -193,6 +194,7 @@ stored before they were added.
 - That a week which closed before there were adjustments keeps its figures.
 - That a refused move says what to do instead, and that one which meets a fault or a full week leaves
   no half behind.
+- That an approval with anything in its body is refused, and counts for nothing.
 - That an adjustment can be decided after its grader is disabled, and the order of refusals.
 - That an auditor gets an answer from every route that reads, and who may list the accounts.
 - That a week ends at the plant's midnight, in six time zones, including when the clocks change.

@@ -52,12 +52,22 @@ fn propose(grader: Grader, edit tx: Tx, new: NewAdjustment) -> Created<Adjustmen
   Created(lines.find_adjustment(edit tx, maps.last_key(saved.adjustments)).line())
 }
 
-fn approve(manager: Manager, edit tx: Tx, id: Int) -> AdjustmentLine {
+// An approval is of the whole adjustment, so its body has no fields, and may be left out.
+data Approval is Json {}
+
+fn approve(
+  manager: Manager,
+  edit tx: Tx,
+  id: Int,
+  body: http.Body,
+  approval: http.Later<Approval>,
+) -> AdjustmentLine {
   claim books.update.calls.size <= 1
   claim before decide(by, _, named, verdict) {
     by.id == manager.id and named == id and verdict is :approve
   }
 
+  if not body.bytes.is_empty() { _ = approval.read() }
   decide(manager, edit tx, id, :approve)
 }
 

@@ -175,6 +175,27 @@ test "another program can't move a ticket that's corrected before it commits" {
   })
 }
 
+// ## Ids
+
+fn load_with_id(id: Int) -> Sql {
+  """
+    insert into ticket (id, material, week, kind, day, gross_kg, tare_kg, replaced_kg, recorded_by)
+    select {id}, material, week, kind, day, 5000, 0, 0, recorded_by from ticket where id = 1
+    """
+}
+
+test "an operator gets her own ticket after an import that has its own id" {
+  id = each(1001, 2)
+  with_one_load(people => {
+    ending = send(load_with_id(id))
+    recorded = weigh(people.operator, "inbound", 6_000, day: "2026-12-15")
+    expect recorded.status() == 201 and recorded.int_at("net_kg") == 6_000
+    corrected = correct(people.operator, recorded.int_at("id"), 5_900)
+    expect corrected.status() == 201 and corrected.int_at("net_kg") == 5_900
+    expect ending == "refused" and people.figure("inbound_kg") == 13_900
+  })
+}
+
 // ## Rows from before these rules
 
 const steps_before_these_rules = 57

@@ -5,10 +5,12 @@ import tasks
 import server/db
 import server/scenarios { Reply, wait }
 import server/test_db
+import ./adjustments { adjust }
 import ./balances { close_week }
 import ./deductions { deduct, revise }
 import ./main { People, hire, signed_in, with_old_database, with_one_load }
 import ./materials
+import ./moves { move }
 import ./reports { download }
 import ./tickets { correct, weigh }
 
@@ -196,6 +198,82 @@ test "an operator gets her own ticket after an import that has its own id" {
   })
 }
 
+// Gives each table that has ids a row, by request.
+fn fill_tables(people: People) {
+  expect deduct(people.grader, 1, 300).status() == 201
+  expect adjust(people.grader, "loss", 500, monday).status() == 201
+}
+
+// Adds the latest row of a table again, under the id that an expression gives.
+fn copy_with_id(name: Sql, id: Sql) -> Sql {
+  """
+    insert into {name} select copied.*
+    from {name} latest, jsonb_populate_record(latest, jsonb_build_object('id', {id})) copied
+    where latest.id = (select max(id) from {name})
+    """
+}
+
+const drawn_id: Sql = "nextval(pg_get_serial_sequence(latest.tableoid::regclass::text, 'id'))"
+const numbered_tables: [Sql] = ["ticket", "deduction", "adjustment", "opening"]
+
+// Uses each route that adds a row, with a weight that no other row has.
+fn expect_own_replies(people: People) {
+  (meg, olga, gus) = (people.manager, people.operator, people.grader)
+  load = weigh(olga, "inbound", 61, day: "2026-12-15")
+  expect load.int_at("net_kg") == 61
+  expect correct(olga, load.int_at("id"), 62).int_at("net_kg") == 62
+  expect correct(olga, 1, 7_063).int_at("net_kg") == 7_063
+
+  cut = deduct(gus, 1, 64)
+  expect cut.int_at("kg") == 64 and revise(gus, cut.int_at("id"), 65).int_at("kg") == 65
+  expect adjust(gus, "gain", 66, monday).int_at("kg") == 66
+
+  expect materials.add(meg, "hdpe", monday).status() == 201
+  stray = weigh(olga, "inbound", 67, day: "2026-12-15", material: "hdpe").int_at("id")
+  expect move(olga, stray, "pet").int_at("net_kg") == 67
+
+  expect materials.put_opening(meg, "pet", monday, 68).status() == 200
+  expect materials.openings(meg, "pet").last() == "{monday} 68 null meg"
+}
+
+test "each reply is its caller's own line, whatever id another program tries" {
+  set_time_limit(5m)
+  name = each(numbered_tables)
+  ids: [Sql] = [
+    "1001",
+    "-9223372036854775807",
+    "0",
+    "latest.id + 1",
+    "latest.id + 2",
+    "9223372036854775807",
+    "{drawn_id} + 1",
+  ]
+
+  id = each(ids)
+  with_one_load(people => {
+    fill_tables(people)
+
+    // The import is still open as the first request arrives, since that might draw the same id.
+    endings = tasks.map_index(2, i => {
+      if i == 0 { return send(copy_with_id(name, id), 1100ms) }
+      wait(100ms)
+      expect_own_replies(people)
+      "answered"
+    })
+
+    expect endings == ["refused", "answered"]
+  })
+}
+
+test "another program's row is saved if it has the id that the database gave it" {
+  with_one_load(people => {
+    fill_tables(people)
+    for name in numbered_tables { expect send(copy_with_id(name, drawn_id)) == "saved" }
+
+    expect_own_replies(people)
+  })
+}
+
 // ## Rows from before these rules
 
 const steps_before_these_rules = 57
@@ -254,5 +332,36 @@ test "a load that was counted wrongly keeps its figures, and its week takes more
     expect send(ticket_correction(1, 6_500, 7_500)) == "saved"
     expect correct(people.operator, 1, 7_400).status() == 201
     expect people.figure("inbound_kg") == 8_400
+  })
+}
+
+test "each reply is its caller's own line, whatever ids were imported before an upgrade" {
+  id = each(1, 2, 1001)
+  rows: [Sql] = [
+    """
+      insert into ticket (id, material, week, kind, day, gross_kg, tare_kg, corrects, replaced_kg, recorded_by)
+      values ({id + 1}, 'pet', '2026-12-14', 'inbound', '2026-12-15', 7000, 0, 1, 8000, '1')
+      """,
+    """
+      insert into deduction (id, material, week, ticket_id, kg, replaced_kg, reason, recorded_by)
+      values ({id}, 'pet', '2026-12-14', 1, 300, 0, 'wet', '1')
+      """,
+    """
+      insert into adjustment (id, material, week, kind, kg, reason, recorded_by, status)
+      values ({id}, 'pet', '2026-12-14', 'loss', 500, 'fire', '1', 'pending')
+      """,
+    "insert into opening values ({id + 1}, 'pet', '2026-12-14', 0)",
+  ]
+
+  with_stored(rows, people => {
+    expect people.figure("inbound_kg") == 7_000 and people.figure("deducted_kg") == 300
+    expect_own_replies(people)
+  })
+}
+
+test "an imported id that has no room after it doesn't stop the books, or become a reply" {
+  with_stored([load_with_id(Int.max_value())], people => {
+    expect_own_replies(people)
+    expect weigh(people.operator, "inbound", 9, day: "2026-12-15").int_at("id") < 10
   })
 }

@@ -34,6 +34,7 @@
 14. Only an operator moves a ticket.
 15. A ticket or a deduction counts exactly its last figure, whichever programs write at once.
 16. An approval never ignores its body.
+17. The reply to a new line is the line that its caller recorded.
 
 ## Other rules
 
@@ -90,6 +91,8 @@
 - An account's role never changes, and nobody can reset another's password. Disable the account
   and add a new one. A manager can disable any account but their own.
 - An auditor can sign out and change their own password. A session lasts 16 hours.
+- Another program can't choose the id of a ticket, a deduction, an adjustment or an opening. New ids
+  follow any that were imported before that rule, unless those have over 15 digits.
 - A weighing is at most 1,000,000 kg, a stock 1,000,000,000 kg, a label or a grade 100 bytes, and
   a reason 500 bytes.
 - A material's week takes new tickets and deductions until it has 20,000 lines, and corrections

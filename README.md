@@ -48,7 +48,8 @@ Then, in another shell:
 
 Stop any build from before adjustments when you upgrade, since it would show a closed week's
 imbalance without them. It won't start again on the upgraded database. Another program that adds a
-material or changes one's figures has to add the opening in the same transaction.
+material or changes one's figures has to add the opening in the same transaction. It has to leave
+each row's `id` to the database, and can read it with `returning id`.
 
 ## Routes
 
@@ -164,6 +165,8 @@ cover other programs that write to the database.
 **Checked by the database at each commit,** whichever program writes:
 - No line, opening or closing is edited or deleted, even by `truncate`, and no line is added to a
   closed week.
+- A ticket, a deduction, an adjustment or an opening has the id that the database gave it. This is
+  checked as the row is added.
 - A material's first week and opening stock are those of its last opening.
 - A ticket's tare is within its gross, and only a bale has a grade. No ticket is in a week before
   its material's first. An original is in the week of its day, or if it was moved in after that week
@@ -182,8 +185,8 @@ cover other programs that write to the database.
   stock, and a material's opening is then final.
 
 The database doesn't know the plant's tolerance or its date, doesn't look at anyone's role, and
-doesn't stop its own owner from dropping a table or a rule. Most rules don't look at rows that were
-stored before they were added.
+doesn't stop its own owner from dropping a table or a rule, or setting a sequence back. Most rules
+don't look at rows that were stored before they were added.
 
 **Only tested,** besides the above:
 - That valid requests are accepted, and what the replies and downloads show. A plain model of two

@@ -1,7 +1,6 @@
 // Losses and gains that no scale weighed. A grader proposes each, and a manager decides it.
 import error
 import json { Json }
-import maps
 import server/db { Tx }
 import server/http { Created }
 import server/verbs { Verbs }
@@ -48,8 +47,8 @@ fn propose(grader: Grader, edit tx: Tx, new: NewAdjustment) -> Created<Adjustmen
 
   proposal = Proposal { kind: new.kind, kg: new.kg, reason: new.reason, recorded_by: grader.id }
   material = materials.find(edit tx, new.material)
-  saved = books.update(edit tx, material, new.week, (stored, _) => stored.propose(proposal))
-  Created(lines.find_adjustment(edit tx, maps.last_key(saved.adjustments)).line())
+  books.update(edit tx, material, new.week, (stored, _) => stored.propose(proposal))
+  Created(lines.added_adjustment(edit tx).line())
 }
 
 // An approval is of the whole adjustment, so its body has no fields, and may be left out.
@@ -97,7 +96,7 @@ fn decide(manager: Manager, edit tx: Tx, id: Int, verdict: Verdict) -> Adjustmen
   proposed = lines.find_adjustment(edit tx, id)
   material = materials.find(edit tx, proposed.material)
   now = Clock.now()
-  _ = books.update(edit tx, material, proposed.week, (stored, _) => {
+  books.update(edit tx, material, proposed.week, (stored, _) => {
     stored.decide(id, verdict, manager.id, now)
   })
 

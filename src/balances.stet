@@ -126,7 +126,7 @@ fn close(
   }
 
   material = materials.find(edit tx, name)
-  _ = books.update(edit tx, material, monday, (stored, terms) => {
+  books.update(edit tx, material, monday, (stored, terms) => {
     stored.close(terms, count.closing_stock_kg, manager.id)
   })
 

@@ -94,13 +94,13 @@ fn keep_rules(
   change(edit stored, terms)
 }
 
-// Locks one material's week, changes it, and returns it as it's now stored.
+// Locks one material's week, and changes it.
 pub fn update(
   edit tx: Tx,
   material: Material,
   monday: Monday,
   change: pure fn(edit Week, Terms) fails error.Error,
-) -> Week {
+) {
   claim db_group.update.calls.size <= 1
 
   // A change is judged by its own week's terms, as the plant and the database give them.
@@ -123,11 +123,9 @@ pub fn update(
   }
 
   key = db_group.key([material.name.value, "{monday}"])
-  (_, saved) = db_group.update(edit tx, key, Week.empty(), Week.tables, Week.is_valid, stored => {
+  _ = db_group.update(edit tx, key, Week.empty(), Week.tables, Week.is_valid, stored => {
     keep_rules(edit stored, terms, change)
   })
-
-  saved
 }
 
 data TicketRow is Row { id: Int, ticket: Ticket }

@@ -503,5 +503,61 @@ pub Migrations is db.Schema {
           order by later.id limit 1) is not false
         """,
     ),
+
+    // A row has the id that its own session last drew, so no id can be one that the server draws
+    // later. A rule would be too late, at the commit. A restore adds triggers after the rows.
+    db.step(
+      "create_refuse_own_id",
+      """
+        create function refuse_own_id() returns trigger language plpgsql as $$
+        begin
+          if new.id = currval(pg_get_serial_sequence(tg_relid::regclass::text, 'id')) then
+            return new;
+          end if;
+          raise object_not_in_prerequisite_state;
+        exception when object_not_in_prerequisite_state then -- also if it has drawn none
+          raise check_violation using message = 'leave out the id, which the database gives';
+        end $$
+        """,
+    ),
+
+    // Each also moves its sequence past the ids that were imported, while the trigger's lock keeps
+    // writers out. It would never reach one of over 15 digits, and might have no room after it.
+    db.step(
+      "give_ticket_ids",
+      """
+        create trigger id_is_given before insert on ticket
+          for each row execute function refuse_own_id();
+        select setval('ticket_id_seq', max(id)) from ticket
+        where id between (select last_value from ticket_id_seq) and 999999999999999
+        """,
+    ),
+    db.step(
+      "give_deduction_ids",
+      """
+        create trigger id_is_given before insert on deduction
+          for each row execute function refuse_own_id();
+        select setval('deduction_id_seq', max(id)) from deduction
+        where id between (select last_value from deduction_id_seq) and 999999999999999
+        """,
+    ),
+    db.step(
+      "give_adjustment_ids",
+      """
+        create trigger id_is_given before insert on adjustment
+          for each row execute function refuse_own_id();
+        select setval('adjustment_id_seq', max(id)) from adjustment
+        where id between (select last_value from adjustment_id_seq) and 999999999999999
+        """,
+    ),
+    db.step(
+      "give_opening_ids",
+      """
+        create trigger id_is_given before insert on opening
+          for each row execute function refuse_own_id();
+        select setval('opening_id_seq', max(id)) from opening
+        where id between (select last_value from opening_id_seq) and 999999999999999
+        """,
+    ),
   ]
 }

@@ -273,9 +273,11 @@ test "the database takes just the weights that the server can read" with scenari
 
     // It's withdrawn at once, so that it doesn't exceed its load.
     expect is_saved("""
-      insert into deduction (id, material, week, ticket_id, kg, corrects, replaced_kg, reason, recorded_by)
-      select line.id, material, {week}::date, 1, line.kg, line.corrects, line.replaced_kg, reason, recorded_by
-      from deduction, (values (8, {kg}::bigint, null::bigint, 0), (9, 0, 8, {kg})) line (id, kg, corrects, replaced_kg)
+      with added as (
+        insert into deduction (material, week, ticket_id, kg, replaced_kg, reason, recorded_by)
+        select material, {week}::date, 1, {kg}, 0, reason, recorded_by from deduction returning *)
+      insert into deduction (material, week, ticket_id, kg, corrects, replaced_kg, reason, recorded_by)
+      select material, week, 1, 0, id, kg, reason, recorded_by from added
       """)
       == is_weighing
     expect is_saved(closing(week, 1_370, tolerance_kg: kg)) == is_weighing

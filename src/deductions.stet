@@ -1,7 +1,6 @@
 // Graders deduct contamination from inbound loads.
 import error
 import json { Json }
-import maps
 import server/db { Tx }
 import server/http { Created }
 import server/verbs { Verbs }
@@ -95,6 +94,6 @@ fn enter(edit tx: Tx, load: StoredTicket, deduction: Deduction) -> Created<Deduc
   lines.check_not_moved(edit tx, load)
   material = materials.find(edit tx, load.material)
   monday = books.week_for_amending(edit tx, material, load.week)
-  saved = books.update(edit tx, material, monday, (stored, _) => stored.add_deduction(deduction))
-  Created(lines.find_deduction(edit tx, maps.last_key(saved.deductions)).line())
+  books.update(edit tx, material, monday, (stored, _) => stored.add_deduction(deduction))
+  Created(lines.added_deduction(edit tx).line())
 }

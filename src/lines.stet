@@ -5,6 +5,7 @@ import json { Json }
 import sql { Row }
 import server/db { Tx }
 import server/members_sql
+import server/row
 import server/row_ids { Id }
 import ./access { Adjustments, Deductions, Tickets }
 import ./calendar { Day, Monday }
@@ -38,6 +39,15 @@ pub fn tickets_in(monday: Monday, only: Material?) -> sql.Rows<StoredTicket> {
 
 pub fn find_ticket(edit tx: Tx, id: Int) -> StoredTicket {
   tx.find<StoredTicket>(tickets(), id) else fail error.not_found("there's no such ticket")
+}
+
+// The one that this transaction has just added, which needn't have the highest id.
+pub fn added_ticket(edit tx: Tx) -> StoredTicket {
+  row.required(
+    tx.one<StoredTicket>(
+      "select * from {tickets()} found where id = (select currval('ticket_id_seq'))"
+    )
+  )
 }
 
 // A ticket as it was first recorded, and its corrections, oldest first.
@@ -147,6 +157,15 @@ pub fn find_deduction(edit tx: Tx, id: Int) -> StoredDeduction {
   tx.find<StoredDeduction>(deductions(), id) else fail error.not_found("there's no such deduction")
 }
 
+// The one that this transaction has just added.
+pub fn added_deduction(edit tx: Tx) -> StoredDeduction {
+  row.required(
+    tx.one<StoredDeduction>(
+      "select * from {deductions()} found where id = (select currval('deduction_id_seq'))"
+    )
+  )
+}
+
 // The deduction as it now stands. `id` may be the original's or a correction's.
 pub fn latest_deduction(edit tx: Tx, id: Int) -> StoredDeduction {
   named = find_deduction(edit tx, id)
@@ -227,6 +246,15 @@ pub fn adjustments_in(monday: Monday, only: Material?) -> sql.Rows<StoredAdjustm
 pub fn find_adjustment(edit tx: Tx, id: Int) -> StoredAdjustment {
   tx.find<StoredAdjustment>(adjustments(), id)
     else fail error.not_found("there's no such adjustment")
+}
+
+// The one that this transaction has just added.
+pub fn added_adjustment(edit tx: Tx) -> StoredAdjustment {
+  row.required(
+    tx.one<StoredAdjustment>(
+      "select * from {adjustments()} found where id = (select currval('adjustment_id_seq'))"
+    )
+  )
 }
 
 pub data AdjustmentLine {

@@ -1,7 +1,6 @@
 // Scale operators record weigh tickets, and correct them.
 import error
 import json { Json }
-import maps
 import server/db { Tx }
 import server/http { Created, SignedIn }
 import server/verbs { Verbs }
@@ -147,8 +146,8 @@ pub fn enter(
     fail error.new(422, "a bale needs a grade, and nothing else has one", code: "bad_grade")
   }
 
-  saved = books.update(edit tx, material, monday, (stored, _) => stored.add_ticket(ticket))
-  Created(lines.find_ticket(edit tx, maps.last_key(saved.tickets)).line())
+  books.update(edit tx, material, monday, (stored, _) => stored.add_ticket(ticket))
+  Created(lines.added_ticket(edit tx).line())
 }
 
 data History is Json {

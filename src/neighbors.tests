@@ -274,6 +274,69 @@ test "another program's row is saved if it has the id that the database gave it"
   })
 }
 
+// ## Times
+
+// Each of these is sound, if its time is. The last needs adjustment 1, in the second week.
+fn timed_rows(time: Str) -> List<Sql> {
+  [
+    """
+      insert into ticket (material, week, kind, day, gross_kg, tare_kg, replaced_kg, recorded_by, recorded_at)
+      select material, week, kind, day, 10, 0, 0, recorded_by, {time}::timestamptz from ticket where id = 1
+      """,
+    """
+      insert into deduction (material, week, ticket_id, kg, replaced_kg, reason, recorded_by, recorded_at)
+      select material, week, id, 10, 0, 'wet', recorded_by, {time}::timestamptz from ticket where id = 1
+      """,
+    """
+      insert into opening (material, first_week, opening_stock_kg, recorded_at)
+      select *, {time}::timestamptz from material
+      """,
+    """
+      insert into closing
+      select material, week, sum(gross_kg), (select coalesce(sum(kg), 0) from deduction), 0, 0, 0, 8000, 50,
+        min(recorded_by), {time}::timestamptz
+      from ticket group by material, week
+      """,
+    """
+      insert into adjustment (material, week, kind, kg, reason, status, recorded_by, recorded_at)
+      select material, week + 7, 'loss', 5, 'fire', 'pending', recorded_by, {time}::timestamptz
+      from ticket where id = 1
+      """,
+    """
+      update adjustment set status = 'approved', decided_at = {time}::timestamptz,
+        decided_by = (select id from st_member where name = 'meg')
+      where id = 1
+      """,
+  ]
+}
+
+// Every route that reads answers, in the load's week and the next.
+fn expect_readable(people: People) {
+  for (method, pattern) in scenarios.served_routes() {
+    for week in [monday, "2026-12-21"] {
+      path = pattern.replace(":monday", week).replace(":id", "1").replace(":name", "pet")
+      if method == "GET" { expect people.auditor.get(path).status() == 200 }
+    }
+  }
+}
+
+test "a time in milliseconds, or at infinity, doesn't stop a week's downloads" {
+  with_one_load(people => {
+    _ = adjust(people.grader, "loss", 5, "2026-12-21")
+    for time in ["58925-04-15 00:00Z", "infinity", "-infinity"] {
+      for statement in timed_rows(time) {
+        ending = send(statement)
+        expect_readable(people)
+        expect ending == "refused"
+      }
+    }
+
+    expect send(timed_rows("2026-12-15 12:00Z")[0]) == "saved"
+    expect_readable(people)
+    expect people.figure("inbound_kg") == 8_010
+  })
+}
+
 // ## Rows from before these rules
 
 const steps_before_these_rules = 57

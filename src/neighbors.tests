@@ -337,6 +337,38 @@ test "a time in milliseconds, or at infinity, doesn't stop a week's downloads" {
   })
 }
 
+test "the database takes just the times that the server can show" {
+  set_time_limit(2m)
+  (time, is_readable) = each(
+    ("-infinity", false),
+    ("4714-11-24 00:00Z BC", true),  // Postgres has none earlier.
+    ("1970-01-01 00:00Z", true),
+    ("10000-01-01 00:00Z", true),
+    ("20237-04-25 10:45:03.423488Z", true),  // A Moment has none later.
+    ("20237-04-25 10:45:03.423489Z", false),
+    ("20237-04-25 10:00-01", false),
+    ("294276-12-31 23:59:59.999999Z", false),
+    ("infinity", false),
+  )
+
+  with_one_load(people => {
+    _ = adjust(people.grader, "loss", 5, "2026-12-21")
+    for statement in timed_rows(time) {
+      ending = send(statement)
+      expect_readable(people)
+      expect (ending == "saved") == is_readable
+    }
+
+    // A column that's added later needs a statement in `timed_rows`.
+    expect column("""
+      select count(*) from information_schema.columns
+      where table_schema = 'public' and data_type like 'timestamp%'
+      and table_name !~ '^st_' and table_name <> 'acted_once'
+      """)
+      == [timed_rows(time).size]
+  })
+}
+
 // ## Rows from before these rules
 
 const steps_before_these_rules = 57
@@ -426,5 +458,20 @@ test "an imported id that has no room after it doesn't stop the books, or become
   with_stored([load_with_id(Int.max_value())], people => {
     expect_own_replies(people)
     expect weigh(people.operator, "inbound", 9, day: "2026-12-15").int_at("id") < 10
+  })
+}
+
+test "a stored time doesn't stop an upgrade, and another program can still clear its week" {
+  rows: [Sql] = [
+    """
+      insert into adjustment (material, week, kind, kg, reason, status, recorded_by, recorded_at)
+      values ('pet', '2026-12-14', 'loss', 5, 'fire', 'pending', '1', 'infinity')
+      """,
+  ]
+
+  with_stored(timed_rows("infinity")[..3] + rows, people => {
+    expect people.figure("inbound_kg") == 8_010 and people.figure("deducted_kg") == 10
+    expect send(timed_rows("2026-12-22 12:00Z")[5]) == "saved"
+    expect close_week(people.manager, 7_995, monday).int_at("imbalance_kg") == 0
   })
 }

@@ -93,6 +93,9 @@
 - An auditor can sign out and change their own password. A session lasts 16 hours.
 - Another program can't choose the id of a ticket, a deduction, an adjustment or an opening. New ids
   follow any that were imported before that rule, unless those have over 15 digits.
+- A stored time is finite, and no later than April 20237, which is as far as the server can show.
+  One that was stored before that rule still gives its reports 500. If it's a pending adjustment's,
+  only another program can decide that.
 - A weighing is at most 1,000,000 kg, a stock 1,000,000,000 kg, a label or a grade 100 bytes, and
   a reason 500 bytes.
 - A material's week takes new tickets and deductions until it has 20,000 lines, and corrections

@@ -179,7 +179,7 @@ cover other programs that write to the database.
   follows the other or is refused.
 - An adjustment begins as pending, in an open week that isn't before its material's first. It's never
   deleted, and its only change is one decision, by another account than the one that proposed it.
-- Weights, stocks and dates are within the limits that the server can read.
+- Weights, stocks, dates and times are within the limits that the server can read.
 - A closing has the totals of its week's lines and approved adjustments, leaves none pending, and is
   within the tolerance that it records. Weeks close in order, each opening with the last one's
   stock, and a material's opening is then final.

@@ -559,5 +559,50 @@ pub Migrations is db.Schema {
         where id between (select last_value from opening_id_seq) and 999999999999999
         """,
     ),
+
+    // That's the last time that a Moment holds, and Postgres has none before its first. These are
+    // `not valid` for the same reason as keep_rows_readable.
+    db.step(
+      "keep_ticket_times_readable",
+      """
+        alter table ticket add constraint ticket_time_is_readable check (
+          isfinite(recorded_at) and recorded_at <= '20237-04-25 10:45:03.423488Z') not valid
+        """,
+    ),
+    db.step(
+      "keep_deduction_times_readable",
+      """
+        alter table deduction add constraint deduction_time_is_readable check (
+          isfinite(recorded_at) and recorded_at <= '20237-04-25 10:45:03.423488Z') not valid
+        """,
+    ),
+    db.step(
+      "keep_opening_times_readable",
+      """
+        alter table opening add constraint opening_time_is_readable check (
+          isfinite(recorded_at) and recorded_at <= '20237-04-25 10:45:03.423488Z') not valid
+        """,
+    ),
+    db.step(
+      "keep_closing_times_readable",
+      """
+        alter table closing add constraint closing_time_is_readable check (
+          isfinite(closed_at) and closed_at <= '20237-04-25 10:45:03.423488Z') not valid
+        """,
+    ),
+    db.step(
+      "keep_decision_times_readable",
+      """
+        alter table adjustment add constraint decision_time_is_readable check (
+          isfinite(decided_at) and decided_at <= '20237-04-25 10:45:03.423488Z') not valid
+        """,
+    ),
+
+    // A constraint would also refuse the decision of one that's already stored with such a time.
+    db_rules.on_insert(
+      "proposal_time_is_readable",
+      "adjustment",
+      "isfinite(new.recorded_at) and new.recorded_at <= '20237-04-25 10:45:03.423488Z'",
+    ),
   ]
 }

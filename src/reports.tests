@@ -2,7 +2,7 @@ import server/scenarios { TestClient, anonymous }
 import ./adjustments { adjust }
 import ./balances { close_week }
 import ./deductions { deduct, revise }
-import ./main { hire, signed_in, with_plant, with_server }
+import ./main { hire, signed_in, with_one_load, with_plant, with_server }
 import ./tickets { correct, weigh }
 
 // Returns each row's cells with commas between them, since a sheet may quote a row that has a sign.
@@ -202,5 +202,36 @@ test "a real material has no balance only before its first week" with scenarios 
     ] {
       expect download(abe, name, "2026-12-14").size == 1
     }
+  })
+}
+
+test "a misspelled filter doesn't give the whole plant" with scenarios {
+  with_one_load(people => {
+    (abe, week) = (people.auditor, "2026-12-14")
+    _ = materials.add(people.manager, "hdpe", week)
+    _ = weigh(people.operator, "inbound", 3_000, 0, "2026-12-15", "hdpe")
+    for report in ["tickets", "deductions", "adjustments", "balances"] {
+      for path in ["/weeks/{week}/{report}", "/weeks/{week}/{report}.csv"] {
+        for (query, name) in [
+          ("materal=hdpe", "materal"),
+          ("Material=hdpe", "Material"),
+          ("material=hdpe&x=1", "x"),
+        ] {
+          refusal = abe.get("{path}?{query}")
+          expect refusal.status() == 400 and refusal.text_at("error").starts_with("{name}: ")
+        }
+
+        expect anonymous().get("{path}?materal=hdpe").status() == 401
+      }
+    }
+
+    expect abe.get("/weeks/{week}/tickets.csv?limit=1").status() == 400
+    expect download(abe, "tickets.csv?material=hdpe", week).size == 2
+    expect download(abe, "tickets.csv?material=", week).size == 3
+
+    first = abe.get("/weeks/{week}/tickets?limit=1")
+    rest = abe.get("/weeks/{week}/tickets?after={first.text_at("next")}")
+    expect first.int_at("items.size") == 1 and first.text_at("items.0.material") == "pet"
+    expect rest.int_at("items.size") == 1 and rest.text_at("items.0.material") == "hdpe"
   })
 }

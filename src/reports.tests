@@ -235,3 +235,44 @@ test "a misspelled filter doesn't give the whole plant" with scenarios {
     expect rest.int_at("items.size") == 1 and rest.text_at("items.0.material") == "hdpe"
   })
 }
+
+type QueryName = Text where 1 <= it.size <= 12
+
+// This finds each report by itself too. One that comes in pages says so in its reply.
+test "every report takes just the names that it uses, and says which other it was sent" (
+  drawn: QueryName,
+) with scenarios {
+  set_time_limit(5m)
+  names: [Str] = [
+    drawn,
+    "material",
+    "limit",
+    "after",
+    "monday",
+    "material ",
+    "material[]",
+    "a;material",
+  ]
+  with_plant(people => {
+    abe = people.auditor
+    for (method, pattern) in scenarios.served_routes() {
+      if method != "GET" or not pattern.starts_with("/weeks/") { continue }
+      path = pattern.replace(":monday", "2027-02-15")
+      has_pages = abe.get(path).body.starts_with(`{"items":`)
+      for name in names {
+        is_used = name == "material" or (has_pages and name is "limit" | "after")
+        sent = name.percent_encode()
+        for query in ["{sent}=", "&{sent}&"] {
+          reply = abe.get("{path}?{query}")
+          expect reply.status() == if is_used { 200 } else { 400 }
+          if not is_used { expect reply.text_at("field") == name }
+        }
+      }
+
+      for query in ["=pet", "%ff=1", "%=1"] { expect abe.get("{path}?{query}").status() == 400 }
+
+      // A name that's escaped isn't let through and then ignored.
+      expect abe.get("{path}?%6daterial=tin").status() == 404
+    }
+  })
+}

@@ -35,6 +35,7 @@
 15. A ticket or a deduction counts exactly its last figure, whichever programs write at once.
 16. An approval never ignores its body.
 17. The reply to a new line is the line that its caller recorded.
+18. A week's report never ignores a name in its query.
 
 ## Other rules
 

@@ -83,7 +83,8 @@ books that's sent again within a day, with the same `Idempotency-Key` header, is
 | `POST /weeks/:monday/balances/:name/close` | Manager | `closing_stock_kg`, as counted on the floor |
 
 A report without `material`, or with an empty one, has every material. A name that no material has
-gets 404, and one that isn't well formed gets 400.
+gets 404, and one that isn't well formed gets 400. So does a query that has any parameter which isn't
+listed for its report, and the reply's `field` says which.
 
 To check a balance against a download, add up `counted_kg`. That's an original's own weight, and a
 correction's difference from the weight that it replaces. For `loss_kg` and `gain_kg`, add up the
@@ -193,6 +194,7 @@ don't look at rows that were stored before they were added.
   materials is compared with every balance, list, download, ticket's history and list of openings,
   under tolerances that change as it runs.
 - That each of a week's reports has just the material that's asked for, and refuses any other name.
+- That each of them refuses a query parameter that it doesn't use.
 - That a material from before openings were kept begins with one.
 - That a week which closed before there were adjustments keeps its figures.
 - That a refused move says what to do instead, and that one which meets a fault or a full week leaves

@@ -3,7 +3,7 @@ import csv { Csv }
 import json { Json }
 import sql { Row }
 import server/db { Tx }
-import server/http { SignedIn }
+import server/http { Request, SignedIn }
 import server/members_sql
 import server/row_ids { Id }
 import server/verbs { Verbs }
@@ -12,6 +12,7 @@ import ./books
 import ./calendar { Monday }
 import ./materials { Filter, Material }
 import ./plant
+import ./queries
 import ./week { Closing, StockKg, Totals }
 
 pub fn add_routes(edit router: http.Router<Text>) {
@@ -103,7 +104,14 @@ pub fn of_week(edit tx: Tx, monday: Monday, filter: Filter) -> List<Balance> {
   balances
 }
 
-fn list_balances(_: SignedIn<Text>, edit tx: Tx, monday: Monday, filter: Filter) -> List<Balance> {
+fn list_balances(
+  _: SignedIn<Text>,
+  edit tx: Tx,
+  request: Request,
+  monday: Monday,
+  filter: Filter,
+) -> List<Balance> {
+  queries.check_unpaged(request)
   of_week(edit tx, monday, filter)
 }
 

@@ -1,7 +1,7 @@
 // A week's tickets, deductions, adjustments and balances, as pages of JSON and as CSV downloads.
 import csv
 import server/db { Page, Tx }
-import server/http { Response, SignedIn }
+import server/http { Request, Response, SignedIn }
 import server/owned
 import server/sheets
 import server/verbs { Verbs }
@@ -11,6 +11,7 @@ import ./lines {
   AdjustmentLine, DeductionLine, StoredAdjustment, StoredDeduction, StoredTicket, TicketLine,
 }
 import ./materials { Filter }
+import ./queries
 
 pub fn add_routes(edit router: http.Router<Text>) {
   router.read("GET /weeks/:monday/tickets", list_tickets)
@@ -26,10 +27,12 @@ type Paging = owned.Wanted<500>
 
 fn list_tickets(
   _: SignedIn<Text>,
+  request: Request,
   monday: Monday,
   filter: Filter,
   paging: Paging,
 ) -> Page<TicketLine> {
+  queries.check_paged(request)
   rows = lines.tickets_in(monday, db.snapshot(tx => filter.only(edit tx)))
   page = db.page<StoredTicket>(rows, "id", paging.page())
   Page { items: page.items.map(stored => stored.line()), next: page.next }
@@ -37,10 +40,12 @@ fn list_tickets(
 
 fn list_deductions(
   _: SignedIn<Text>,
+  request: Request,
   monday: Monday,
   filter: Filter,
   paging: Paging,
 ) -> Page<DeductionLine> {
+  queries.check_paged(request)
   rows = lines.deductions_in(monday, db.snapshot(tx => filter.only(edit tx)))
   page = db.page<StoredDeduction>(rows, "id", paging.page())
   Page { items: page.items.map(stored => stored.line()), next: page.next }
@@ -48,10 +53,12 @@ fn list_deductions(
 
 fn list_adjustments(
   _: SignedIn<Text>,
+  request: Request,
   monday: Monday,
   filter: Filter,
   paging: Paging,
 ) -> Page<AdjustmentLine> {
+  queries.check_paged(request)
   rows = lines.adjustments_in(monday, db.snapshot(tx => filter.only(edit tx)))
   page = db.page<StoredAdjustment>(rows, "id", paging.page())
   Page { items: page.items.map(stored => stored.line()), next: page.next }
@@ -68,7 +75,13 @@ fn add_row<T: csv.Csv>(edit sheet: csv.Writer, row: T) {
   sheet.write_record(row) catch _ { panic("each field of these rows fits in a cell") }
 }
 
-fn download_tickets(_: SignedIn<Text>, monday: Monday, filter: Filter) -> Response {
+fn download_tickets(
+  _: SignedIn<Text>,
+  request: Request,
+  monday: Monday,
+  filter: Filter,
+) -> Response {
+  queries.check_unpaged(request)
   var sheet = new_sheet<TicketLine>()
   rows = lines.tickets_in(monday, db.snapshot(tx => filter.only(edit tx)))
   db.each_batch("select * from {rows} found order by id", (batch: List<StoredTicket>) => {
@@ -78,7 +91,13 @@ fn download_tickets(_: SignedIn<Text>, monday: Monday, filter: Filter) -> Respon
   sheets.download("tickets-{monday}.csv", sheet)
 }
 
-fn download_deductions(_: SignedIn<Text>, monday: Monday, filter: Filter) -> Response {
+fn download_deductions(
+  _: SignedIn<Text>,
+  request: Request,
+  monday: Monday,
+  filter: Filter,
+) -> Response {
+  queries.check_unpaged(request)
   var sheet = new_sheet<DeductionLine>()
   rows = lines.deductions_in(monday, db.snapshot(tx => filter.only(edit tx)))
   db.each_batch("select * from {rows} found order by id", (batch: List<StoredDeduction>) => {
@@ -88,7 +107,13 @@ fn download_deductions(_: SignedIn<Text>, monday: Monday, filter: Filter) -> Res
   sheets.download("deductions-{monday}.csv", sheet)
 }
 
-fn download_adjustments(_: SignedIn<Text>, monday: Monday, filter: Filter) -> Response {
+fn download_adjustments(
+  _: SignedIn<Text>,
+  request: Request,
+  monday: Monday,
+  filter: Filter,
+) -> Response {
+  queries.check_unpaged(request)
   var sheet = new_sheet<AdjustmentLine>()
   rows = lines.adjustments_in(monday, db.snapshot(tx => filter.only(edit tx)))
   db.each_batch("select * from {rows} found order by id", (batch: List<StoredAdjustment>) => {
@@ -98,7 +123,14 @@ fn download_adjustments(_: SignedIn<Text>, monday: Monday, filter: Filter) -> Re
   sheets.download("adjustments-{monday}.csv", sheet)
 }
 
-fn download_balances(_: SignedIn<Text>, edit tx: Tx, monday: Monday, filter: Filter) -> Response {
+fn download_balances(
+  _: SignedIn<Text>,
+  edit tx: Tx,
+  request: Request,
+  monday: Monday,
+  filter: Filter,
+) -> Response {
+  queries.check_unpaged(request)
   var sheet = new_sheet<Balance>()
   for balance in balances.of_week(edit tx, monday, filter) { add_row(edit sheet, balance) }
   sheets.download("balances-{monday}.csv", sheet)

@@ -261,15 +261,17 @@ test "every report takes just the names that it uses, and says which other it wa
       has_pages = abe.get(path).body.starts_with(`{"items":`)
       for name in names {
         is_used = name == "material" or (has_pages and name is "limit" | "after")
-        sent = name.percent_encode()
-        for query in ["{sent}=", "&{sent}&"] {
+        sent = name.percent_encode() + if name == "limit" { "=1" } else { "=" }
+        for query in ["{sent}", "&{sent}&"] {
           reply = abe.get("{path}?{query}")
           expect reply.status() == if is_used { 200 } else { 400 }
           if not is_used { expect reply.text_at("field") == name }
         }
       }
 
-      for query in ["=pet", "%ff=1", "%=1"] { expect abe.get("{path}?{query}").status() == 400 }
+      for query in ["hdpe", "=pet", "%ff=1", "%=1"] {
+        expect abe.get("{path}?{query}").status() == 400
+      }
 
       // A name that's escaped isn't let through and then ignored.
       expect abe.get("{path}?%6daterial=tin").status() == 404

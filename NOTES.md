@@ -2,11 +2,7 @@
 
 ## Open questions about the spec
 
-1. Should a load's deductions move with it? For now they don't, and the move is refused until a
-   grader has withdrawn them. Only a grader may deduct, and what contaminates one material may not
-   contaminate another.
-2. Should a ticket move once its week has closed, for either material? For now it does, and counts
-   in that material's earliest open week, as a correction would.
+None.
 
 ## Rules that must always hold
 
@@ -57,7 +53,8 @@
 - Each material closes on its own, so a new one may begin in a week that others have closed. That
   week's downloads of all materials then gain its rows.
 - A ticket goes in the week of its `day`, which is today unless it's given, and can't be in the
-  future. If that week is closed, the ticket is refused, and has to be dated in an open one.
+  future. If that week is closed, the ticket is refused, and has to be dated in an open one. Its
+  label can give the true day.
 - A week can close only once its Sunday is over, and after the material's earlier weeks, even
   empty ones.
 - A correction or a deduction goes in its ticket's week while that's open, and otherwise in the
@@ -73,6 +70,9 @@
 - A move is two lines: a last correction, to 0 kg, in the old material, and a new ticket in the
   other, with the same kind and day, and the label, grade and weights as last corrected. Each goes
   in the week of that day while its material has that open, and otherwise in its earliest open week.
+- A ticket may move after its week has closed. Like a correction, each line then counts toward the
+  tolerance of the open week that it goes in.
+- Deductions don't move with a load. A grader withdraws them first, and may deduct again afterwards.
 - A moved ticket's old ids take no more corrections, deductions or moves, and nor do its old
   deductions. They get 409 `ticket_moved`, with the id that the move gave it.
 - A move gets 422 `same_material` if it's to the ticket's own material, and 409 if the ticket is
@@ -80,15 +80,16 @@
   (`has_deductions`), or if either week has no room (`week_full`). Each 409 says what to do instead.
 - Only an inbound load has deductions. Every bale has a grade, and nothing else has one.
 - A material's first week and opening stock can be changed until that week closes, but the first
-  week can't move past a ticket, or an adjustment of any status. A material can't be renamed or
-  removed.
+  week can't move past a ticket, even one of 0 kg, or an adjustment of any status. A material can't
+  be renamed or removed.
 - Each accepted request to add or change a material records one opening, even if it repeats the
   last figures. A refused one records none. A material from before openings were kept begins with
   one that has its stored figures, and no reason, recorder or time.
 - A closed week keeps the tolerance that it closed under, whatever the settings are later.
 - A role includes no other, so a manager's account can't record tickets or deductions, or propose an
-  adjustment. A manager does choose each new account's first password, so its owner should change
-  that. Only the log shows who added an account.
+  adjustment. A manager does choose each new account's first password, and nobody is made to change
+  it. Only the log shows who added an account.
+- Names that only look alike are different accounts.
 - An account's role never changes, and nobody can reset another's password. Disable the account
   and add a new one. A manager can disable any account but their own.
 - An auditor can sign out and change their own password. A session lasts 16 hours.
@@ -103,6 +104,8 @@
   until it has 40,000. A move counts as a correction in one week and a new ticket in the other.
   Apart from those a week holds 1,000 adjustments, rejected ones included. One that's full of both
   can still close, but if it doesn't balance once they're decided, it never can.
+- A full week gets no more room. One that's short of a load which it couldn't take closes by an
+  adjustment.
 - A real material with nothing in a week has empty lists and downloads. It has a balance in every
   week from its first.
 - A download is built in memory. One of all materials that's over about 100 MB gets 507, and has to

@@ -214,3 +214,4 @@ don't look at rows that were stored before they were added.
 - Eight callers changing one opening at once, and a list of 100,000, through the built server.
 - Eight callers moving loads in opposite directions, and a move that fills both of its weeks, through
   the built server.
+- That a backup of all that restores by `pg_restore`, with the same downloads of the full week.

@@ -1,7 +1,8 @@
 #!/usr/bin/env python3
 """Runs the built server: many operators at once, a week at its quota of lines, corrections and
 adjustments, closings that race adjustments, many changes to one opening, and moves that cross or
-meet a full week."""
+meet a full week. It then restores a backup of all that."""
+import contextlib
 import csv
 import io
 import json
@@ -299,15 +300,40 @@ def run_full_moves():
     assert move_ticket(operator, second, "paper")["week"] == "2024-01-08"
 
 
-settings = {"MANAGER_NAME": "meg", "MANAGER_PASSWORD": PASSWORD, "TOLERANCE_KG": "50",
-            "TOLERANCE_PER_MILLE": "3"}
-with subprocess.Popen([os.environ["PROGRAM"]], env={**os.environ, **settings}) as server:
-    try:
-        wait_until_serving(server)
-        run_week()
-        run_races()
-        run_openings()
-        run_crossing_moves()
-        run_full_moves()
-    finally:
-        server.terminate()
+@contextlib.contextmanager
+def serving():
+    settings = {"MANAGER_NAME": "meg", "MANAGER_PASSWORD": PASSWORD, "TOLERANCE_KG": "50",
+                "TOLERANCE_PER_MILLE": "3"}
+    with subprocess.Popen([os.environ["PROGRAM"]], env={**os.environ, **settings}) as server:
+        try:
+            wait_until_serving(server)
+            yield
+        finally:
+            server.terminate()
+
+
+def downloads():
+    manager = sign_in("meg")
+    return [expect(200, "GET", f"{WEEK}/{name}.csv?material=pet", token=manager)
+            for name in ["tickets", "deductions", "adjustments", "balances"]]
+
+
+def replace_with_backup():
+    """A restore gives each row its own id, which the database refuses from any other program."""
+    url = os.environ["DATABASE_URL"]
+    subprocess.run(["pg_dump", "-Fc", "-f", "app.dump", url], check=True)
+    subprocess.run(["pg_restore", "--clean", "--exit-on-error", "-d", url, "app.dump"], check=True)
+
+
+with serving():
+    run_week()
+    run_races()
+    run_openings()
+    run_crossing_moves()
+    run_full_moves()
+    backed_up = downloads()
+
+replace_with_backup()
+with serving():
+    assert downloads() == backed_up
+    add_loads(sign_in("meg"), sign_in("operator"), "tin", [5])

@@ -206,6 +206,11 @@ don't look at rows that were stored before they were added.
 - Requests that race or are sent again. Twenty-eight pairs, three with another program's write and
   seven with a move, are each tried at 121 offsets or more, half a database round trip apart. Races
   of more callers get about ten orders.
+- That a load or a deduction counts its last figure when four writers correct it at drawn times,
+  each a request or another program, at read committed or serializable.
+- That the reply to a new line is that line, whatever ids another program tries or once imported.
+- That a database with a wrong figure, an imported id or a time that can't be shown still upgrades,
+  and keeps its figures.
 - That no route saves a write whose caller is disabled or signs out while it's being sent.
 - That no password is stored, logged or sent back, and that no reply shows a password's hash.
 - That each line of a full week can be corrected.

@@ -399,7 +399,7 @@ fn with_stored(rows: [Sql], scene: fn(People)) {
 }
 
 test "a load that was counted wrongly keeps its figures, and its week takes more" {
-  // Each ends its own transaction, so that the lower id commits last.
+  // Each is a transaction of its own, and the lower id commits last.
   rows: [Sql] = [
     "select setval('ticket_id_seq', 3)",
     """

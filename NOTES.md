@@ -2,7 +2,9 @@
 
 ## Open questions about the spec
 
-None.
+1. Should every route refuse what it doesn't use, as approvals and a week's reports do? For now
+   signing out, disabling and enabling ignore a body, and the other routes ignore a query. So
+   `POST /adjustments/1/approve?kg=100` approves the whole adjustment.
 
 ## Rules that must always hold
 

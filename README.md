@@ -46,11 +46,6 @@ Then, in another shell:
     api $meg /weeks/2026-12-28/balances/pet/close '{"closing_stock_kg": 1060}'
     api $meg /weeks/2026-12-28/balances.csv
 
-Stop any build from before adjustments when you upgrade, since it would show a closed week's
-imbalance without them. It won't start again on the upgraded database. Another program that adds a
-material or changes one's figures has to add the opening in the same transaction. It has to leave
-each row's `id` to the database, and can read it with `returning id`.
-
 ## Routes
 
 Bodies are JSON, and a field with `?` is optional. A week is named by its Monday. A write to the
@@ -86,6 +81,10 @@ A report without `material`, or with an empty one, has every material. A name th
 gets 404, and one that isn't well formed gets 400. So does a query that has any parameter which isn't
 listed for its report, and the reply's `field` says which.
 
+Only a week's reports check their query, and the other routes ignore theirs. So
+`POST /adjustments/1/approve?kg=100` approves the whole adjustment. Signing out, disabling and
+enabling ignore a body.
+
 To check a balance against a download, add up `counted_kg`. That's an original's own weight, and a
 correction's difference from the weight that it replaces. For `loss_kg` and `gain_kg`, add up the
 `kg` of the adjustments of that `kind` whose `status` is `approved`.
@@ -103,6 +102,48 @@ The row with `moved_to` takes the weight out, by correcting the ticket to 0 kg. 
 `moved_from` brings it in as a new ticket, whose `continues` has the same id as the other's
 `corrects`. Either may come first. If a material had closed the ticket's week, its row is in its
 earliest week that was still open, so the two may be in different weeks. `GET /tickets/1` shows both.
+
+## Upgrading
+
+A new build upgrades the database as it starts, and changes no stored figure. First stop any build
+from before adjustments, since it would show a closed week's imbalance without them. It won't start
+again on the upgraded database.
+
+Most of the database's rules don't look at rows that were stored before the rule was added, so an
+old database may have some of these:
+- A material from before openings were kept begins with one that has its stored figures, and no
+  reason, recorder or time.
+- A ticket or a deduction whose lines don't add up to its last figure keeps them, and can't be
+  corrected or moved by a request. Another program can put it right, with a correction whose
+  `replaced_kg` is the sum of its `counted_kg`.
+- A time that the server can't show gives its reports 500. If it's a pending adjustment's, only
+  another program can decide that adjustment.
+- Ids that another program chose are kept. New ids follow them, unless they have over 15 digits.
+
+## Writing to the database from another program
+
+Another program, such as an importer, may write to the tables while the server runs, at any
+isolation level. The database refuses a write that breaks one of these rules:
+- Leave each row's `id` to the database, and read it with `returning id`.
+- Never edit or delete a ticket, a deduction, an opening or a closing, and add no line to a closed
+  week or to one before its material's first.
+- When you add a material or change its figures, add that opening in the same transaction.
+- Keep a ticket's tare within its gross, give only a bale a grade, and put it in the week of its day.
+- Take a deduction from an original inbound ticket, in that load's material and no earlier week.
+  Keep a load's deductions within its net weight.
+- Have a correction name the original, in no earlier week, and put the last figure in `replaced_kg`.
+  If two corrections race, one follows the other or is refused.
+- Add both rows of a move in one transaction, as they're shown above, and add nothing to the old
+  ticket afterwards.
+- Add an adjustment as pending, in an open week, and never delete it. Its only change is one
+  decision, by another account than the one that proposed it.
+- Close weeks in order, each from the last one's stock. A closing needs the true totals of its week,
+  no pending adjustment, and an imbalance within the tolerance that it records.
+- Keep weights and stocks within the limits in NOTES.md, and dates within the years 1973 to 9998. A
+  time has to be finite, and no later than April 20237, which is as far as the server can show.
+
+The database doesn't know the plant's tolerance or its date, and doesn't look at anyone's role. Nor
+does it stop its own owner from dropping a table or a rule, or from setting a sequence back.
 
 ## How the rules are checked
 
@@ -146,7 +187,7 @@ earliest week that was still open, so the two may be in different weeks. `GET /t
 For a ticket, deduction, correction or move, those rules are proved of the line that the route
 makes, and its week is proved to count its kilograms correctly. That the line's other details are
 stored unchanged, such as its sender, day, reason and original, is only tested. That a failed move
-saves neither line rests on its transaction, and on the database's rule below.
+saves neither line rests on its transaction, and on the database's rule above.
 
 **Proved, of the two routes that add or change a material:** each one that succeeds records exactly
 one opening, with the figures that it stored, its sender and any reason that was sent. The statement
@@ -156,38 +197,12 @@ that saves it, and the list that shows it, are only tested.
 - Reading the settings, and working out the plant's date from the clock.
 - What each query finds: a material, its earliest open week and that week's opening stock, a line's
   original and latest version, whether it has been moved, and an adjustment's week. The database
-  checks most of what depends on those, as below.
+  checks most of what depends on those, as above.
 - That the libraries sign in the right person, and keep an auditor from a route that's staff only.
 - That the week which is locked, loaded and saved is the one that the route chose.
 
 The proofs limit what may be saved, and don't promise that a valid request succeeds. They don't
 cover other programs that write to the database.
-
-**Checked by the database at each commit,** whichever program writes:
-- No line, opening or closing is edited or deleted, even by `truncate`, and no line is added to a
-  closed week.
-- A ticket, a deduction, an adjustment or an opening has the id that the database gave it. This is
-  checked as the row is added.
-- A material's first week and opening stock are those of its last opening.
-- A ticket's tare is within its gross, and only a bale has a grade. No ticket is in a week before
-  its material's first. An original is in the week of its day, or if it was moved in after that week
-  closed, a later one. A correction is in none before its original's.
-- A move has both of its lines, with the same weight, kind and day, and each names the other's
-  material. A ticket is moved once at most, and isn't corrected afterwards.
-- A deduction is from an original inbound ticket of the same material, in that week or a later one.
-  A load's deductions stay within its net weight.
-- A correction replaces exactly what had been counted. Of two that race, at any isolation level, one
-  follows the other or is refused.
-- An adjustment begins as pending, in an open week that isn't before its material's first. It's never
-  deleted, and its only change is one decision, by another account than the one that proposed it.
-- Weights, stocks, dates and times are within the limits that the server can read.
-- A closing has the totals of its week's lines and approved adjustments, leaves none pending, and is
-  within the tolerance that it records. Weeks close in order, each opening with the last one's
-  stock, and a material's opening is then final.
-
-The database doesn't know the plant's tolerance or its date, doesn't look at anyone's role, and
-doesn't stop its own owner from dropping a table or a rule, or setting a sequence back. Most rules
-don't look at rows that were stored before they were added.
 
 **Only tested,** besides the above:
 - That valid requests are accepted, and what the replies and downloads show. A plain model of two

@@ -422,7 +422,7 @@ test "a load that was counted wrongly keeps its figures, and its week takes more
     expect added.status() == 201 and added.int_at("net_kg") == 1_000
     expect people.figure("inbound_kg") == 7_500
 
-    // NOTES.md says how to put such a load right.
+    // README.md says how to put such a load right.
     expect correct(people.operator, 1, 7_400).status() == 500
     expect send(ticket_correction(1, 6_500, 7_500)) == "saved"
     expect correct(people.operator, 1, 7_400).status() == 201

@@ -4,12 +4,11 @@ import server/access_test { Customer }
 import server/request_search
 import server/scenarios { wait }
 import server/test_db
-import ./adjustments { adjust, approval, rejection }
-import ./deductions { deduct, revise }
-import ./main { add_account, hire, signed_in, with_server }
-import ./materials { add, put_opening }
-import ./moves { move }
-import ./tickets { correct, weigh }
+import ./main { hire, signed_in, with_server }
+import ./requests {
+  add_account, add_material, adjust, approval, correct, deduct, move, put_opening, rejection,
+  revise, weigh,
+}
 
 // The access test calls this for two customers. Here they're two shifts at one plant.
 fn set_up_shift(name: Str) -> Customer {
@@ -25,8 +24,8 @@ fn set_up_shift(name: Str) -> Customer {
     .post("/password", passwords.put("new_password", "a newer secret").finish())
 
   material = name.lower_ascii()
-  _ = add(manager, material)
-  _ = add(manager, "{material}-film")
+  _ = add_material(manager, material)
+  _ = add_material(manager, "{material}-film")
   _ = put_opening(manager, "{material}-film", "2027-02-08", 0, "began earlier")
   _ = auditor.get("/materials/{material}-film/openings")
   load = weigh(operator, "inbound", 40, material: material).int_at("id")
@@ -134,7 +133,7 @@ test "no write is saved once its caller's session has ended, even if it began be
     _ = deduct(people.grader, weigh(people.operator, "inbound", 10).int_at("id"), 2)
     _ = adjust(people.grader, "loss", 3, "2027-02-22")
     if pattern.ends_with("/move") {
-      _ = add(meg, "steel")
+      _ = add_material(meg, "steel")
       _ = revise(people.grader, 1, 0)
     }
 

@@ -4,14 +4,15 @@ import server/scenarios {
   anonymous, as_user, checkpoint, count_writes_containing, move_clock, wait,
 }
 import ./main { hire, signed_in, with_server }
+import ./requests
 
 with scenarios
 
 test "the first manager comes from the settings" {
   with_server(() => {
-    expect main.log_in("meg", "meg's password").text_at("role") == "manager"
-    expect main.log_in("meg", "a wrong guess").status() == 401
-    expect main.log_in("nobody", "meg's password").status() == 401
+    expect requests.log_in("meg", "meg's password").text_at("role") == "manager"
+    expect requests.log_in("meg", "a wrong guess").status() == 401
+    expect requests.log_in("nobody", "meg's password").status() == 401
   })
 }
 
@@ -25,14 +26,14 @@ test "only a manager adds accounts, and only a manager or an auditor lists them"
       ("manager", 201, 200),
     ] {
       person = hire(meg, role, role)
-      expect main.log_in(role, "{role}'s password").text_at("role") == role
-      expect main.add_account(person, "friend", "manager").status() == adds
+      expect requests.log_in(role, "{role}'s password").text_at("role") == role
+      expect requests.add_account(person, "friend", "manager").status() == adds
       expect person.get("/accounts").status() == lists
     }
 
-    expect main.add_account(anonymous(), "stranger", "auditor").status() == 401
-    expect main.add_account(meg, "grader", "auditor").status() == 409
-    expect main.add_account(meg, "mayor", "mayor").status() == 400
+    expect requests.add_account(anonymous(), "stranger", "auditor").status() == 401
+    expect requests.add_account(meg, "grader", "auditor").status() == 409
+    expect requests.add_account(meg, "mayor", "mayor").status() == 400
     expect meg.get("/accounts").int_at("size") == 6
   })
 }
@@ -40,14 +41,14 @@ test "only a manager adds accounts, and only a manager or an auditor lists them"
 test "a new account needs a name of its own and a password that's hard to guess" {
   with_server(() => {
     meg = signed_in("meg")
-    expect main.add_account(meg, "MEG", "grader").text_at("code") == "taken"
-    expect main.add_account(meg, " gus", "grader").text_at("code") == "bad_name"
+    expect requests.add_account(meg, "MEG", "grader").text_at("code") == "taken"
+    expect requests.add_account(meg, " gus", "grader").text_at("code") == "bad_name"
     for password in ["short", "password"] {
       body = json.object().put("name", "gus").put("password", password).put("role", "grader")
       expect meg.post("/accounts", body.finish()).text_at("code") == "bad_password"
     }
 
-    statuses = tasks.map_index(3, _ => main.add_account(meg, "gus", "grader").status())
+    statuses = tasks.map_index(3, _ => requests.add_account(meg, "gus", "grader").status())
     expect statuses.sorted() == [201, 409, 409]
   })
 }
@@ -55,14 +56,14 @@ test "a new account needs a name of its own and a password that's hard to guess"
 test "a manager shuts out anyone but themselves" {
   with_server(() => {
     meg = signed_in("meg")
-    id = main.add_account(meg, "max", "manager").text_at("id")
+    id = requests.add_account(meg, "max", "manager").text_at("id")
     max = signed_in("max")
     expect max.post("/accounts/{id}/disable", "").status() == 403
     expect meg.post("/accounts/nobody/disable", "").status() == 404
 
     expect meg.post("/accounts/{id}/disable", "").status() == 204
     expect max.get("/accounts").status() == 401
-    expect main.log_in("max", "max's password").status() == 403
+    expect requests.log_in("max", "max's password").status() == 403
 
     expect meg.post("/accounts/{id}/enable", "").status() == 204
     expect signed_in("max").get("/accounts").status() == 200
@@ -72,16 +73,19 @@ test "a manager shuts out anyone but themselves" {
 test "a manager who is shut out partway through adding an account doesn't add it" {
   with_server(() => {
     meg = signed_in("meg")
-    id = main.add_account(meg, "max", "manager").text_at("id")
+    id = requests.add_account(meg, "max", "manager").text_at("id")
     max = signed_in("max").with_slow_body(2s)
     statuses = tasks.map_index(2, i => {
-      if i == 0 { return main.add_account(max, "spare", "manager").status() }
+      if i == 0 {
+        return requests.add_account(max, "spare", "manager").status()
+      }
+
       wait(1s)
       meg.post("/accounts/{id}/disable", "").status()
     })
 
     expect statuses == [401, 204]
-    expect main.log_in("spare", "spare's password").status() == 401
+    expect requests.log_in("spare", "spare's password").status() == 401
   })
 }
 
@@ -96,7 +100,7 @@ test "a session ends with a logout, a new password or 16 hours" {
     third = as_user("meg").with_login(changed)
     expect second.get("/accounts").status() == 401
     expect third.get("/accounts").status() == 200
-    expect main.log_in("meg", "a newer secret").status() == 200
+    expect requests.log_in("meg", "a newer secret").status() == 200
 
     move_clock(17h)
     expect third.get("/accounts").status() == 401
@@ -109,11 +113,11 @@ test "a password is never stored, logged or sent back, even in a refusal" {
     meg = signed_in("meg")
     since = checkpoint()
     replies = [
-      main.add_account(meg, "olga", "operator"),
-      main.add_account(meg, "olga", "grader"),
-      main.add_account(meg, "olga", "mayor"),
-      main.log_in("meg", "olga's password"),
-      main.log_in("olga", "olga's password"),
+      requests.add_account(meg, "olga", "operator"),
+      requests.add_account(meg, "olga", "grader"),
+      requests.add_account(meg, "olga", "mayor"),
+      requests.log_in("meg", "olga's password"),
+      requests.log_in("olga", "olga's password"),
       meg.post("/password", `{"old_password":"olga's password","new_password":"a newer secret"}`),
       meg.get("/accounts"),
       meg.post("/password", `{"old_password":"meg's password","new_password":"a newer secret"}`),

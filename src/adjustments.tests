@@ -2,28 +2,11 @@ import json
 import sql
 import server/scenarios { Reply, TestClient, anonymous, kill, start, wait }
 import server/test_db
-import ./balances { close_week, with_cardboard_and_cans }
-import ./main { People, add_account, signed_in, with_old_database, with_one_load, with_plant }
-import ./materials { put_opening }
+import ./balances { with_cardboard_and_cans }
+import ./main { People, signed_in, with_old_database, with_one_load, with_plant }
 import ./reports { download }
-import ./tickets { correct }
-
-pub fn adjust(
-  by: TestClient,
-  kind: Str,
-  kg: Int,
-  monday: Str = "2027-02-15",
-  material: Str = "pet",
-  reason: Str = "fire",
-) -> Reply {
-  body = json.object().put("material", material).put("week", monday).put("kind", kind)
-  by.post("/adjustments", body.put("kg", kg).put("reason", reason).finish())
-}
-
-pub fn approval(by: TestClient, id: Int) -> Reply { by.post("/adjustments/{id}/approve", "") }
-
-pub fn rejection(by: TestClient, id: Int, reason: Str = "counted already") -> Reply {
-  by.post("/adjustments/{id}/reject", json.object().put("reason", reason).finish())
+import ./requests {
+  add_account, add_material, adjust, approval, close_week, correct, put_opening, rejection,
 }
 
 test "a grader proposes an adjustment for any open week that has begun" with scenarios {
@@ -135,7 +118,7 @@ test "a manager decides an adjustment once, and for good" with scenarios {
 test "a proposal that's sent twice is kept once, and outlasts its grader's account" with scenarios {
   with_plant(people => {
     (meg, week) = (people.manager, "2026-12-14")
-    _ = materials.add(meg, "hdpe", week, 700)
+    _ = add_material(meg, "hdpe", week, 700)
     account = add_account(meg, "gil", "grader").text_at("id")
     gil = signed_in("gil").with_header("idempotency-key", "a")
     proposed = adjust(gil, "loss", 10, week, "hdpe")

@@ -1,18 +1,8 @@
 import tasks
 import time
 import server/scenarios { Reply, TestClient, checkpoint, kill, move_clock, start, wait }
-import ./deductions { deduct }
 import ./main { People, signed_in, with_plant }
-import ./tickets { weigh }
-
-pub fn close_week(
-  by: TestClient,
-  stock_kg: Int,
-  monday: Str = "2027-02-15",
-  material: Str = "pet",
-) -> Reply {
-  by.post("/weeks/{monday}/balances/{material}/close", "\{\"closing_stock_kg\":{stock_kg}}")
-}
+import ./requests { add_material, close_week, deduct, weigh }
 
 test "a week closes only within the tolerance, and then takes no ticket" with scenarios {
   with_plant(people => {
@@ -22,7 +12,7 @@ test "a week closes only within the tolerance, and then takes no ticket" with sc
     _ = weigh(olga, "residue", 3_000, 2_000, day: "2027-02-21")
 
     // Neither another week nor another material counts.
-    _ = materials.add(meg, "steel")
+    _ = add_material(meg, "steel")
     _ = weigh(olga, "inbound", 900, material: "steel")
     _ = weigh(olga, "inbound", 700, day: "2027-02-22")
 
@@ -80,7 +70,7 @@ test "a week takes tickets until midnight on the plant's Sunday, and only then c
 
   midnight = time.parse(ends) else panic("that's a time")
   with_plant(people => {
-    _ = materials.add(people.manager, "steel", monday)
+    _ = add_material(people.manager, "steel", monday)
     start(["TIME_ZONE={zone}"])
     set_clock(midnight - 1h)
     (meg, olga) = (signed_in("meg"), signed_in("olga"))
@@ -116,7 +106,7 @@ pub fn with_cardboard_and_cans(scene: fn(People, Int)) {
   with_plant(people => {
     (meg, olga, week) = (people.manager, people.operator, "2026-12-14")
     start(["TOLERANCE_PER_MILLE=10"])
-    _ = materials.add(meg, "occ", week, 20_000)
+    _ = add_material(meg, "occ", week, 20_000)
     load = weigh(olga, "inbound", 410_000, 10_000, week, "occ").int_at("id")
     _ = deduct(people.grader, load, 10_001)
     _ = weigh(olga, "bale", 360_000, 0, week, "occ")
@@ -127,7 +117,7 @@ pub fn with_cardboard_and_cans(scene: fn(People, Int)) {
     expect closed.int_at("imbalance_kg") == 3_899 and closed.int_at("tolerance_kg") == 3_899
     expect closed.int_at("loss_kg") == 0 and closed.int_at("gain_kg") == 0
 
-    _ = materials.add(meg, "alu", week, 0)
+    _ = add_material(meg, "alu", week, 0)
     _ = weigh(olga, "inbound", 4_000, 0, week, "alu")
     _ = weigh(olga, "bale", 3_000, 0, week, "alu")
     expect close_week(meg, 949, week, "alu").text_at("code") == "out_of_tolerance"

@@ -2,13 +2,12 @@
 // and a running total for each week, where the server sums lines.
 import csv
 import server/scenarios { Reply, TestClient, start }
-import ./adjustments { adjust, approval, rejection }
-import ./balances { close_week }
-import ./deductions { deduct, revise }
 import ./main { People, with_plant }
-import ./materials { openings, put_opening }
-import ./moves { move }
-import ./tickets { correct, weigh }
+import ./materials { openings }
+import ./requests {
+  add_material, adjust, approval, close_week, correct, deduct, move, put_opening, rejection, revise,
+  weigh,
+}
 
 // Today is the last of these, so its week can't close, and its Sunday hasn't come.
 const mondays: [Str] = ["2027-02-08", "2027-02-15", "2027-02-22", "2027-03-01"]
@@ -452,7 +451,7 @@ fn Model.compare_history(self, auditor: TestClient, at: Int) {
 
 fn play(actions: [Action]) {
   with_plant(people => {
-    expect materials.add(people.manager, "steel", mondays[0], 300).status() == 201
+    expect add_material(people.manager, "steel", mondays[0], 300).status() == 201
     var model = Model {}
     for action in actions { model.act(people, action) }
     for number in 0..mondays.size { model.compare_week(people.auditor, number) }

@@ -1,13 +1,11 @@
 import sql
 import server/scenarios
 import server/test_db
-import ./adjustments { adjust, approval, rejection }
-import ./balances { close_week }
-import ./deductions { deduct }
 import ./main { People, with_plant }
-import ./moves { move }
-import ./tickets { correct, weigh }
 import ./materials
+import ./requests {
+  add_material, adjust, approval, close_week, correct, deduct, move, rejection, revise, weigh,
+}
 import ./week { Kg, StockKg }
 
 // Sends a statement as another program might, and returns whether it was saved.
@@ -207,7 +205,7 @@ test "the database refuses a grade on anything but a bale, and a bale without on
 test "the database keeps a deduction on an inbound load, in that load's books" with scenarios {
   with_closed_week(people => {
     (olga, week) = (people.operator, "2027-02-22")
-    _ = materials.add(people.manager, "steel")
+    _ = add_material(people.manager, "steel")
     bale = weigh(olga, "bale", 900, day: week).int_at("id")
     residue = weigh(olga, "residue", 900, day: week).int_at("id")
     correction = correct(olga, 1, 800).int_at("id")
@@ -284,7 +282,7 @@ test "the database takes just the weights that the server can read" with scenari
 
     // This material opens with a stock that's within the tolerance of the count.
     opening_kg = kg.clamp(0, 1_000_000_000)
-    _ = materials.add(people.manager, "steel", week, opening_kg)
+    _ = add_material(people.manager, "steel", week, opening_kg)
     expect is_saved("""
       insert into closing
       select 'steel', {week}::date, 0, 0, 0, 0, {opening_kg}, {kg}, 1, closed_by
@@ -356,7 +354,7 @@ test "the database takes only a readable, pending adjustment in an open week" wi
 test "the database lets a second person decide an adjustment once, and change nothing else"
     with scenarios {
   with_closed_week(people => {
-    _ = materials.add(people.manager, "steel")
+    _ = add_material(people.manager, "steel")
     _ = adjust(people.grader, "loss", 5, "2027-02-22")
     changes: [Sql] = [
       "id = 9",
@@ -459,7 +457,7 @@ fn are_saved(first: Half, second: Half) -> Bool {
 // Ticket 1 is as in `with_closed_week`. Steel's first week has closed too, and tin's hasn't.
 fn with_movable_load(scene: fn(People)) {
   with_closed_week(people => {
-    for name in ["steel", "tin"] { _ = materials.add(people.manager, name) }
+    for name in ["steel", "tin"] { _ = add_material(people.manager, name) }
     _ = close_week(people.manager, 0, material: "steel")
     scene(people)
   })
@@ -468,7 +466,7 @@ fn with_movable_load(scene: fn(People)) {
 test "the database takes a move only whole, with the weight that left, and once" with scenarios {
   with_movable_load(people => {
     expect not are_saved(departure(), Half {})  // The load still has its deduction.
-    _ = deductions.revise(people.grader, 1, 0)
+    _ = revise(people.grader, 1, 0)
     expect not is_saved(departure().insert()) and not is_saved(Half {}.insert())
     for arrival in [
       Half { gross_kg: 901 },
@@ -498,8 +496,8 @@ test "the database takes a move only whole, with the weight that left, and once"
 
 test "the database takes a moved ticket in a later week only if its own has closed" with scenarios {
   with_movable_load(people => {
-    _ = deductions.revise(people.grader, 1, 0)
-    _ = materials.add(people.manager, "alu", "2027-02-22")
+    _ = revise(people.grader, 1, 0)
+    _ = add_material(people.manager, "alu", "2027-02-22")
     for material in ["tin", "alu"] {
       expect not are_saved(Half { ..departure(), moved_to: material }, Half { material })
     }

@@ -1,14 +1,7 @@
-import json
 import tasks
 import server/scenarios { Reply, TestClient, wait }
-import ./balances { close_week }
 import ./main { with_plant }
-import ./tickets { weigh }
-
-pub fn deduct(by: TestClient, ticket_id: Int, kg: Int, reason: Str = "wet") -> Reply {
-  body = json.object().put("kg", kg).put("reason", reason).finish()
-  by.post("/tickets/{ticket_id}/deductions", body)
-}
+import ./requests { close_week, deduct, revise, weigh }
 
 test "a grader's deductions come off the balance, up to the load's net weight" with scenarios {
   with_plant(people => {
@@ -60,11 +53,6 @@ test "graders who act at once can't deduct more than a load" with scenarios {
       expect statuses.sorted() == [201, 201, 409]
     })
   })
-}
-
-pub fn revise(by: TestClient, id: Int, kg: Int) -> Reply {
-  body = json.object().put("kg", kg).put("reason", "looked again").finish()
-  by.post("/deductions/{id}/corrections", body)
 }
 
 test "a deduction is corrected in the open week, by the difference" with scenarios {

@@ -1,10 +1,10 @@
 // Helpers for the tests that run the real server beside an empty database, on a simulated network
 // and clock. The clock starts on Monday 2027-03-01, just after 09:00 UTC.
-import json
 import sql
 import server/db { Schema }
 import server/scenarios { Reply, TestClient, anonymous, as_user }
 import server/test_db
+import ./requests { add_account, add_material, log_in, put_opening, weigh }
 
 const plant_settings: [Str] = [
   "MANAGER_NAME=meg",
@@ -22,17 +22,8 @@ pub fn with_old_database(steps: Size, inserts: [Sql], scene: fn()) {
   test_db.run(main, earlier, settings: plant_settings, inserts: inserts, scene)
 }
 
-pub fn log_in(name: Str, password: Str) -> Reply {
-  anonymous().post("/login", json.object().put("name", name).put("password", password).finish())
-}
-
 pub fn signed_in(name: Str) -> TestClient {
   as_user(name).with_login(log_in(name, "{name}'s password"))
-}
-
-pub fn add_account(by: TestClient, name: Str, role: Str) -> Reply {
-  body = json.object().put("name", name).put("password", "{name}'s password").put("role", role)
-  by.post("/accounts", body.finish())
 }
 
 pub fn hire(manager: TestClient, name: Str, role: Str) -> TestClient {
@@ -51,7 +42,7 @@ pub data People {
 // stock.
 pub fn open_plant() -> People {
   manager = signed_in("meg")
-  expect materials.add(manager, "pet", stock_kg: 500).status() == 201
+  expect add_material(manager, "pet", stock_kg: 500).status() == 201
   People {
     manager,
     operator: hire(manager, "olga", "operator"),
@@ -66,8 +57,8 @@ pub fn with_plant(scene: fn(People)) { with_server(() => scene(open_plant())) }
 pub fn with_one_load(scene: fn(People)) {
   with_plant(people => {
     scenarios.start(["TOLERANCE_PER_MILLE=10"])
-    expect materials.put_opening(people.manager, "pet", "2026-12-14", 0).status() == 200
-    expect tickets.weigh(people.operator, "inbound", 8_000, day: "2026-12-15").int_at("id") == 1
+    expect put_opening(people.manager, "pet", "2026-12-14", 0).status() == 200
+    expect weigh(people.operator, "inbound", 8_000, day: "2026-12-15").int_at("id") == 1
     scene(people)
   })
 }

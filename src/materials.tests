@@ -1,25 +1,6 @@
-import json
 import server/scenarios { Reply, TestClient, anonymous, kill, start, wait }
-import ./balances { close_week }
 import ./main { hire, signed_in, with_old_database, with_plant, with_server }
-import ./tickets { weigh }
-
-pub fn add(by: TestClient, name: Str, first_week: Str = "2027-02-15", stock_kg: Int = 0) -> Reply {
-  body = json.object().put("name", name).put("first_week", first_week)
-  by.post("/materials", body.put("opening_stock_kg", stock_kg).finish())
-}
-
-pub fn put_opening(
-  by: TestClient,
-  name: Str,
-  first_week: Str,
-  stock_kg: Int,
-  reason: Str? = none,
-) -> Reply {
-  var body = json.object().put("first_week", first_week).put("opening_stock_kg", stock_kg)
-  if reason is some(given) { body = body.put("reason", given) }
-  by.put("/materials/{name}", body.finish())
-}
+import ./requests { close_week, put_opening, weigh }
 
 // Returns each of a material's openings without its time, as in "2027-02-15 500 null meg".
 pub fn openings(by: TestClient, name: Str) -> List<Text> {
@@ -35,9 +16,9 @@ test "a manager adds a material, and anyone who is signed in sees it" with scena
   with_server(() => {
     meg = signed_in("meg")
     abe = hire(meg, "abe", "auditor")
-    expect add(meg, "pet", stock_kg: 500).status() == 201
-    expect add(meg, "pet").text_at("code") == "name_taken"
-    expect add(abe, "glass").status() == 403
+    expect requests.add_material(meg, "pet", stock_kg: 500).status() == 201
+    expect requests.add_material(meg, "pet").text_at("code") == "name_taken"
+    expect requests.add_material(abe, "glass").status() == 403
     expect anonymous().get("/materials").status() == 401
     expect abe.get("/materials").body
       == `[{"name":"pet","first_week":"2027-02-15","opening_stock_kg":500}]`
@@ -47,19 +28,22 @@ test "a manager adds a material, and anyone who is signed in sees it" with scena
 test "a material needs a plain name, a Monday and a possible stock" with scenarios {
   with_server(() => {
     meg = signed_in("meg")
-    for name in ["", "PET", "a/b", "a b"] { expect add(meg, name).status() == 400 }
-    for week in ["2027-02-16", "0000-01-03", "9999-12-27", "soon"] {
-      expect add(meg, "pet", week).status() == 400
+    for name in ["", "PET", "a/b", "a b"] {
+      expect requests.add_material(meg, name).status() == 400
     }
 
-    expect add(meg, "pet", stock_kg: -1).status() == 400
+    for week in ["2027-02-16", "0000-01-03", "9999-12-27", "soon"] {
+      expect requests.add_material(meg, "pet", week).status() == 400
+    }
+
+    expect requests.add_material(meg, "pet", stock_kg: -1).status() == 400
   })
 }
 
 test "a manager mends a material's opening" with scenarios {
   with_server(() => {
     meg = signed_in("meg")
-    _ = add(meg, "pet")
+    _ = requests.add_material(meg, "pet")
     opening = `{"first_week":"2027-02-22","opening_stock_kg":70}`
     expect meg.put("/materials/pet", opening).int_at("opening_stock_kg") == 70
     expect meg.get("/materials").text_at("0.first_week") == "2027-02-22"
@@ -72,7 +56,7 @@ test "an auditor still sees an opening stock that was changed to get a week clos
     meg = signed_in("meg")
     (olga, abe) = (hire(meg, "olga", "operator"), hire(meg, "abe", "auditor"))
     week = "2026-12-14"
-    _ = add(meg, "pet", week, 5_000)
+    _ = requests.add_material(meg, "pet", week, 5_000)
     _ = weigh(olga, "inbound", 18_000, 8_000, "2026-12-15")
     _ = weigh(olga, "bale", 7_000, 0, "2026-12-16")
     expect close_week(meg, 5_000, week).status() == 409
@@ -91,15 +75,15 @@ test "each accepted request records one opening, and no other does" with scenari
     meg = signed_in("meg")
     (olga, abe) = (hire(meg, "olga", "operator"), hire(meg, "abe", "auditor"))
     week = "2026-12-14"
-    expect add(meg, "pet", week, 5_000).status() == 201
-    expect add(meg, "alu", "2026-12-21", 0).status() == 201
+    expect requests.add_material(meg, "pet", week, 5_000).status() == 201
+    expect requests.add_material(meg, "alu", "2026-12-21", 0).status() == 201
     expect openings(abe, "pet") == ["2026-12-14 5000 null meg"]
     expect abe.get("/materials/pte/openings").status() == 404
     expect anonymous().get("/materials/pet/openings").status() == 401
 
     _ = weigh(olga, "inbound", 18_000, 8_000, "2026-12-15")
     _ = weigh(olga, "bale", 7_000, 0, "2026-12-16")
-    expect add(meg, "pet", week, 2_000).status() == 409
+    expect requests.add_material(meg, "pet", week, 2_000).status() == 409
     expect put_opening(meg, "pet", "2026-12-21", 5_000).status() == 409
     expect put_opening(meg, "pet", week, 2_000, " ").status() == 400
     expect put_opening(abe, "pet", week, 2_000).status() == 403
@@ -156,8 +140,8 @@ test "every role sees who recorded each opening, when and why" with scenarios {
 test "a material that's added again after a lost reply has one opening" with scenarios {
   with_server(() => {
     meg = signed_in("meg").with_header("idempotency-key", "a")
-    _ = simulate(only: [:lost_reply], () => add(meg, "pet"))
-    expect add(meg, "pet").status() == 201
+    _ = simulate(only: [:lost_reply], () => requests.add_material(meg, "pet"))
+    expect requests.add_material(meg, "pet").status() == 201
     expect openings(meg, "pet") == ["2027-02-15 0 null meg"]
   })
 }

@@ -1,17 +1,9 @@
 import csv
-import json
 import server/scenarios { Reply, TestClient, anonymous, kill, start, wait }
-import ./balances { close_week }
-import ./deductions { deduct, revise }
 import ./main { People, hire, signed_in, with_plant, with_server }
-import ./tickets { correct, weigh }
+import ./requests { add_material, close_week, correct, deduct, move, put_opening, revise, weigh }
 
 with scenarios
-
-pub fn move(by: TestClient, id: Int, material: Str, reason: Str = "wrong button") -> Reply {
-  body = json.object().put("material", material).put("reason", reason).finish()
-  by.post("/tickets/{id}/move", body)
-}
 
 // Returns some of a reply's fields, with spaces between them. `names` has spaces too.
 fn fields(reply: Reply, names: Str, path: Str = "") -> Text {
@@ -55,7 +47,7 @@ test "a load, a bale and residue are moved, and both materials' weeks then close
       auditor: hire(meg, "abe", "auditor"),
     }
 
-    for name in ["pet", "hdpe"] { _ = materials.add(meg, name, week) }
+    for name in ["pet", "hdpe"] { _ = add_material(meg, name, week) }
 
     truck = `{"material":"pet","kind":"inbound","day":"2026-12-15","label":"T-1001",`
       + `"gross_kg":18000,"tare_kg":10000}`
@@ -82,7 +74,7 @@ test "a load, a bale and residue are moved, and both materials' weeks then close
     expect move(olga, moved, "hdpe").status() == 201
     expect both(people, "residue_kg", week) == "0, 400"
 
-    _ = materials.add(meg, "alu", "2026-12-21")
+    _ = add_material(meg, "alu", "2026-12-21")
     (id, before) = (bale.int_at("id"), reports(people, week) + reports(people, "2026-12-21"))
     for other in [meg, gus, people.auditor] { expect move(other, id, "pet").status() == 403 }
     expect move(anonymous(), id, "pet").status() == 401
@@ -116,7 +108,7 @@ test "a load, a bale and residue are moved, and both materials' weeks then close
 // Ticket 1 is a pet load of 900 kg, and hdpe begins in the same week with nothing in stock.
 fn with_load(scene: fn(People)) {
   with_plant(people => {
-    _ = materials.add(people.manager, "hdpe")
+    _ = add_material(people.manager, "hdpe")
     expect weigh(people.operator, "inbound", 1_000, 100).int_at("id") == 1
     scene(people)
   })
@@ -143,7 +135,7 @@ fn refusal(reply: Reply) -> Text { "{reply.status()} {fields(reply, "code error"
 test "a moved ticket's old ids take nothing more, and lead to its new one" {
   with_load(people => {
     (olga, gus, abe) = (people.operator, people.grader, people.auditor)
-    _ = materials.add(people.manager, "alu")
+    _ = add_material(people.manager, "alu")
     withdrawn = revise(gus, deduct(gus, 1, 30).int_at("id"), 0).int_at("id")
     expect correct(olga, 1, 800).int_at("id") == 2
     expect not abe.get("/tickets/1").body.contains("continued_by")
@@ -221,7 +213,7 @@ test "each half of a move goes in its ticket's week, or if that's closed, the op
 test "a ticket's day decides where it can go, and not the week that it was moved into" {
   with_load(people => {
     (meg, olga) = (people.manager, people.operator)
-    _ = materials.add(meg, "alu", "2027-02-22")
+    _ = add_material(meg, "alu", "2027-02-22")
     _ = close_week(meg, 0, material: "hdpe")
     late = move(olga, 1, "hdpe").int_at("id")
     expect refusal(move(olga, late, "alu"))
@@ -229,9 +221,9 @@ test "a ticket's day decides where it can go, and not the week that it was moved
         + "manager make that earlier, or correct the ticket to 0 kg and record it again with a "
         + "later day"
 
-    _ = materials.put_opening(meg, "alu", "2027-02-15", 0)
+    _ = put_opening(meg, "alu", "2027-02-15", 0)
     expect move(olga, late, "alu").text_at("week") == "2027-02-15"
-    expect materials.put_opening(meg, "alu", "2027-02-22", 0).status() == 409
+    expect put_opening(meg, "alu", "2027-02-22", 0).status() == 409
     expect both(people, "inbound_kg", "2027-02-22") == "0, 0"
   })
 }

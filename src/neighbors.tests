@@ -5,14 +5,12 @@ import tasks
 import server/db
 import server/scenarios { Reply, wait }
 import server/test_db
-import ./adjustments { adjust }
-import ./balances { close_week }
-import ./deductions { deduct, revise }
 import ./main { People, hire, signed_in, with_old_database, with_one_load }
 import ./materials
-import ./moves { move }
 import ./reports { download }
-import ./tickets { correct, weigh }
+import ./requests {
+  add_material, adjust, close_week, correct, deduct, move, put_opening, revise, weigh,
+}
 
 with scenarios
 
@@ -157,7 +155,7 @@ test "a load or a deduction counts its last figure, whoever corrects it at once"
 test "another program can't move a ticket that's corrected before it commits" {
   kg = each(0, 8_000)
   with_one_load(people => {
-    _ = materials.add(people.manager, "hdpe", monday)
+    _ = add_material(people.manager, "hdpe", monday)
     _ = correct(people.operator, 1, kg)
     whole_move: Sql = """
       with departure as (
@@ -228,11 +226,11 @@ fn expect_own_replies(people: People) {
   expect cut.int_at("kg") == 64 and revise(gus, cut.int_at("id"), 65).int_at("kg") == 65
   expect adjust(gus, "gain", 66, monday).int_at("kg") == 66
 
-  expect materials.add(meg, "hdpe", monday).status() == 201
+  expect add_material(meg, "hdpe", monday).status() == 201
   stray = weigh(olga, "inbound", 67, day: "2026-12-15", material: "hdpe").int_at("id")
   expect move(olga, stray, "pet").int_at("net_kg") == 67
 
-  expect materials.put_opening(meg, "pet", monday, 68).status() == 200
+  expect put_opening(meg, "pet", monday, 68).status() == 200
   expect materials.openings(meg, "pet").last() == "{monday} 68 null meg"
 }
 

@@ -5,13 +5,12 @@ import tasks
 import server/db
 import server/scenarios { Reply, TestClient, set_peer, wait }
 import server/test_db
-import ./adjustments { adjust, approval, rejection }
-import ./balances { close_week }
-import ./deductions { deduct, revise }
 import ./main { People, with_plant }
-import ./materials { openings, put_opening }
-import ./moves { move }
-import ./tickets { correct, weigh }
+import ./materials { openings }
+import ./requests {
+  add_material, adjust, approval, close_week, correct, deduct, move, put_opening, rejection, revise,
+  weigh,
+}
 
 with scenarios
 
@@ -56,7 +55,7 @@ fn outcomes_within(longest_lead: Duration, race: fn(People, Heat) -> Text) -> Li
   with_plant(people => {
     for lead_ms in -longest_lead.ms()..=longest_lead.ms() by round_trip.ms() / 2 {
       heat = Heat { material: "heat{lead_ms}", lead: Duration.from_ms(lead_ms), longest_lead }
-      expect materials.add(people.manager, heat.material, first_week, 500).status() == 201
+      expect add_material(people.manager, heat.material, first_week, 500).status() == 201
       seen.push_unique(race(people, heat))
     }
   })
@@ -369,7 +368,7 @@ test "a first week that moves as a proposal arrives leaves no adjustment behind"
 fn move_outcomes(race: fn(People, Heat, Heat) -> Text) -> List<Text> {
   outcomes_within(400ms, (people, heat) => {
     other = Heat { ..heat, material: "{heat.material}-b" }
-    expect materials.add(people.manager, other.material, first_week, 500).status() == 201
+    expect add_material(people.manager, other.material, first_week, 500).status() == 201
     race(people, heat, other)
   })
 }
@@ -400,7 +399,7 @@ test "of two moves of one ticket, only one is kept" {
   seen = move_outcomes((people, heat, other) => {
     (olga, load, third) =
       (people.operator, heat.load(people), Heat { ..heat, material: "a{heat.material}" })
-    _ = materials.add(people.manager, third.material)
+    _ = add_material(people.manager, third.material)
     statuses =
       heat.run(() => move(olga, load, other.material), () => move(olga, load, third.material))
     "{statuses}; {heat.counted()}; [{other.counted()}] [{third.counted()}]"

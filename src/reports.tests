@@ -1,9 +1,6 @@
 import server/scenarios { TestClient, anonymous }
-import ./adjustments { adjust }
-import ./balances { close_week }
-import ./deductions { deduct, revise }
 import ./main { hire, signed_in, with_one_load, with_plant, with_server }
-import ./tickets { correct, weigh }
+import ./requests { add_material, adjust, close_week, correct, deduct, revise, weigh }
 
 // Returns each row's cells with commas between them, since a sheet may quote a row that has a sign.
 pub fn download(by: TestClient, name: Str, monday: Str = "2027-02-15") -> List<Text> {
@@ -16,7 +13,7 @@ pub fn download(by: TestClient, name: Str, monday: Str = "2027-02-15") -> List<T
 test "an auditor downloads a week's tickets, deductions and balances" with scenarios {
   with_plant(people => {
     (olga, abe) = (people.operator, people.auditor)
-    _ = materials.add(people.manager, "steel")
+    _ = add_material(people.manager, "steel")
     load = weigh(olga, "inbound", 9_000, 8_000).int_at("id")
     _ = weigh(olga, "bale", 400, material: "steel")
     _ = correct(olga, load, 8_900, 8_000)
@@ -49,7 +46,7 @@ test "an auditor downloads a week's tickets, deductions and balances" with scena
 test "every role lists and downloads a week's adjustments, oldest first" with scenarios {
   with_plant(people => {
     gus = people.grader
-    _ = materials.add(people.manager, "steel")
+    _ = add_material(people.manager, "steel")
     first = adjust(gus, "loss", 70, material: "steel")
     _ = adjust(gus, "loss", 9, "2027-02-22")
     second = adjust(gus, "gain", 30, reason: "=1+1")
@@ -122,7 +119,7 @@ test "every report has just the material that's asked for, and refuses any other
     with scenarios {
   with_plant(people => {
     abe = people.auditor
-    _ = materials.add(people.manager, "steel")
+    _ = add_material(people.manager, "steel")
     for material in ["pet", "steel"] {
       _ = deduct(
         people.grader,
@@ -175,8 +172,8 @@ test "a real material has no balance only before its first week" with scenarios 
   with_server(() => {
     meg = signed_in("meg")
     (olga, abe) = (hire(meg, "olga", "operator"), hire(meg, "abe", "auditor"))
-    _ = materials.add(meg, "pet", "2026-12-14", 2_000)
-    _ = materials.add(meg, "alu", "2026-12-21", 0)
+    _ = add_material(meg, "pet", "2026-12-14", 2_000)
+    _ = add_material(meg, "alu", "2026-12-21", 0)
     _ = weigh(olga, "inbound", 18_000, 8_000, "2026-12-15")
     _ = weigh(olga, "bale", 7_000, 0, "2026-12-16")
     expect close_week(meg, 5_000, "2026-12-14").status() == 200
@@ -208,7 +205,7 @@ test "a real material has no balance only before its first week" with scenarios 
 test "a misspelled filter doesn't give the whole plant" with scenarios {
   with_one_load(people => {
     (abe, week) = (people.auditor, "2026-12-14")
-    _ = materials.add(people.manager, "hdpe", week)
+    _ = add_material(people.manager, "hdpe", week)
     _ = weigh(people.operator, "inbound", 3_000, 0, "2026-12-15", "hdpe")
     for report in ["tickets", "deductions", "adjustments", "balances"] {
       for path in ["/weeks/{week}/{report}", "/weeks/{week}/{report}.csv"] {

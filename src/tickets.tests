@@ -1,25 +1,8 @@
-import json
 import tasks
 import server/scenarios { Reply, TestClient, anonymous, kill, move_clock, start, wait }
 import server/test_db
-import ./deductions
 import ./main { with_plant }
-import ./balances
-
-pub fn weigh(
-  by: TestClient,
-  kind: Str,
-  gross_kg: Int,
-  tare_kg: Int = 0,
-  day: Str? = "2027-02-16",
-  material: Str = "pet",
-) -> Reply {
-  var body = json.object().put("material", material).put("kind", kind)
-  body = body.put("gross_kg", gross_kg).put("tare_kg", tare_kg)
-  if day is some(given) { body = body.put("day", given) }
-  if kind == "bale" { body = body.put("grade", "A") }
-  by.post("/tickets", body.finish())
-}
+import ./requests { close_week, correct, deduct, weigh }
 
 test "a ticket has its net weight, its week and its operator, and outlasts a kill" with scenarios {
   with_plant(people => {
@@ -87,17 +70,12 @@ test "a retry doesn't weigh a truck twice, even if a reply is lost" with scenari
   })
 }
 
-pub fn correct(by: TestClient, id: Int, gross_kg: Int, tare_kg: Int = 0) -> Reply {
-  body = json.object().put("gross_kg", gross_kg).put("tare_kg", tare_kg).put("reason", "misread")
-  by.post("/tickets/{id}/corrections", body.finish())
-}
-
 test "a closed week's ticket is corrected in the open week, by the difference" with scenarios {
   with_plant(people => {
     (olga, abe) = (people.operator, people.auditor)
     original = weigh(olga, "inbound", 9_000, 8_000)
     id = original.int_at("id")
-    closed = balances.close_week(people.manager, 1_500).body
+    closed = close_week(people.manager, 1_500).body
 
     first = correct(olga, id, 9_000, 8_100)
     expect first.text_at("week") == "2027-02-22" and first.int_at("corrects") == id
@@ -118,11 +96,11 @@ test "a slip in an open week is corrected there, so that the week can close" wit
   with_plant(people => {
     olga = people.operator
     id = weigh(olga, "bale", 4_000).int_at("id")
-    expect balances.close_week(people.manager, 100).text_at("code") == "out_of_tolerance"
+    expect close_week(people.manager, 100).text_at("code") == "out_of_tolerance"
     expect correct(olga, id, 400).text_at("grade") == "A"
     regraded = `{"gross_kg":400,"tare_kg":0,"grade":"B","reason":"regraded"}`
     expect olga.post("/tickets/{id}/corrections", regraded).text_at("grade") == "B"
-    expect balances.close_week(people.manager, 100).int_at("bales_kg") == 400
+    expect close_week(people.manager, 100).int_at("bales_kg") == 400
   })
 }
 
@@ -130,7 +108,7 @@ test "a correction follows a ticket's rules, and leaves room for its deductions"
   with_plant(people => {
     olga = people.operator
     id = weigh(olga, "inbound", 1_000).int_at("id")
-    _ = deductions.deduct(people.grader, id, 300)
+    _ = deduct(people.grader, id, 300)
     expect correct(olga, id, 1_000, 1_001).text_at("code") == "tare_exceeds_gross"
     expect correct(olga, id, 299).status() == 409
     expect correct(olga, id + 9, 299).status() == 404
@@ -139,7 +117,7 @@ test "a correction follows a ticket's rules, and leaves room for its deductions"
     }
 
     expect correct(olga, id, 300).status() == 201
-    expect deductions.deduct(people.grader, id, 1).status() == 409
+    expect deduct(people.grader, id, 1).status() == 409
   })
 }
 
@@ -149,7 +127,7 @@ test "corrections that race each other and a closing count the ticket once" with
     simulate(only: [], () => {
       wait(1s)
       statuses = tasks.map_index(3, i => {
-        if i == 2 { return balances.close_week(people.manager, 600).status() }
+        if i == 2 { return close_week(people.manager, 600).status() }
         correct(people.operator, id, 110 + 10 * i).status()
       })
 

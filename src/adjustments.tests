@@ -4,7 +4,7 @@ import server/scenarios { Reply, TestClient, anonymous, kill, start, wait }
 import server/test_db
 import ./balances { with_cardboard_and_cans }
 import ./main { People, signed_in, with_old_database, with_one_load, with_plant }
-import ./reports { download }
+import ./replies { Sheet, download }
 import ./requests {
   add_account, add_material, adjust, approval, close_week, correct, put_opening, rejection,
 }
@@ -212,7 +212,7 @@ fn occ_balance(people: People, monday: Str) -> Reply {
   people.auditor.get("/weeks/{monday}/balances?material=occ")
 }
 
-fn occ_downloads(people: People, monday: Str) -> List<List<Text>> {
+fn occ_downloads(people: People, monday: Str) -> List<Sheet> {
   ["tickets", "deductions", "adjustments", "balances"].map(
     name => download(people.auditor, "{name}.csv?material=occ", monday)
   )
@@ -238,15 +238,13 @@ fn close_after_a_fire(people: People, week: Str) {
   }
 
   expect close_week(meg, 15_100, week, "occ").status() == 200
-  row = download(abe, "balances.csv?material=occ", week)[1]
+  row = download(abe, "balances.csv?material=occ", week).lines()[0]
   expect row.starts_with("occ,2026-12-21,closed,0,0,0,0,21100,15100,0,50,meg,")
   expect row.ends_with(",6200,200")
 
-  cells =
-    download(abe, "adjustments.csv", week)[1..].map(line => line.split(',').map(cell => copy cell))
-  expect cells.map(line => "{line[6]} {line[11]}")
-    == ["approved ", "rejected counted already", "approved ", "approved "]
-  expect download(abe, "adjustments.csv?material=alu", week).size == 1
+  expect download(abe, "adjustments.csv", week).only("status rejection_reason").lines()
+    == ["approved,", "rejected,counted already", "approved,", "approved,"]
+  expect download(abe, "adjustments.csv?material=alu", week).rows.is_empty()
   expect abe.get("/weeks/{week}/adjustments.csv?material=oc").status() == 404
   expect adjust(gus, "loss", 1, week, "occ").text_at("code") == "week_closed"
 }
@@ -293,9 +291,9 @@ test "a week that closed before there were adjustments has none, and keeps its f
 
   with_old_database(steps_before_adjustments, rows, () => {
     meg = signed_in("meg")
-    expect download(meg, "balances.csv")[1]
+    expect download(meg, "balances.csv").lines()[0]
       == "pet,2027-02-15,closed,0,0,0,0,500,470,30,30,max,2027-02-22T08:00:00.000Z,0,0"
-    expect download(meg, "adjustments.csv").size == 1
+    expect download(meg, "adjustments.csv").rows.is_empty()
     expect close_week(meg, 470, "2027-02-22").status() == 200
   })
 }

@@ -1,9 +1,8 @@
 // Compares the server with a plain model of the books. The model keeps each load's latest weights
 // and a running total for each week, where the server sums lines.
-import csv
-import server/scenarios { Reply, TestClient, start }
+import server/scenarios { TestClient, start }
 import ./main { People, with_plant }
-import ./materials { openings }
+import ./replies { download, fields_of_each, openings }
 import ./requests {
   add_material, adjust, approval, close_week, correct, deduct, move, put_opening, rejection, revise,
   weigh,
@@ -63,18 +62,12 @@ data Book { first_week: Int, stocks: List<Int> }
 
 fn Book.open_week(self) -> Int { @first_week + @stocks.size - 1 }
 
-const ticket_fields: [Str] = [
-  "id", "material", "week", "counted_kg", "corrects", "day", "kind", "gross_kg", "tare_kg",
-  "net_kg", "moved_to", "moved_from", "continues",
-]
+const ticket_fields = "id material week counted_kg corrects day "
+  + "kind gross_kg tare_kg net_kg moved_to moved_from continues"
 
-const deduction_fields: [Str] = [
-  "id", "material", "week", "counted_kg", "corrects", "ticket_id", "kg",
-]
+const deduction_fields = "id material week counted_kg corrects ticket_id kg"
 
-const adjustment_fields: [Str] = [
-  "id", "material", "week", "kind", "kg", "status", "recorded_by", "decided_by", "rejection_reason",
-]
+const adjustment_fields = "id material week kind kg status recorded_by decided_by rejection_reason"
 
 fn WriteOff.cells(self) -> List<Text> {
   decider = if @status == "pending" { "" } else { "meg" }
@@ -356,20 +349,8 @@ fn Model.act(edit self, people: People, action: Action) {
 
 // ## What an auditor sees
 
-const balance_fields: [Str] = [
-  "material",
-  "status",
-  "inbound_kg",
-  "deducted_kg",
-  "bales_kg",
-  "residue_kg",
-  "loss_kg",
-  "gain_kg",
-  "opening_stock_kg",
-  "closing_stock_kg",
-  "imbalance_kg",
-  "tolerance_kg",
-]
+const balance_fields = "material status inbound_kg deducted_kg bales_kg residue_kg "
+  + "loss_kg gain_kg opening_stock_kg closing_stock_kg imbalance_kg tolerance_kg"
 
 fn cell(number: Int?) -> Text {
   if number is some(n) { "{n}" } else { "" }
@@ -392,27 +373,13 @@ fn Model.balances(self, number: Int) -> List<List<Text>> {
   })
 }
 
-// Returns some fields of each item in a reply's list, as a sheet would have them.
-fn listed(reply: Reply, path: Str, fields: [Str]) -> List<List<Text>> {
-  var rows = List<List<Text>>()
-  for at in 0..reply.int_at("{path}size") {
-    rows.push(
-      fields.map(field => reply.json_at("{path}{at}.{field}").trim_chars("\"").replace("null", ""))
-    )
-  }
-
-  rows
-}
-
-// Returns some columns of a download.
-fn downloaded(reply: Reply, fields: [Str]) -> List<List<Text>> {
-  rows = csv.rows(reply.body, ',')
-  columns = fields.map(field => rows[0].find_where(name => name == field) else panic("no {field}"))
-  rows[1..].map(row => columns.map(at => copy row[at]))
+// A sheet has an empty cell where a list has a null.
+fn as_cells(rows: [List<Text>]) -> List<List<Text>> {
+  rows.map(row => row.map(value => value.replace("null", "")))
 }
 
 fn Model.compare_week(self, auditor: TestClient, number: Int) {
-  path = "/weeks/{mondays[number]}"
+  monday = mondays[number]
   expected = @lines + @write_offs.map(one => {
     Line { report: "adjustments", stuff: one.stuff, week: one.week, cells: one.cells() }
   })
@@ -420,10 +387,11 @@ fn Model.compare_week(self, auditor: TestClient, number: Int) {
   for only in ["", "pet", "steel"] {
     query = if only == "" { "" } else { "material={only}" }
     balances = @balances(number).filter(row => only == "" or only == row[0])
-    expect listed(auditor.get("{path}/balances?{query}"), "", balance_fields) == balances
-    expect downloaded(auditor.get("{path}/balances.csv?{query}"), balance_fields) == balances
+    shown = auditor.get("/weeks/{monday}/balances?{query}")
+    expect as_cells(fields_of_each(shown, balance_fields)) == balances
+    expect download(auditor, "balances.csv?{query}", monday).only(balance_fields).rows == balances
 
-    for (report, fields) in [
+    for (report, names) in [
       ("tickets", ticket_fields),
       ("deductions", deduction_fields),
       ("adjustments", adjustment_fields),
@@ -432,8 +400,9 @@ fn Model.compare_week(self, auditor: TestClient, number: Int) {
         .filter(line => line.report == report and line.week == number)
         .filter(line => only == "" or only == line.stuff.name)
         .map(line => copy line.cells)
-      expect listed(auditor.get("{path}/{report}?limit=200&{query}"), "items.", fields) == rows
-      expect downloaded(auditor.get("{path}/{report}.csv?{query}"), fields) == rows
+      page = auditor.get("/weeks/{monday}/{report}?limit=200&{query}")
+      expect as_cells(fields_of_each(page, names, "items.")) == rows
+      expect download(auditor, "{report}.csv?{query}", monday).only(names).rows == rows
     }
   }
 }
@@ -443,10 +412,10 @@ fn Model.compare_history(self, auditor: TestClient, at: Int) {
   ids = @loads[at].ids
   shown = auditor.get("/tickets/{ids[ids.size - 1]}")
   expect shown.int_at("ticket.id") == ids[0]
-  expect listed(shown, "corrections.", ["id"]).join([]) == ids[1..].map(id => "{id}")
+  expect fields_of_each(shown, "id", "corrections.").join([]) == ids[1..].map(id => "{id}")
 
   cut_ids = @cuts.filter(cut => cut.load == at).flat_map(cut => copy cut.ids).sorted()
-  expect listed(shown, "deductions.", ["id"]).join([]) == cut_ids.map(id => "{id}")
+  expect fields_of_each(shown, "id", "deductions.").join([]) == cut_ids.map(id => "{id}")
 }
 
 fn play(actions: [Action]) {

@@ -2,7 +2,7 @@ import sql
 import server/scenarios
 import server/test_db
 import ./main { People, with_plant }
-import ./materials
+import ./replies { openings }
 import ./requests {
   add_material, adjust, approval, close_week, correct, deduct, move, rejection, revise, weigh,
 }
@@ -127,7 +127,7 @@ test "the database keeps every opening, and the books on the last one" with scen
     expect not is_saved("update opening set reason = 'recounted'")
     expect not is_saved("delete from opening where opening_stock_kg = 500")
     expect not is_saved("truncate opening")
-    expect materials.openings(people.auditor, "pet")
+    expect openings(people.auditor, "pet")
       == ["2027-02-15 500 null meg", "2027-02-15 400 null null"]
   })
 }

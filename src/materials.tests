@@ -1,16 +1,7 @@
 import server/scenarios { Reply, TestClient, anonymous, kill, start, wait }
 import ./main { hire, signed_in, with_old_database, with_plant, with_server }
+import ./replies { openings }
 import ./requests { close_week, put_opening, weigh }
-
-// Returns each of a material's openings without its time, as in "2027-02-15 500 null meg".
-pub fn openings(by: TestClient, name: Str) -> List<Text> {
-  reply = by.get("/materials/{name}/openings")
-  expect reply.status() == 200
-  fields: [Str] = ["first_week", "opening_stock_kg", "reason", "recorded_by"]
-  List.filled_by(reply.int_at("size"), at => {
-    fields.map(field => copy reply.json_at("{at}.{field}").trim_chars("\"")).join(" ")
-  })
-}
 
 test "a manager adds a material, and anyone who is signed in sees it" with scenarios {
   with_server(() => {

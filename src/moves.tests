@@ -1,14 +1,9 @@
-import csv
 import server/scenarios { Reply, TestClient, anonymous, kill, start, wait }
 import ./main { People, hire, signed_in, with_plant, with_server }
+import ./replies { download, fields }
 import ./requests { add_material, close_week, correct, deduct, move, put_opening, revise, weigh }
 
 with scenarios
-
-// Returns some of a reply's fields, with spaces between them. `names` has spaces too.
-fn fields(reply: Reply, names: Str, path: Str = "") -> Text {
-  names.words().map(name => copy reply.json_at("{path}{name}").trim_chars("\"")).join(" ")
-}
 
 // Returns some fields of pet's balance and of hdpe's, as in "0 50, 8000 80".
 fn both(people: People, names: Str, monday: Str = "2027-02-15") -> Text {
@@ -24,14 +19,6 @@ fn reports(people: People, monday: Str = "2027-02-15") -> List<Text> {
   ["tickets", "deductions", "balances"].map(
     name => people.auditor.get("/weeks/{monday}/{name}").body
   )
-}
-
-// Returns some columns of a material's tickets.csv, with commas between them.
-fn sheet(people: People, material: Str, names: Str, monday: Str = "2027-02-15") -> List<Text> {
-  rows = csv.rows(people.auditor.get("/weeks/{monday}/tickets.csv?material={material}").body, ',')
-  columns =
-    names.words().map(name => rows[0].find_where(top => top == name) else panic("no {name}"))
-  rows[1..].map(row => columns.map(at => copy row[at]).join(","))
 }
 
 test "a load, a bale and residue are moved, and both materials' weeks then close" {
@@ -88,16 +75,23 @@ test "a load, a bale and residue are moved, and both materials' weeks then close
     expect move(olga, 999_999, "pet").status() == 404
     expect reports(people, week) + reports(people, "2026-12-21") == before
 
-    expect sheet(people, "pet", "kind counted_kg", week) == [
-      "inbound,8000", "inbound,-8000", "bale,500", "bale,100", "bale,-600", "residue,400",
-      "residue,-400",
-    ]
-    expect sheet(people, "hdpe", "kind counted_kg", week)
+    expect download(people.auditor, "tickets.csv?material=pet", week)
+        .only("kind counted_kg")
+        .lines()
+      == [
+        "inbound,8000", "inbound,-8000", "bale,500", "bale,100", "bale,-600", "residue,400",
+        "residue,-400",
+      ]
+    expect download(people.auditor, "tickets.csv?material=hdpe", week)
+        .only("kind counted_kg")
+        .lines()
       == ["inbound,8000", "inbound,-500", "bale,600", "residue,400", "residue,-400", "residue,400"]
 
     trail = "corrects reason recorded_by moved_to moved_from continues"
-    expect sheet(people, "pet", trail, week)[1] == "1,wrong button,olga,hdpe,,"
-    expect sheet(people, "hdpe", trail, week)[0] == ",wrong button,olga,,pet,1"
+    expect download(people.auditor, "tickets.csv?material=pet", week).only(trail).lines()[1]
+      == "1,wrong button,olga,hdpe,,"
+    expect download(people.auditor, "tickets.csv?material=hdpe", week).only(trail).lines()[0]
+      == ",wrong button,olga,,pet,1"
     for (name, stock_kg) in [("pet", 0), ("hdpe", 6_200)] {
       closed = close_week(meg, stock_kg, week, name)
       expect closed.status() == 200 and closed.int_at("imbalance_kg") == 0
@@ -235,7 +229,9 @@ test "a move is saved whole or not at all whatever fails, and once if it's sent 
     wait(1m)
     expect both(people, "inbound_kg") is "900, 0" | "0, 900"
     expect move(olga, 1, "hdpe").status() == 201
-    expect sheet(people, "pet", "counted_kg") == ["900", "-900"]
-    expect sheet(people, "hdpe", "counted_kg") == ["900"]
+    expect download(people.auditor, "tickets.csv?material=pet").only("counted_kg").lines()
+      == ["900", "-900"]
+    expect download(people.auditor, "tickets.csv?material=hdpe").only("counted_kg").lines()
+      == ["900"]
   })
 }

@@ -6,8 +6,7 @@ import server/db
 import server/scenarios { Reply, wait }
 import server/test_db
 import ./main { People, hire, signed_in, with_old_database, with_one_load }
-import ./materials
-import ./reports { download }
+import ./replies { download, openings }
 import ./requests {
   add_material, adjust, close_week, correct, deduct, move, put_opening, revise, weigh,
 }
@@ -231,7 +230,7 @@ fn expect_own_replies(people: People) {
   expect move(olga, stray, "pet").int_at("net_kg") == 67
 
   expect put_opening(meg, "pet", monday, 68).status() == 200
-  expect materials.openings(meg, "pet").last() == "{monday} 68 null meg"
+  expect openings(meg, "pet").last() == "{monday} 68 null meg"
 }
 
 test "each reply is its caller's own line, whatever id another program tries" {
@@ -412,8 +411,7 @@ test "a load that was counted wrongly keeps its figures, and its week takes more
 
   with_stored(rows, people => {
     sheet = download(people.auditor, "tickets.csv", monday)
-    expect sheet.map(row => copy row.split(',').list()[10])
-      == ["counted_kg", "8000", "-1000", "-500"]
+    expect sheet.only("counted_kg").lines() == ["8000", "-1000", "-500"]
     expect people.figure("inbound_kg") == 6_500
 
     added = weigh(people.operator, "inbound", 1_000, day: "2026-12-15")

@@ -6,7 +6,7 @@ import server/db
 import server/scenarios { Reply, TestClient, set_peer, wait }
 import server/test_db
 import ./main { People, with_plant }
-import ./materials { openings }
+import ./replies { openings }
 import ./requests {
   add_material, adjust, approval, close_week, correct, deduct, move, put_opening, rejection, revise,
   weigh,

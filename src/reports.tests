@@ -1,14 +1,7 @@
 import server/scenarios { TestClient, anonymous }
 import ./main { hire, signed_in, with_one_load, with_plant, with_server }
+import ./replies { Sheet, download }
 import ./requests { add_material, adjust, close_week, correct, deduct, revise, weigh }
-
-// Returns each row's cells with commas between them, since a sheet may quote a row that has a sign.
-pub fn download(by: TestClient, name: Str, monday: Str = "2027-02-15") -> List<Text> {
-  reply = by.get("/weeks/{monday}/{name}")
-  expect reply.status() == 200
-  expect reply.header("content-type") == sheets.content_type
-  csv.rows(reply.body, ',').map(cells => cells.join(","))
-}
 
 test "an auditor downloads a week's tickets, deductions and balances" with scenarios {
   with_plant(people => {
@@ -22,23 +15,23 @@ test "an auditor downloads a week's tickets, deductions and balances" with scena
     _ = close_week(people.manager, 1_380)
 
     tickets_sheet = download(abe, "tickets.csv")
-    expect tickets_sheet.size == 4
-    expect tickets_sheet[0]
+    expect tickets_sheet.rows.size == 3
+    expect tickets_sheet.header.join(",")
       == "id,material,week,day,kind,label,grade,gross_kg,tare_kg,net_kg,"
         + "counted_kg,corrects,reason,recorded_by,recorded_at,moved_to,moved_from,continues"
-    expect tickets_sheet[3].starts_with(
+    expect tickets_sheet.lines()[2].starts_with(
       "3,pet,2027-02-15,2027-02-16,inbound,,,8900,8000,900,-100,1,misread,olga,2027-03-01T09:"
     )
-    expect download(abe, "tickets.csv?material=steel").size == 2
+    expect download(abe, "tickets.csv?material=steel").rows.size == 1
 
     deductions_sheet = download(abe, "deductions.csv")
-    expect deductions_sheet.size == 2
-    expect deductions_sheet[1].starts_with("1,pet,2027-02-15,1,30,30,,wet,gus,")
-    expect download(abe, "deductions.csv?material=steel").size == 1
+    expect deductions_sheet.rows.size == 1
+    expect deductions_sheet.lines()[0].starts_with("1,pet,2027-02-15,1,30,30,,wet,gus,")
+    expect download(abe, "deductions.csv?material=steel").rows.is_empty()
 
-    balances_sheet = download(abe, "balances.csv")
-    expect balances_sheet[1].starts_with("pet,2027-02-15,closed,900,30,0,0,500,1380,-10,50,meg,")
-    expect balances_sheet[2] == "steel,2027-02-15,open,0,0,400,0,0,,,50,,,0,0"
+    balance_lines = download(abe, "balances.csv").lines()
+    expect balance_lines[0].starts_with("pet,2027-02-15,closed,900,30,0,0,500,1380,-10,50,meg,")
+    expect balance_lines[1] == "steel,2027-02-15,open,0,0,400,0,0,,,50,,,0,0"
     expect anonymous().get("/weeks/2027-02-15/tickets.csv").status() == 401
   })
 }
@@ -53,9 +46,11 @@ test "every role lists and downloads a week's adjustments, oldest first" with sc
     for reader in [people.manager, people.operator, gus, people.auditor] {
       expect reader.get("/weeks/2027-02-15/adjustments").json_at("items")
         == "[{first.body},{second.body}]"
-      expect download(reader, "adjustments.csv") == [
-        "id,material,week,kind,kg,reason,status,recorded_by,recorded_at,"
-          + "decided_by,decided_at,rejection_reason",
+      sheet = download(reader, "adjustments.csv")
+      expect sheet.header.join(",")
+        == "id,material,week,kind,kg,reason,status,recorded_by,recorded_at,"
+          + "decided_by,decided_at,rejection_reason"
+      expect sheet.lines() == [
         "1,steel,2027-02-15,loss,70,fire,pending,gus,{first.text_at("recorded_at")},,,",
         "3,pet,2027-02-15,gain,30,'=1+1,pending,gus,{second.text_at("recorded_at")},,,",
       ]
@@ -81,7 +76,7 @@ test "a closed week's downloads are the same after its lines are corrected" with
 test "a reason can't run as a formula in an auditor's spreadsheet" with scenarios {
   with_plant(people => {
     _ = deduct(people.grader, weigh(people.operator, "inbound", 900).int_at("id"), 1, "=1+1")
-    expect download(people.auditor, "deductions.csv")[1].contains("'=1+1")
+    expect download(people.auditor, "deductions.csv").lines()[0].contains("'=1+1")
   })
 }
 
@@ -188,16 +183,17 @@ test "a real material has no balance only before its first week" with scenarios 
     sheet = download(abe, "balances.csv", week)
     (alu, pet) =
       ("alu,2026-12-21,open,0,0,0,0,0,,,50,,,0,0", "pet,2026-12-21,open,0,0,0,0,5000,,,50,,,0,0")
-    expect sheet[1..] == [alu, pet]
+    expect sheet.lines() == [alu, pet]
     expect download(abe, "balances.csv?material=", week) == sheet
-    expect download(abe, "balances.csv?material=pet", week) == [sheet[0], pet]
+    expect download(abe, "balances.csv?material=pet", week)
+      == Sheet { ..sheet, rows: sheet.rows[1..] }
 
     before = abe.get("/weeks/2026-12-14/balances?material=alu")
     expect before.status() == 200 and before.body == "[]"
     for name in [
       "balances.csv?material=alu", "tickets.csv?material=alu", "deductions.csv?material=pet",
     ] {
-      expect download(abe, name, "2026-12-14").size == 1
+      expect download(abe, name, "2026-12-14").rows.is_empty()
     }
   })
 }
@@ -223,8 +219,8 @@ test "a misspelled filter doesn't give the whole plant" with scenarios {
     }
 
     expect abe.get("/weeks/{week}/tickets.csv?limit=1").status() == 400
-    expect download(abe, "tickets.csv?material=hdpe", week).size == 2
-    expect download(abe, "tickets.csv?material=", week).size == 3
+    expect download(abe, "tickets.csv?material=hdpe", week).rows.size == 1
+    expect download(abe, "tickets.csv?material=", week).rows.size == 2
 
     first = abe.get("/weeks/{week}/tickets?limit=1")
     rest = abe.get("/weeks/{week}/tickets?after={first.text_at("next")}")

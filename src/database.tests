@@ -1,21 +1,14 @@
 import sql
 import server/scenarios
-import server/test_db
 import ./main { People, with_plant }
+import ./other_program { send }
 import ./replies { openings }
 import ./requests {
   add_material, adjust, approval, close_week, correct, deduct, move, rejection, revise, weigh,
 }
 import ./week { Kg, StockKg }
 
-// Sends a statement as another program might, and returns whether it was saved.
-fn is_saved(statement: Sql) -> Bool {
-  with db.Pool = db.new_pool(), db.Db = test_db.of_scene() {
-    db.transaction(tx => tx.execute(db.unchecked(statement))) catch _ { return false }
-  }
-
-  true
-}
+fn is_saved(statement: Sql) -> Bool { send(statement, :serializable, :at_once) == "saved" }
 
 // Unless `day` is given, an original is dated on its week's Monday, and a correction as its
 // original is.

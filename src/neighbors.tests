@@ -1,11 +1,10 @@
 // Another program writes to the database beside the server, with none of its rules turned off.
-import settings
 import sql
 import tasks
-import server/db
 import server/scenarios { Reply, wait }
 import server/test_db
 import ./main { People, hire, signed_in, with_old_database, with_one_load }
+import ./other_program { Isolation, overlap, send }
 import ./replies { download, openings }
 import ./requests {
   add_material, adjust, close_week, correct, deduct, move, put_opening, revise, weigh,
@@ -16,35 +15,6 @@ with scenarios
 const monday = "2026-12-14"
 
 // ## Corrections
-
-// Sends a statement, and commits after a pause. Returns "saved" or "refused".
-fn send(statement: Sql, pause: Duration = 0s, is_serializable: Bool = false) -> Text {
-  url = settings.parse_postgres("postgres://app@127.0.0.1:5432/app?sslmode=disable")
-    else panic("that's test_db.url")
-  level = if is_serializable { db.all_serializable() } else { db.all_read_committed() }
-  with db.Pool = db.new_pool(), db.Db = db.open(url, level) {
-    db.transaction_no_retry(tx => {
-      written = tx.execute_and_count(db.unchecked(statement))
-      expect written > 0
-      wait(pause)
-    }) catch _ {
-      return "refused"
-    }
-  }
-
-  "saved"
-}
-
-// Sends the request a second before the statement is committed. Returns how each ended.
-fn overlap(statement: Sql, request: concurrent fn() -> Reply) -> Text {
-  endings = tasks.map_index(2, i => {
-    if i == 0 { return send(statement, 1100ms) }
-    wait(100ms)
-    "{request().status()}"
-  })
-
-  endings.join(" ")
-}
 
 fn ticket_correction(id: Int, replaced_kg: Int, kg: Int) -> Sql {
   """
@@ -112,7 +82,8 @@ fn Write.run(self, people: People, is_load: Bool) -> Bool {
     deduction_correction(1, seen, kg)
   }
 
-  send(statement, 100ms * @lasts + 50ms, @by is :serializable) == "saved"
+  isolation: Isolation = if @by is :serializable { :serializable } else { :read_committed }
+  send(statement, isolation, :after(100ms * @lasts + 50ms)) == "saved"
 }
 
 // One column of a table, in the order of its lines.
@@ -252,7 +223,7 @@ test "each reply is its caller's own line, whatever id another program tries" {
 
     // The import is still open as the first request arrives, since that might draw the same id.
     endings = tasks.map_index(2, i => {
-      if i == 0 { return send(copy_with_id(name, id), 1100ms) }
+      if i == 0 { return send(copy_with_id(name, id), commit: :after(1100ms)) }
       wait(100ms)
       expect_own_replies(people)
       "answered"

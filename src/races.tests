@@ -2,10 +2,10 @@
 // this long, so these slow the database down, and start one request at each step of the other.
 import sql
 import tasks
-import server/db
 import server/scenarios { Reply, TestClient, set_peer, wait }
 import server/test_db
 import ./main { People, with_plant }
+import ./other_program { send }
 import ./replies { openings }
 import ./requests {
   add_material, adjust, approval, close_week, correct, deduct, move, put_opening, rejection, revise,
@@ -472,22 +472,16 @@ test "a first week that changes as a ticket is moved in leaves no half of it beh
 
 // ## Another program
 
-// Sends a statement as psql would, at read committed and with no week's lock.
-fn send(statement: Sql) -> Text {
-  with db.Pool = db.new_pool(), db.Db = test_db.of_scene() {
-    db.read_committed(tx => tx.execute(db.unchecked(statement))) catch _ { return "refused" }
-  }
-
-  "saved"
-}
-
 // Adds a load of 10 kg to the first week.
 fn Heat.insert_ticket(self) -> Text {
-  send("""
-    insert into ticket (material, week, kind, day, gross_kg, tare_kg, replaced_kg, recorded_by)
-    select {@material}, {first_week}::date, 'inbound', {first_week}::date, 10, 0, 0, id
-    from st_member where name = 'olga'
-    """)
+  send(
+    """
+      insert into ticket (material, week, kind, day, gross_kg, tare_kg, replaced_kg, recorded_by)
+      select {@material}, {first_week}::date, 'inbound', {first_week}::date, 10, 0, 0, id
+      from st_member where name = 'olga'
+      """,
+    commit: :at_once,
+  )
 }
 
 test "a closing counts a ticket that another program adds meanwhile, or that's refused" {
@@ -528,7 +522,7 @@ test "a week can't close over a proposal that another program adds meanwhile" {
       from st_member where name = 'gus'
       """
     endings = heat.run_any(
-      () => send(proposal),
+      () => send(proposal, commit: :at_once),
       () => "{close_week(people.manager, 500, first_week, heat.material).status()}",
     )
     "{endings}; {heat.adjusted(people)}"

@@ -1,6 +1,6 @@
 import json
 import sql
-import server/scenarios { Reply, TestClient, anonymous, kill, start, wait }
+import server/scenarios { Reply, anonymous, kill, start, wait }
 import server/test_db
 import ./balances { with_cardboard_and_cans }
 import ./main { People, signed_in, with_old_database, with_one_load, with_plant }

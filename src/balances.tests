@@ -1,6 +1,6 @@
 import tasks
 import time
-import server/scenarios { Reply, TestClient, checkpoint, kill, move_clock, start, wait }
+import server/scenarios { checkpoint, kill, move_clock, start, wait }
 import ./main { People, signed_in, with_plant }
 import ./requests { add_material, close_week, deduct, weigh }
 

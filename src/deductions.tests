@@ -1,5 +1,5 @@
 import tasks
-import server/scenarios { Reply, TestClient, wait }
+import server/scenarios { wait }
 import ./main { with_plant }
 import ./requests { close_week, deduct, revise, weigh }
 

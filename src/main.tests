@@ -1,8 +1,7 @@
 // Helpers for the tests that run the real server beside an empty database, on a simulated network
 // and clock. The clock starts on Monday 2027-03-01, just after 09:00 UTC.
 import sql
-import server/db { Schema }
-import server/scenarios { Reply, TestClient, anonymous, as_user }
+import server/scenarios { TestClient, as_user }
 import server/test_db
 import ./requests { add_account, add_material, log_in, put_opening, weigh }
 

@@ -1,4 +1,4 @@
-import server/scenarios { Reply, TestClient, anonymous, kill, start, wait }
+import server/scenarios { anonymous, kill, start, wait }
 import ./main { hire, signed_in, with_old_database, with_plant, with_server }
 import ./replies { openings }
 import ./requests { close_week, put_opening, weigh }

@@ -1,4 +1,4 @@
-import server/scenarios { Reply, TestClient, anonymous, kill, start, wait }
+import server/scenarios { Reply, anonymous, kill, start, wait }
 import ./main { People, hire, signed_in, with_plant, with_server }
 import ./replies { download, fields }
 import ./requests { add_material, close_week, correct, deduct, move, put_opening, revise, weigh }

@@ -49,3 +49,22 @@ pub fn overlap(statement: Sql, request: concurrent fn() -> Reply) -> Text {
 
   endings.join(" ")
 }
+
+// ## Statements
+
+pub fn ticket_correction(id: Int, replaced_kg: Int, kg: Int) -> Sql {
+  """
+    insert into ticket (
+      material, week, kind, day, gross_kg, tare_kg, corrects, replaced_kg, reason, recorded_by)
+    select material, week, kind, day, {kg}, 0, id, {replaced_kg}, 'scale', recorded_by
+    from ticket where id = {id}
+    """
+}
+
+pub fn deduction_correction(id: Int, replaced_kg: Int, kg: Int) -> Sql {
+  """
+    insert into deduction (material, week, ticket_id, kg, corrects, replaced_kg, reason, recorded_by)
+    select material, week, ticket_id, {kg}, id, {replaced_kg}, 'scale', recorded_by
+    from deduction where id = {id}
+    """
+}

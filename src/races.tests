@@ -1,97 +1,14 @@
-// Races two requests against each other. A simulation only gets through about ten orders of a scene
-// this long, so these slow the database down, and start one request at each step of the other.
-import sql
+// Races two requests against each other, at every offset. src/heats.tests says how.
 import tasks
-import server/scenarios { Reply, TestClient, set_peer, wait }
-import server/test_db
-import ./main { People, with_plant }
-import ./other_program { send }
-import ./replies { openings }
+import server/scenarios { Reply, TestClient }
+import ./heats { Heat, first_week, outcomes, outcomes_within, second_week, stored }
+import ./main { People }
 import ./requests {
   add_material, adjust, approval, close_week, correct, deduct, move, put_opening, rejection, revise,
   weigh,
 }
 
 with scenarios
-
-const first_week = "2027-02-15"
-const second_week = "2027-02-22"
-
-const round_trip = 10ms
-
-// A material that's new for one race, and how long before the second request the first one starts.
-data Heat { material: Text, lead: Duration, longest_lead: Duration }
-
-// Returns the two statuses, with a space between them.
-fn Heat.run(self, first: concurrent fn() -> Reply, second: concurrent fn() -> Reply) -> Text {
-  @run_any(() => "{first().status()}", () => "{second().status()}")
-}
-
-fn Heat.run_any(self, first: concurrent fn() -> Text, second: concurrent fn() -> Text) -> Text {
-  set_peer("sql", :slow(round_trip))
-  results = tasks.map_index(2, i => {
-    wait(max(if i == 0 { -@lead } else { @lead }, 0s))
-    began = Clock.monotonic()
-    ending = if i == 0 { first() } else { second() }
-
-    // The leads have to reach past each end of a request, or some overlaps would go untried.
-    if @lead.ms().abs() == @longest_lead.ms() {
-      expect round_trip * 2 <= Clock.monotonic() - began < @longest_lead
-    }
-
-    ending
-  })
-
-  set_peer("sql", :ok)
-  results.join(" ")
-}
-
-// Runs `race` for each lead, half a round trip apart, and returns the different things that it
-// returned. Each heat's material begins in `first_week` with 500 kg.
-fn outcomes(race: fn(People, Heat) -> Text) -> List<Text> { outcomes_within(300ms, race) }
-
-fn outcomes_within(longest_lead: Duration, race: fn(People, Heat) -> Text) -> List<Text> {
-  var seen = List<Text>()
-  with_plant(people => {
-    for lead_ms in -longest_lead.ms()..=longest_lead.ms() by round_trip.ms() / 2 {
-      heat = Heat { material: "heat{lead_ms}", lead: Duration.from_ms(lead_ms), longest_lead }
-      expect add_material(people.manager, heat.material, first_week, 500).status() == 201
-      seen.push_unique(race(people, heat))
-    }
-  })
-
-  seen.sorted()
-}
-
-// Returns the rows that a query finds, as in "1 a, 2 b".
-fn stored(query: Sql) -> Text {
-  test_db.rows(query).map(row => row.map(cell => cell else "null").join(" ")).join(", ")
-}
-
-fn Heat.opening(self) -> Text {
-  stored("select first_week, opening_stock_kg from material where name = {@material}")
-}
-
-// Returns the stock of each opening that's listed, and checks that the books use the last one.
-fn Heat.kept(self, people: People) -> Text {
-  listed = openings(people.auditor, @material)
-  expect listed[listed.size - 1].starts_with("{@opening()} ")
-  listed.map(opening => copy opening.split(' ').list()[1]).join(", ")
-}
-
-fn Heat.tickets(self) -> Text {
-  stored("""
-    select week, gross_kg - tare_kg - replaced_kg from ticket
-    where material = {@material} order by id
-    """)
-}
-
-fn Heat.closings(self) -> Text {
-  stored("""
-    select week, opening_stock_kg, inbound_kg - deducted_kg, closing_stock_kg from closing
-    where material = {@material} order by week
-    """)
-}
 
 // ## A material's opening
 
@@ -183,10 +100,6 @@ test "an opening that races its own retry is kept once" {
 // Records a load of 100 kg in the first week, and returns its id.
 fn Heat.load(self, people: People) -> Int {
   weigh(people.operator, "inbound", 100, material: @material).int_at("id")
-}
-
-fn Heat.deductions(self) -> Text {
-  stored("select week, kg - replaced_kg from deduction where material = {@material} order by id")
 }
 
 test "a closing counts a ticket that it races, or refuses it" {
@@ -293,13 +206,6 @@ test "the later of two corrections replaces the earlier" {
 // Proposes a loss of 100 kg in the first week.
 fn Heat.fire(self, by: TestClient) -> Reply { adjust(by, "loss", 100, material: @material) }
 
-// Returns each adjustment's status, and the loss that the first week shows.
-fn Heat.adjusted(self, people: People) -> Text {
-  shown = people.auditor.get("/weeks/{first_week}/balances?material={@material}")
-  statuses = stored("select status from adjustment where material = {@material} order by id")
-  "[{statuses}]; {shown.text_at("0.status")} with {shown.int_at("0.loss_kg")} lost"
-}
-
 test "a proposal holds up a closing that it races, or is refused" {
   seen = outcomes((people, heat) => {
     statuses = heat.run(
@@ -371,15 +277,6 @@ fn move_outcomes(race: fn(People, Heat, Heat) -> Text) -> List<Text> {
     expect add_material(people.manager, other.material, first_week, 500).status() == 201
     race(people, heat, other)
   })
-}
-
-// Returns the weights that a material's lines count, and marks those in the second week.
-fn Heat.counted(self) -> Text {
-  stored("""
-    select (gross_kg - tare_kg - replaced_kg)::text
-      || case when week = {second_week}::date then ' later' else '' end
-    from ticket where material = {@material} order by id
-    """)
 }
 
 test "moves in opposite directions are both saved whole" {
@@ -468,65 +365,4 @@ test "a first week that changes as a ticket is moved in leaves no half of it beh
 
   expect seen
     == ["201 409; 100, -100; [100]; opens 2027-02-15 500", "409 200; 100; []; opens 2027-02-22 500"]
-}
-
-// ## Another program
-
-// Adds a load of 10 kg to the first week.
-fn Heat.insert_ticket(self) -> Text {
-  send(
-    """
-      insert into ticket (material, week, kind, day, gross_kg, tare_kg, replaced_kg, recorded_by)
-      select {@material}, {first_week}::date, 'inbound', {first_week}::date, 10, 0, 0, id
-      from st_member where name = 'olga'
-      """,
-    commit: :at_once,
-  )
-}
-
-test "a closing counts a ticket that another program adds meanwhile, or that's refused" {
-  seen = outcomes((people, heat) => {
-    endings = heat.run_any(
-      () => heat.insert_ticket(),
-      () => "{close_week(people.manager, 500, first_week, heat.material).status()}",
-    )
-    "{endings}; tickets {heat.tickets()}; closed {heat.closings()}"
-  })
-
-  expect seen == [
-    "refused 200; tickets ; closed 2027-02-15 500 0 500",
-    "saved 200; tickets 2027-02-15 10; closed 2027-02-15 500 10 500",
-  ]
-}
-
-test "a first week can't move past a ticket that another program adds meanwhile" {
-  seen = outcomes((people, heat) => {
-    endings = heat.run_any(
-      () => heat.insert_ticket(),
-      () => "{put_opening(people.manager, heat.material, second_week, 500).status()}",
-    )
-    "{endings}; opens {heat.opening()}; tickets {heat.tickets()}"
-  })
-
-  expect seen == [
-    "refused 200; opens 2027-02-22 500; tickets ",
-    "saved 409; opens 2027-02-15 500; tickets 2027-02-15 10",
-  ]
-}
-
-test "a week can't close over a proposal that another program adds meanwhile" {
-  seen = outcomes((people, heat) => {
-    proposal: Sql = """
-      insert into adjustment (material, week, kind, kg, reason, status, recorded_by)
-      select {heat.material}, {first_week}::date, 'loss', 100, 'fire', 'pending', id
-      from st_member where name = 'gus'
-      """
-    endings = heat.run_any(
-      () => send(proposal, commit: :at_once),
-      () => "{close_week(people.manager, 500, first_week, heat.material).status()}",
-    )
-    "{endings}; {heat.adjusted(people)}"
-  })
-
-  expect seen == ["refused 200; []; closed with 0 lost", "saved 409; [pending]; open with 0 lost"]
 }

@@ -1,4 +1,4 @@
-import server/scenarios { TestClient, anonymous }
+import server/scenarios { anonymous }
 import ./main { hire, signed_in, with_one_load, with_plant, with_server }
 import ./replies { Sheet, download }
 import ./requests { add_material, adjust, close_week, correct, deduct, revise, weigh }

@@ -1,5 +1,5 @@
 import tasks
-import server/scenarios { Reply, TestClient, anonymous, kill, move_clock, start, wait }
+import server/scenarios { anonymous, kill, move_clock, start, wait }
 import server/test_db
 import ./main { with_plant }
 import ./requests { close_week, correct, deduct, weigh }

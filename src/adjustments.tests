@@ -2,8 +2,9 @@ import json
 import sql
 import server/scenarios { Reply, anonymous, kill, start, wait }
 import server/test_db
-import ./balances { with_cardboard_and_cans }
-import ./main { People, signed_in, with_old_database, with_one_load, with_plant }
+import ./main {
+  People, signed_in, with_cardboard_and_cans, with_old_database, with_one_load, with_plant,
+}
 import ./replies { Sheet, download }
 import ./requests {
   add_account, add_material, adjust, approval, close_week, correct, put_opening, rejection,

@@ -1,8 +1,8 @@
 import tasks
 import time
 import server/scenarios { checkpoint, kill, move_clock, start, wait }
-import ./main { People, signed_in, with_plant }
-import ./requests { add_material, close_week, deduct, weigh }
+import ./main { signed_in, with_cardboard_and_cans, with_plant }
+import ./requests { add_material, close_week, weigh }
 
 test "a week closes only within the tolerance, and then takes no ticket" with scenarios {
   with_plant(people => {
@@ -97,32 +97,6 @@ test "neither a new tolerance nor a new opening stock changes a closed week" wit
     start(["TOLERANCE_KG=0"])
     expect meg.get("/weeks/2027-02-15/balances").json_at("0") == closed
     expect close_week(meg, 541, "2027-02-22").text_at("code") == "out_of_tolerance"
-  })
-}
-
-// Closes the week 2026-12-14 for a busy material and a quiet one, each at its own tolerance. That
-// leaves 21,100 kg of occ and 950 kg of alu. The scene is given the id of occ's load.
-pub fn with_cardboard_and_cans(scene: fn(People, Int)) {
-  with_plant(people => {
-    (meg, olga, week) = (people.manager, people.operator, "2026-12-14")
-    start(["TOLERANCE_PER_MILLE=10"])
-    _ = add_material(meg, "occ", week, 20_000)
-    load = weigh(olga, "inbound", 410_000, 10_000, week, "occ").int_at("id")
-    _ = deduct(people.grader, load, 10_001)
-    _ = weigh(olga, "bale", 360_000, 0, week, "occ")
-    _ = weigh(olga, "residue", 25_000, 0, week, "occ")
-    expect meg.get("/weeks/{week}/balances").int_at("0.tolerance_kg") == 3_899
-    expect close_week(meg, 21_099, week, "occ").text_at("code") == "out_of_tolerance"
-    closed = close_week(meg, 21_100, week, "occ")
-    expect closed.int_at("imbalance_kg") == 3_899 and closed.int_at("tolerance_kg") == 3_899
-    expect closed.int_at("loss_kg") == 0 and closed.int_at("gain_kg") == 0
-
-    _ = add_material(meg, "alu", week, 0)
-    _ = weigh(olga, "inbound", 4_000, 0, week, "alu")
-    _ = weigh(olga, "bale", 3_000, 0, week, "alu")
-    expect close_week(meg, 949, week, "alu").text_at("code") == "out_of_tolerance"
-    expect close_week(meg, 950, week, "alu").int_at("tolerance_kg") == 50
-    scene(people, load)
   })
 }
 

@@ -4,7 +4,7 @@ import sql
 import tasks
 import server/scenarios { wait }
 import server/test_db
-import ./main { People, hire, signed_in, with_old_database, with_one_load }
+import ./main { People, hire_staff, with_old_database, with_one_load }
 import ./other_program { send, ticket_correction }
 import ./replies { download, openings }
 import ./requests {
@@ -225,15 +225,7 @@ fn with_stored(rows: [Sql], scene: fn(People)) {
       """,
   ]
 
-  with_old_database(steps_before_these_rules, load + rows, () => {
-    manager = signed_in("meg")
-    scene(People {
-      manager,
-      operator: hire(manager, "olga", "operator"),
-      grader: hire(manager, "gus", "grader"),
-      auditor: hire(manager, "abe", "auditor"),
-    })
-  })
+  with_old_database(steps_before_these_rules, load + rows, () => scene(hire_staff()))
 }
 
 test "a load that was counted wrongly keeps its figures, and its week takes more" {

@@ -1,5 +1,5 @@
 import server/scenarios { Reply, anonymous, kill, start, wait }
-import ./main { People, hire, signed_in, with_plant, with_server }
+import ./main { People, hire, hire_staff, with_plant, with_server }
 import ./replies { download, fields }
 import ./requests { add_material, close_week, correct, deduct, move, put_opening, revise, weigh }
 
@@ -25,15 +25,8 @@ test "a load, a bale and residue are moved, and both materials' weeks then close
   with_server(() => {
     kill()
     start(["TOLERANCE_PER_MILLE=10"])
-    (meg, week) = (signed_in("meg"), "2026-12-14")
-    (olga, gus) = (hire(meg, "olga", "operator"), hire(meg, "gus", "grader"))
-    people = People {
-      manager: meg,
-      operator: olga,
-      grader: gus,
-      auditor: hire(meg, "abe", "auditor"),
-    }
-
+    (people, week) = (hire_staff(), "2026-12-14")
+    (meg, olga, gus) = (people.manager, people.operator, people.grader)
     for name in ["pet", "hdpe"] { _ = add_material(meg, name, week) }
 
     truck = `{"material":"pet","kind":"inbound","day":"2026-12-15","label":"T-1001",`

@@ -219,44 +219,68 @@ fn occ_downloads(people: People, monday: Str) -> List<Sheet> {
   )
 }
 
-// 6,000 kg of occ burn in a week with no tickets.
-fn close_after_a_fire(people: People, week: Str) {
-  (meg, gus, abe) = (people.manager, people.grader, people.auditor)
-  expect close_week(meg, 15_100, week, "occ").contains("the imbalance is 6000 kg")
-  fire = adjust(gus, "loss", 6_000, week, "occ", "fire in bay 2").int_at("id")
-  expect occ_balance(people, week).int_at("0.loss_kg") == 0
-  for counted_kg in [15_100, 21_100] {
-    expect close_week(meg, counted_kg, week, "occ").text_at("code") == "adjustment_pending"
-  }
+// 6,000 kg of occ burn in this week, which has no tickets.
+const fire_week = "2026-12-21"
 
-  _ = approval(meg, fire)
-  expect occ_balance(people, week).int_at("0.loss_kg") == 6_000
-  expect close_week(meg, 21_100, week, "occ").contains("the imbalance is -6000 kg")
+test "a loss counts only once it's approved, and its week can't close until then" with scenarios {
+  with_cardboard_and_cans((people, _) => {
+    meg = people.manager
+    expect close_week(meg, 15_100, fire_week, "occ").contains("the imbalance is 6000 kg")
+    fire = adjust(people.grader, "loss", 6_000, fire_week, "occ", "fire in bay 2").int_at("id")
+    expect occ_balance(people, fire_week).int_at("0.loss_kg") == 0
+    for counted_kg in [15_100, 21_100] {
+      expect close_week(meg, counted_kg, fire_week, "occ").text_at("code") == "adjustment_pending"
+    }
 
-  _ = rejection(meg, adjust(gus, "gain", 300, week, "occ").int_at("id"))
-  for kind in ["loss", "gain"] {
-    _ = approval(meg, adjust(gus, kind, 200, week, "occ").int_at("id"))
-  }
-
-  expect close_week(meg, 15_100, week, "occ").status() == 200
-  row = download(abe, "balances.csv?material=occ", week).lines()[0]
-  expect row.starts_with("occ,2026-12-21,closed,0,0,0,0,21100,15100,0,50,meg,")
-  expect row.ends_with(",6200,200")
-
-  expect download(abe, "adjustments.csv", week).only("status rejection_reason").lines()
-    == ["approved,", "rejected,counted already", "approved,", "approved,"]
-  expect download(abe, "adjustments.csv?material=alu", week).rows.is_empty()
-  expect abe.get("/weeks/{week}/adjustments.csv?material=oc").status() == 404
-  expect adjust(gus, "loss", 1, week, "occ").text_at("code") == "week_closed"
+    _ = approval(meg, fire)
+    expect occ_balance(people, fire_week).int_at("0.loss_kg") == 6_000
+    expect close_week(meg, 21_100, fire_week, "occ").contains("the imbalance is -6000 kg")
+  })
 }
 
-test "approved adjustments close a week after a fire, and after a late correction" with scenarios {
+// The fire's week has closed with its loss, a rejected gain, and a loss and a gain that cancel. The
+// scene is given the id of occ's load, from the week before.
+fn with_fire_written_off(scene: fn(People, Int)) {
   with_cardboard_and_cans((people, load) => {
-    (meg, week) = (people.manager, "2026-12-28")
-    close_after_a_fire(people, "2026-12-21")
-    closed_weeks: [Str] = ["2026-12-14", "2026-12-21"]
-    before = closed_weeks.map(monday => occ_downloads(people, monday))
+    (meg, gus) = (people.manager, people.grader)
+    _ = approval(meg, adjust(gus, "loss", 6_000, fire_week, "occ", "fire in bay 2").int_at("id"))
+    _ = rejection(meg, adjust(gus, "gain", 300, fire_week, "occ").int_at("id"))
+    for kind in ["loss", "gain"] {
+      _ = approval(meg, adjust(gus, kind, 200, fire_week, "occ").int_at("id"))
+    }
 
+    expect close_week(meg, 15_100, fire_week, "occ").status() == 200
+    scene(people, load)
+  })
+}
+
+test "a closed week's balance has its approved losses and gains apart" with scenarios {
+  with_fire_written_off((people, _) => {
+    row = download(people.auditor, "balances.csv?material=occ", fire_week).lines()[0]
+    expect row.starts_with("occ,2026-12-21,closed,0,0,0,0,21100,15100,0,50,meg,")
+    expect row.ends_with(",6200,200")
+  })
+}
+
+test "a download has each of its material's decisions" with scenarios {
+  with_fire_written_off((people, _) => {
+    abe = people.auditor
+    expect download(abe, "adjustments.csv", fire_week).only("status rejection_reason").lines()
+      == ["approved,", "rejected,counted already", "approved,", "approved,"]
+    expect download(abe, "adjustments.csv?material=alu", fire_week).rows.is_empty()
+    expect abe.get("/weeks/{fire_week}/adjustments.csv?material=oc").status() == 404
+  })
+}
+
+test "a week that closed with adjustments takes no more" with scenarios {
+  with_fire_written_off((people, _) => {
+    expect adjust(people.grader, "loss", 1, fire_week, "occ").text_at("code") == "week_closed"
+  })
+}
+
+test "an approved gain offsets a late correction, so that its week closes" with scenarios {
+  with_fire_written_off((people, load) => {
+    (meg, week) = (people.manager, "2026-12-28")
     _ = correct(people.operator, load, 409_500, 10_000)
     open = occ_balance(people, week)
     expect open.int_at("0.inbound_kg") == -500 and open.int_at("0.opening_stock_kg") == 15_100
@@ -265,6 +289,18 @@ test "approved adjustments close a week after a fire, and after a late correctio
     offset = adjust(people.grader, "gain", 500, week, "occ", "offsets the late correction")
     _ = approval(meg, offset.int_at("id"))
     expect close_week(meg, 15_100, week, "occ").int_at("imbalance_kg") == 0
+  })
+}
+
+test "adjusted weeks read the same after a later closing and a new tolerance" with scenarios {
+  with_fire_written_off((people, load) => {
+    (meg, week) = (people.manager, "2026-12-28")
+    closed_weeks: [Str] = ["2026-12-14", fire_week]
+    before = closed_weeks.map(monday => occ_downloads(people, monday))
+
+    _ = correct(people.operator, load, 409_500, 10_000)
+    _ = approval(meg, adjust(people.grader, "gain", 500, week, "occ").int_at("id"))
+    expect close_week(meg, 15_100, week, "occ").status() == 200
     last = occ_downloads(people, week)
 
     kill()

@@ -1,4 +1,4 @@
-import server/scenarios { Reply, anonymous, kill, start, wait }
+import server/scenarios { Reply, TestClient, anonymous, start, wait }
 import ./main { People, hire, hire_staff, with_plant, with_server }
 import ./replies { download, fields }
 import ./requests { add_material, close_week, correct, deduct, move, put_opening, revise, weigh }
@@ -21,83 +21,129 @@ fn reports(people: People, monday: Str = "2027-02-15") -> List<Text> {
   )
 }
 
-test "a load, a bale and residue are moved, and both materials' weeks then close" {
-  with_server(() => {
-    kill()
-    start(["TOLERANCE_PER_MILLE=10"])
-    (people, week) = (hire_staff(), "2026-12-14")
-    (meg, olga, gus) = (people.manager, people.operator, people.grader)
-    for name in ["pet", "hdpe"] { _ = add_material(meg, name, week) }
-
-    truck = `{"material":"pet","kind":"inbound","day":"2026-12-15","label":"T-1001",`
-      + `"gross_kg":18000,"tare_kg":10000}`
-    load = move(olga, olga.post("/tickets", truck).int_at("id"), "hdpe")
-    expect load.status() == 201
-    expect fields(load, "material kind day label gross_kg tare_kg net_kg")
-      == "hdpe inbound 2026-12-15 T-1001 18000 10000 8000"
-    expect both(people, "inbound_kg tolerance_kg", week) == "0 50, 8000 80"
-
-    expect correct(olga, load.int_at("id"), 17_500, 10_000).status() == 201
-    expect deduct(gus, load.int_at("id"), 300).status() == 201
-    expect both(people, "inbound_kg deducted_kg tolerance_kg", week) == "0 0 50, 7500 300 72"
-
-    first = weigh(olga, "bale", 520, 20, "2026-12-16").int_at("id")
-    regraded = `{"gross_kg":620,"tare_kg":20,"grade":"B","reason":"regraded"}`
-    bale = move(olga, olga.post("/tickets/{first}/corrections", regraded).int_at("id"), "hdpe")
-    expect fields(bale, "grade net_kg") == "B 600" and both(people, "bales_kg", week) == "0, 600"
-
-    residue = weigh(olga, "residue", 400, 0, "2026-12-17", "hdpe").int_at("id")
-    retrying = olga.with_header("idempotency-key", "residue-1")
-    moved = move(retrying, residue, "pet").int_at("id")
-    expect move(retrying, residue, "pet").int_at("id") == moved
-    expect both(people, "residue_kg", week) == "400, 0"
-    expect move(olga, moved, "hdpe").status() == 201
-    expect both(people, "residue_kg", week) == "0, 400"
-
-    _ = add_material(meg, "alu", "2026-12-21")
-    (id, before) = (bale.int_at("id"), reports(people, week) + reports(people, "2026-12-21"))
-    for other in [meg, gus, people.auditor] { expect move(other, id, "pet").status() == 403 }
-    expect move(anonymous(), id, "pet").status() == 401
-    expect move(olga, id, "hdpe").status() == 422 and move(olga, id, "tin").status() == 404
-    too_early = move(olga, id, "alu")
-    expect too_early.status() == 409 and too_early.text_at("code") == "before_first_week"
-    for reason in ["", " ", "r".repeat(501)] {
-      expect move(olga, id, "pet", reason).status() == 400
-    }
-
-    expect move(olga, 999_999, "pet").status() == 404
-    expect reports(people, week) + reports(people, "2026-12-21") == before
-
-    expect download(people.auditor, "tickets.csv?material=pet", week)
-        .only("kind counted_kg")
-        .lines()
-      == [
-        "inbound,8000", "inbound,-8000", "bale,500", "bale,100", "bale,-600", "residue,400",
-        "residue,-400",
-      ]
-    expect download(people.auditor, "tickets.csv?material=hdpe", week)
-        .only("kind counted_kg")
-        .lines()
-      == ["inbound,8000", "inbound,-500", "bale,600", "residue,400", "residue,-400", "residue,400"]
-
-    trail = "corrects reason recorded_by moved_to moved_from continues"
-    expect download(people.auditor, "tickets.csv?material=pet", week).only(trail).lines()[1]
-      == "1,wrong button,olga,hdpe,,"
-    expect download(people.auditor, "tickets.csv?material=hdpe", week).only(trail).lines()[0]
-      == ",wrong button,olga,,pet,1"
-    for (name, stock_kg) in [("pet", 0), ("hdpe", 6_200)] {
-      closed = close_week(meg, stock_kg, week, name)
-      expect closed.status() == 200 and closed.int_at("imbalance_kg") == 0
-    }
-  })
-}
-
 // Ticket 1 is a pet load of 900 kg, and hdpe begins in the same week with nothing in stock.
 fn with_load(scene: fn(People)) {
   with_plant(people => {
     _ = add_material(people.manager, "hdpe")
     expect weigh(people.operator, "inbound", 1_000, 100).int_at("id") == 1
     scene(people)
+  })
+}
+
+// Returns a refusal's status, code and message.
+fn refusal(reply: Reply) -> Text { "{reply.status()} {fields(reply, "code error")}" }
+
+// ## Each kind of ticket
+
+const december = "2026-12-14"
+
+// pet and hdpe begin in that week with no stock and no tickets, and a tolerance is 10 per mille.
+fn with_empty_books(scene: fn(People)) {
+  with_server(() => {
+    start(["TOLERANCE_PER_MILLE=10"])
+    people = hire_staff()
+    for name in ["pet", "hdpe"] { _ = add_material(people.manager, name, december) }
+    scene(people)
+  })
+}
+
+// Records a truck's 8,000 kg under pet, and moves them to hdpe.
+fn move_a_load(olga: TestClient) -> Reply {
+  truck = `{"material":"pet","kind":"inbound","day":"2026-12-15","label":"T-1001",`
+    + `"gross_kg":18000,"tare_kg":10000}`
+  move(olga, olga.post("/tickets", truck).int_at("id"), "hdpe")
+}
+
+// Records a pet bale of 500 kg, corrects it to 600 kg of grade B, and moves it to hdpe by the
+// correction's id.
+fn move_a_regraded_bale(olga: TestClient) -> Reply {
+  first = weigh(olga, "bale", 520, 20, "2026-12-16").int_at("id")
+  regraded = `{"gross_kg":620,"tare_kg":20,"grade":"B","reason":"regraded"}`
+  move(olga, olga.post("/tickets/{first}/corrections", regraded).int_at("id"), "hdpe")
+}
+
+// Records 400 kg of hdpe's residue, and returns its id.
+fn record_residue(olga: TestClient) -> Int {
+  weigh(olga, "residue", 400, 0, "2026-12-17", "hdpe").int_at("id")
+}
+
+test "a moved load keeps its readings, and counts toward its new material's tolerance" {
+  with_empty_books(people => {
+    load = move_a_load(people.operator)
+    expect load.status() == 201
+    expect fields(load, "material kind day label gross_kg tare_kg net_kg")
+      == "hdpe inbound 2026-12-15 T-1001 18000 10000 8000"
+    expect both(people, "inbound_kg tolerance_kg", december) == "0 50, 8000 80"
+  })
+}
+
+test "a moved load takes corrections and deductions under its new id" {
+  with_empty_books(people => {
+    load = move_a_load(people.operator).int_at("id")
+    expect correct(people.operator, load, 17_500, 10_000).status() == 201
+    expect deduct(people.grader, load, 300).status() == 201
+    expect both(people, "inbound_kg deducted_kg tolerance_kg", december) == "0 0 50, 7500 300 72"
+  })
+}
+
+test "a bale moves with its grade and weight as they were last corrected" {
+  with_empty_books(people => {
+    expect fields(move_a_regraded_bale(people.operator), "grade net_kg") == "B 600"
+    expect both(people, "bales_kg", december) == "0, 600"
+  })
+}
+
+test "residue whose move is sent twice moves once, and can then move back" {
+  with_empty_books(people => {
+    olga = people.operator
+    (residue, retrying) = (record_residue(olga), olga.with_header("idempotency-key", "residue-1"))
+    moved = move(retrying, residue, "pet").int_at("id")
+    expect move(retrying, residue, "pet").int_at("id") == moved
+    expect both(people, "residue_kg", december) == "400, 0"
+    expect move(olga, moved, "hdpe").status() == 201
+    expect both(people, "residue_kg", december) == "0, 400"
+  })
+}
+
+// ## What a week shows afterwards
+
+// The load is corrected to 7,500 kg after its move, and has 300 kg deducted. The residue moves to
+// pet and back.
+fn with_each_kind_moved(scene: fn(People)) {
+  with_empty_books(people => {
+    olga = people.operator
+    load = move_a_load(olga).int_at("id")
+    _ = correct(olga, load, 17_500, 10_000)
+    _ = deduct(people.grader, load, 300)
+    _ = move_a_regraded_bale(olga)
+    _ = move(olga, move(olga, record_residue(olga), "pet").int_at("id"), "hdpe")
+    scene(people)
+  })
+}
+
+test "each material's download has its own line of every move" {
+  with_each_kind_moved(people => {
+    pet = download(people.auditor, "tickets.csv?material=pet", december)
+    hdpe = download(people.auditor, "tickets.csv?material=hdpe", december)
+    expect pet.only("kind counted_kg").lines() == [
+      "inbound,8000", "inbound,-8000", "bale,500", "bale,100", "bale,-600", "residue,400",
+      "residue,-400",
+    ]
+    expect hdpe.only("kind counted_kg").lines()
+      == ["inbound,8000", "inbound,-500", "bale,600", "residue,400", "residue,-400", "residue,400"]
+
+    trail = "corrects reason recorded_by moved_to moved_from continues"
+    expect pet.only(trail).lines()[1] == "1,wrong button,olga,hdpe,,"
+    expect hdpe.only(trail).lines()[0] == ",wrong button,olga,,pet,1"
+  })
+}
+
+test "both materials' weeks close with no imbalance after their moves" {
+  with_each_kind_moved(people => {
+    for (name, stock_kg) in [("pet", 0), ("hdpe", 6_200)] {
+      closed = close_week(people.manager, stock_kg, december, name)
+      expect closed.status() == 200 and closed.int_at("imbalance_kg") == 0
+    }
   })
 }
 
@@ -116,8 +162,31 @@ test "each material's list shows who moved a ticket, why, and where to or from" 
   })
 }
 
-// Returns a refusal's status, code and message.
-fn refusal(reply: Reply) -> Text { "{reply.status()} {fields(reply, "code error")}" }
+// ## Refusals
+
+test "a refused move changes neither material's books" {
+  with_each_kind_moved(people => {
+    olga = people.operator
+    _ = add_material(people.manager, "alu", "2026-12-21")
+    id = move_a_regraded_bale(olga).int_at("id")
+    before = reports(people, december) + reports(people, "2026-12-21")
+
+    for other in [people.manager, people.grader, people.auditor] {
+      expect move(other, id, "pet").status() == 403
+    }
+
+    expect move(anonymous(), id, "pet").status() == 401
+    expect move(olga, id, "hdpe").status() == 422 and move(olga, id, "tin").status() == 404
+    too_early = move(olga, id, "alu")
+    expect too_early.status() == 409 and too_early.text_at("code") == "before_first_week"
+    for reason in ["", " ", "r".repeat(501)] {
+      expect move(olga, id, "pet", reason).status() == 400
+    }
+
+    expect move(olga, 999_999, "pet").status() == 404
+    expect reports(people, december) + reports(people, "2026-12-21") == before
+  })
+}
 
 test "a moved ticket's old ids take nothing more, and lead to its new one" {
   with_load(people => {
@@ -167,6 +236,8 @@ test "a load moves only once a grader has withdrawn its deductions" {
   })
 }
 
+// ## Closed weeks
+
 test "each half of a move goes in its ticket's week, or if that's closed, the open one" {
   (pet_closed, hdpe_closed) = (each(false, true), each(false, true))
   with_load(people => {
@@ -214,6 +285,8 @@ test "a ticket's day decides where it can go, and not the week that it was moved
     expect both(people, "inbound_kg", "2027-02-22") == "0, 0"
   })
 }
+
+// ## Faults
 
 test "a move is saved whole or not at all whatever fails, and once if it's sent again" {
   with_load(people => {

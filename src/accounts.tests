@@ -131,3 +131,11 @@ test "a password is never stored, logged or sent back, even in a refusal" {
     }
   })
 }
+
+test "signing out ignores a body" {
+  with_server(() => {
+    gus = hire(signed_in("meg"), "gus", "grader")
+    expect gus.post("/logout", "junk").status() == 204
+    expect gus.get("/materials").status() == 401
+  })
+}

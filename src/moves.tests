@@ -1,5 +1,5 @@
 import server/scenarios { Reply, TestClient, anonymous, start, wait }
-import ./main { People, hire, hire_staff, with_plant, with_server }
+import ./main { People, hire, hire_staff, with_one_load, with_plant, with_server }
 import ./replies { download, fields }
 import ./requests { add_material, close_week, correct, deduct, move, put_opening, revise, weigh }
 
@@ -162,7 +162,31 @@ test "each material's list shows who moved a ticket, why, and where to or from" 
   })
 }
 
+test "a move's two lines are numbered in the order of their materials' names" {
+  with_one_load(people => {
+    olga = people.operator
+    _ = add_material(people.manager, "hdpe", december)
+    expect move(olga, 1, "hdpe").int_at("id") == 2 and move(olga, 2, "pet").int_at("id") == 5
+    expect download(people.auditor, "tickets.csv", december).only("id counted_kg material").lines()
+      == ["1,8000,pet", "2,8000,hdpe", "3,-8000,pet", "4,-8000,hdpe", "5,8000,pet"]
+  })
+}
+
 // ## Refusals
+
+test "a ticket that has moved twice names just its next id, once the material is found" {
+  with_one_load(people => {
+    olga = people.operator
+    _ = add_material(people.manager, "hdpe", december)
+    _ = move(olga, move(olga, 1, "hdpe").int_at("id"), "pet")
+    for (id, next) in [(1, 2), (2, 5)] {
+      expect refusal(correct(olga, id, 7_000))
+        == "409 ticket_moved that ticket has been moved, so use ticket {next} instead"
+    }
+
+    expect move(olga, 1, "tin").status() == 404
+  })
+}
 
 test "a refused move changes neither material's books" {
   with_each_kind_moved(people => {
@@ -265,6 +289,18 @@ test "each half of a move goes in its ticket's week, or if that's closed, the op
         (true, false) => ["900, 800", "-900, 0"]
         (true, true) => ["900, 0", "-900, 800"]
       }
+  })
+}
+
+test "a load that's moved out of a closed week counts toward each open week's tolerance" {
+  with_one_load(people => {
+    (meg, olga) = (people.manager, people.operator)
+    _ = add_material(meg, "hdpe", december)
+    expect close_week(meg, 8_000, december).status() == 200
+    expect close_week(meg, 0, december, "hdpe").status() == 200
+    _ = move(olga, 1, "hdpe")
+    _ = weigh(olga, "inbound", 10_000, day: "2026-12-22")
+    expect both(people, "inbound_kg tolerance_kg", "2026-12-21") == "2000 50, 8000 80"
   })
 }
 

@@ -3,6 +3,8 @@ import ./main { hire, signed_in, with_one_load, with_plant, with_server }
 import ./replies { Sheet, download }
 import ./requests { add_material, adjust, close_week, correct, deduct, revise, weigh }
 
+const report_names: [Str] = ["tickets", "deductions", "adjustments", "balances"]
+
 test "an auditor downloads a week's tickets, deductions and balances" with scenarios {
   with_plant(people => {
     (olga, abe) = (people.operator, people.auditor)
@@ -203,7 +205,7 @@ test "a misspelled filter doesn't give the whole plant" with scenarios {
     (abe, week) = (people.auditor, "2026-12-14")
     _ = add_material(people.manager, "hdpe", week)
     _ = weigh(people.operator, "inbound", 3_000, 0, "2026-12-15", "hdpe")
-    for report in ["tickets", "deductions", "adjustments", "balances"] {
+    for report in report_names {
       for path in ["/weeks/{week}/{report}", "/weeks/{week}/{report}.csv"] {
         for (query, name) in [
           ("materal=hdpe", "materal"),
@@ -269,5 +271,62 @@ test "every report takes just the names that it uses, and says which other it wa
       // A name that's escaped isn't let through and then ignored.
       expect abe.get("{path}?%6daterial=tin").status() == 404
     }
+  })
+}
+
+test "a download is an attachment that a spreadsheet opens, even with no rows" with scenarios {
+  with_one_load(people => {
+    abe = people.auditor
+    for name in report_names {
+      reply = abe.get("/weeks/2026-12-14/{name}.csv")
+      file = "{name}-2026-12-14.csv"
+      expect reply.header("content-disposition")
+        == "attachment; filename=\"{file}\"; filename*=UTF-8''{file}"
+      expect reply.bytes().starts_with("\u{feff}") and reply.body.ends_with("\r\n")
+      expect reply.body.count("\n") == reply.body.count("\r\n")
+    }
+
+    expect abe.get("/weeks/2026-12-14/deductions.csv").bytes()
+      == "\u{feff}id,material,week,ticket_id,kg,counted_kg,corrects,reason,recorded_by,recorded_at\r\n".bytes
+    expect abe.get("/weeks/2026-12-14/deductions").body == `{"items":[]}`
+  })
+}
+
+test "a page has 1 to 500 lines, and follows one that the server sent" with scenarios {
+  with_one_load(people => {
+    for name in ["tickets", "deductions", "adjustments"] {
+      path = "/weeks/2026-12-14/{name}"
+      expect people.auditor.get("{path}?limit=500").status() == 200
+      for query in ["limit=0", "limit=501", "after=zz"] {
+        expect people.auditor.get("{path}?{query}").status() == 400
+      }
+    }
+  })
+}
+
+test "a report refuses a bad week, then a bad value, then a bad name, then an unknown material"
+    with scenarios {
+  with_one_load(people => {
+    abe = people.auditor
+    for name in report_names {
+      for report in ["{name}", "{name}.csv"] {
+        expect abe.get("/weeks/2026-12-15/{report}?x=1").status() == 404
+        for (query, field) in [("material=PET&x=1", "material"), ("material=tin&x=1", "x")] {
+          refusal = abe.get("/weeks/2026-12-14/{report}?{query}")
+          expect refusal.status() == 400 and refusal.text_at("field") == field
+        }
+
+        expect abe.get("/weeks/2026-12-14/{report}?material=tin").status() == 404
+      }
+    }
+  })
+}
+
+test "a route that isn't a week's report ignores its query" with scenarios {
+  with_one_load(people => {
+    _ = adjust(people.grader, "loss", 500, "2026-12-14")
+    approved = people.manager.post("/adjustments/1/approve?kg=100", "")
+    expect approved.status() == 200 and approved.int_at("kg") == 500
+    expect people.manager.get("/materials?x=1").status() == 200
   })
 }

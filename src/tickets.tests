@@ -1,8 +1,9 @@
 import tasks
 import server/scenarios { anonymous, kill, move_clock, start, wait }
 import server/test_db
-import ./main { with_plant }
-import ./requests { close_week, correct, deduct, weigh }
+import ./main { with_one_load, with_plant }
+import ./replies { fields }
+import ./requests { close_week, correct, deduct, put_opening, weigh }
 
 test "a ticket has its net weight, its week and its operator, and outlasts a kill" with scenarios {
   with_plant(people => {
@@ -138,5 +139,45 @@ test "corrections that race each other and a closing count the ticket once" with
 
       expect counted.sum() == people.auditor.get("/tickets/{id}").int_at("corrections.1.net_kg")
     })
+  })
+}
+
+test "a correction keeps the last label, unless it has its own" with scenarios {
+  with_one_load(people => {
+    labeled = `{"gross_kg":8000,"tare_kg":0,"label":"T-7","reason":"no plate"}`
+    expect people.operator.post("/tickets/1/corrections", labeled).int_at("counted_kg") == 0
+    expect fields(correct(people.operator, 1, 7_900), "label counted_kg") == "T-7 -100"
+  })
+}
+
+test "a correction is refused for its grade before its tare" with scenarios {
+  with_one_load(people => {
+    graded = `{"gross_kg":100,"tare_kg":200,"grade":"A","reason":"misread"}`
+    for (refusal, code) in [
+      (people.operator.post("/tickets/1/corrections", graded), "bad_grade"),
+      (correct(people.operator, 1, 100, 200), "tare_exceeds_gross"),
+    ] {
+      expect refusal.status() == 422 and refusal.text_at("code") == code
+    }
+  })
+}
+
+test "a ticket that was corrected to 0 kg still holds back its first week" with scenarios {
+  with_one_load(people => {
+    expect correct(people.operator, 1, 0).status() == 201
+    refusal = put_opening(people.manager, "pet", "2026-12-21", 0)
+    expect refusal.status() == 409
+    expect refusal.text_at("error") == "there are tickets before that week"
+  })
+}
+
+test "an idempotency key can't be used again for another load" with scenarios {
+  with_one_load(people => {
+    _ = correct(people.operator, 1, 0)
+    olga = people.operator.with_header("idempotency-key", "truck-2")
+    expect weigh(olga, "inbound", 7, day: "2026-12-15").status() == 201
+    refusal = weigh(olga, "inbound", 8, day: "2026-12-15")
+    expect refusal.status() == 409 and refusal.text_at("code") == "key_reused"
+    expect people.figure("inbound_kg") == 7
   })
 }

@@ -7,7 +7,7 @@ import server/verbs { Verbs }
 import ./access { Grader, Manager }
 import ./books
 import ./calendar { Monday }
-import ./lines { AdjustmentLine }
+import ./lines { AdjustmentLine, StoredAdjustment }
 import ./materials
 import ./plant
 import ./week { AdjustedKg, Direction, Proposal, Reason, Verdict }
@@ -48,7 +48,7 @@ fn propose(grader: Grader, edit tx: Tx, new: NewAdjustment) -> Created<Adjustmen
   proposal = Proposal { kind: new.kind, kg: new.kg, reason: new.reason, recorded_by: grader.id }
   material = materials.find(edit tx, new.material)
   books.update(edit tx, material, new.week, (stored, _) => stored.propose(proposal))
-  Created(lines.added_adjustment(edit tx).line())
+  Created(lines.just_added<StoredAdjustment>(edit tx).line())
 }
 
 // An approval is of the whole adjustment, so its body has no fields, and may be left out.

@@ -3,20 +3,18 @@ import csv { Csv }
 import json { Json }
 import sql { Row }
 import server/db { Tx }
-import server/http { Request, SignedIn }
+import server/http
 import server/members_sql
 import server/row_ids { Id }
 import server/verbs { Verbs }
 import ./access { Manager, Materials }
 import ./books
 import ./calendar { Monday }
-import ./materials { Filter, Material }
+import ./materials { Material }
 import ./plant
-import ./queries
 import ./week { Closing, StockKg, Totals }
 
 pub fn add_routes(edit router: http.Router<Text>) {
-  router.query("GET /weeks/:monday/balances", list_balances)
   router.change("POST /weeks/:monday/balances/:name/close", close)
 }
 
@@ -88,31 +86,15 @@ fn balance(edit tx: Tx, material: Material, monday: Monday) -> Balance {
   so_far
 }
 
-// One for each material that's asked for, if its books had begun by then.
-pub fn of_week(edit tx: Tx, monday: Monday, filter: Filter) -> List<Balance> {
-  asked: List<Material> = if filter.only(edit tx) is some(only) {
-    [only]
-  } else {
-    materials.list(edit tx)
-  }
-
+// The balance of one material, or else of each, if its books had begun by then.
+pub fn of_week(edit tx: Tx, monday: Monday, only: Material?) -> List<Balance> {
+  asked: List<Material> = if only is some(material) { [material] } else { materials.list(edit tx) }
   var balances = List<Balance>()
   for material in asked {
     if material.first_week <= monday { balances.push(balance(edit tx, material, monday)) }
   }
 
   balances
-}
-
-fn list_balances(
-  _: SignedIn<Text>,
-  edit tx: Tx,
-  request: Request,
-  monday: Monday,
-  filter: Filter,
-) -> List<Balance> {
-  queries.check_unpaged(request)
-  of_week(edit tx, monday, filter)
 }
 
 data StockCount is Json { closing_stock_kg: StockKg }

@@ -6,7 +6,7 @@ import server/http { Created }
 import server/verbs { Verbs }
 import ./access { Grader }
 import ./books
-import ./lines { DeductionLine, StoredTicket }
+import ./lines { DeductionLine, StoredDeduction, StoredTicket }
 import ./materials
 import ./week { Deduction, Kg, Reason }
 
@@ -95,5 +95,5 @@ fn enter(edit tx: Tx, load: StoredTicket, deduction: Deduction) -> Created<Deduc
   material = materials.find(edit tx, load.material)
   monday = books.week_for_amending(edit tx, material, load.week)
   books.update(edit tx, material, monday, (stored, _) => stored.add_deduction(deduction))
-  Created(lines.added_deduction(edit tx).line())
+  Created(lines.just_added<StoredDeduction>(edit tx).line())
 }

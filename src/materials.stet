@@ -46,13 +46,6 @@ pub fn list(edit tx: Tx) -> List<Material> {
   tx.all<Material>("select * from {access.materials()} order by name")
 }
 
-// A report's `?material=`. The name is private, so that no report can use it without finding it.
-pub type Filter { material: Name? = none }
-pub Filter is http.Query
-
-// Returns none if the report is of every material.
-pub fn Filter.only(self, edit tx: Tx) -> Material? { find(edit tx, try @material) }
-
 fn list_materials(_: SignedIn<Text>, edit tx: Tx) -> List<Material> { list(edit tx) }
 
 data NewMaterial is Json { name: Name, first_week: Monday, opening_stock_kg: StockKg }

@@ -7,7 +7,7 @@ import server/verbs { Verbs }
 import ./access { Operator }
 import ./books
 import ./calendar { Day, Monday }
-import ./lines { DeductionLine, TicketLine }
+import ./lines { DeductionLine, StoredTicket, TicketLine }
 import ./materials { Material }
 import ./plant
 import ./week { Kg, Kind, Reason, Ticket }
@@ -147,7 +147,7 @@ pub fn enter(
   }
 
   books.update(edit tx, material, monday, (stored, _) => stored.add_ticket(ticket))
-  Created(lines.added_ticket(edit tx).line())
+  Created(lines.just_added<StoredTicket>(edit tx).line())
 }
 
 data History is Json {

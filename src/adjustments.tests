@@ -3,7 +3,7 @@ import sql
 import server/scenarios { Reply, anonymous, kill, start, wait }
 import server/test_db
 import ./main {
-  People, signed_in, with_cardboard_and_cans, with_old_database, with_one_load, with_plant,
+  People, signed_in, with_cardboard_and_cans, with_database_before, with_one_load, with_plant,
 }
 import ./replies { Sheet, download }
 import ./requests {
@@ -310,8 +310,6 @@ test "adjusted weeks read the same after a later closing and a new tolerance" wi
   })
 }
 
-const steps_before_adjustments = 39
-
 test "a week that closed before there were adjustments has none, and keeps its figures"
     with scenarios {
   rows: [Sql] = [
@@ -326,7 +324,7 @@ test "a week that closed before there were adjustments has none, and keeps its f
       """,
   ]
 
-  with_old_database(steps_before_adjustments, rows, () => {
+  with_database_before(:adjustments, rows, () => {
     meg = signed_in("meg")
     expect download(meg, "balances.csv").lines()[0]
       == "pet,2027-02-15,closed,0,0,0,0,500,470,30,30,max,2027-02-22T08:00:00.000Z,0,0"

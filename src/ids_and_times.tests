@@ -4,7 +4,7 @@ import sql
 import tasks
 import server/scenarios { wait }
 import server/test_db
-import ./main { People, hire_staff, with_old_database, with_one_load }
+import ./main { People, hire_staff, with_database_before, with_one_load }
 import ./other_program { send, ticket_correction }
 import ./replies { download, openings }
 import ./requests {
@@ -207,9 +207,7 @@ test "the database takes just the times that the server can show" {
   })
 }
 
-// ## Rows from before these rules
-
-const steps_before_these_rules = 57
+// ## Rows from before the database checked ids, times and the order of corrections
 
 // Starts the server on a database that has ticket 1, as in `with_one_load`, and then `rows`.
 fn with_stored(rows: [Sql], scene: fn(People)) {
@@ -225,7 +223,7 @@ fn with_stored(rows: [Sql], scene: fn(People)) {
       """,
   ]
 
-  with_old_database(steps_before_these_rules, load + rows, () => scene(hire_staff()))
+  with_database_before(:racing_corrections, load + rows, () => scene(hire_staff()))
 }
 
 test "a load that was counted wrongly keeps its figures, and its week takes more" {

@@ -15,9 +15,9 @@ pub fn with_server(scene: fn()) {
   test_db.run(main, database.Migrations.steps, settings: plant_settings, scene)
 }
 
-// Starts the server on a database that had only its first `steps` migrations when `inserts` ran.
-pub fn with_old_database(steps: Size, inserts: [Sql], scene: fn()) {
-  earlier = database.Migrations.steps[..steps]
+// Starts the server on a database that had only the stages before `next` when `inserts` ran.
+pub fn with_database_before(next: database.Stage, inserts: [Sql], scene: fn()) {
+  earlier = database.Stage.all[..Int(next)].flat_map(stage => stage.steps())
   test_db.run(main, earlier, settings: plant_settings, inserts: inserts, scene)
 }
 

@@ -1,5 +1,5 @@
 import server/scenarios { anonymous, kill, start, wait }
-import ./main { hire, signed_in, with_old_database, with_plant, with_server }
+import ./main { hire, signed_in, with_database_before, with_plant, with_server }
 import ./replies { openings }
 import ./requests { close_week, put_opening, weigh }
 
@@ -137,13 +137,9 @@ test "a material that's added again after a lost reply has one opening" with sce
   })
 }
 
-// These are how many migrations came before keep_rows_readable and create_opening.
-const steps_before_limits = 31
-const steps_before_openings = 32
-
 test "a material from before openings were kept begins with its stored figures" with scenarios {
   hdpe: Sql = "insert into material values ('hdpe', '2026-12-14', 700)"
-  with_old_database(steps_before_openings, [hdpe], () => {
+  with_database_before(:openings, [hdpe], () => {
     meg = signed_in("meg")
     stored = `{"first_week":"2026-12-14","opening_stock_kg":700,`
       + `"reason":null,"recorded_by":null,"recorded_at":null}`
@@ -159,7 +155,7 @@ test "a material from before openings were kept begins with its stored figures" 
 
 test "figures from before their limits can still be mended, and are kept" with scenarios {
   tin: Sql = "insert into material values ('tin', '1972-12-25', 1000000001)"
-  with_old_database(steps_before_limits, [tin], () => {
+  with_database_before(:readable_rows, [tin], () => {
     meg = signed_in("meg")
     expect put_opening(meg, "tin", "2026-12-14", 900).status() == 200
     expect openings(meg, "tin") == ["1972-12-25 1000000001 null null", "2026-12-14 900 null meg"]

@@ -26,7 +26,7 @@ fn record_deduction(
   claim books.update.calls.size <= 1
 
   // It takes the grader's weight off an inbound load, whichever of that load's lines was named.
-  claim before enter(_, load, deduction) {
+  claim before save_deduction(_, load, deduction) {
     any lines.ticket_versions(_, named) returned found { named == id and load == found.original }
       and load.ticket.kind is :inbound
       and deduction.ticket_id == load.id.value
@@ -40,7 +40,7 @@ fn record_deduction(
     fail error.new(422, "only an inbound load has deductions", code: "not_inbound")
   }
 
-  enter(edit tx, load, Deduction {
+  save_deduction(edit tx, load, Deduction {
     ticket_id: load.id.value,
     kg: finding.kg,
     reason: finding.reason,
@@ -57,7 +57,7 @@ fn correct_deduction(
   claim books.update.calls.size <= 1
 
   // A correction names the original, stays on its load, and replaces its latest weight.
-  claim before enter(_, load, deduction) {
+  claim before save_deduction(_, load, deduction) {
     (deduction.kg, deduction.recorded_by) == (finding.kg, grader.id)
       and any lines.latest_deduction(_, named) returned last {
         named == id
@@ -70,7 +70,7 @@ fn correct_deduction(
 
   latest = lines.latest_deduction(edit tx, id)
   load = lines.find_ticket(edit tx, latest.deduction.ticket_id)
-  enter(edit tx, load, Deduction {
+  save_deduction(edit tx, load, Deduction {
     ticket_id: load.id.value,
     kg: finding.kg,
     reason: finding.reason,
@@ -81,7 +81,7 @@ fn correct_deduction(
 }
 
 // The database refuses deductions that come to more than their load, in whichever weeks they are.
-fn enter(edit tx: Tx, load: StoredTicket, deduction: Deduction) -> Created<DeductionLine> {
+fn save_deduction(edit tx: Tx, load: StoredTicket, deduction: Deduction) -> Created<DeductionLine> {
   // A deduction goes in its load's books, in an open week that's no earlier than the load's.
   claim before books.update(_, material, monday, _) {
     materials.find(_, load.material) returned material

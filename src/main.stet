@@ -30,17 +30,22 @@ claim never uses Db.write except [books.update, materials.add_material, material
 
 // These routes' claims say which week a line goes in, so no other route may change a week.
 claim never uses books.update except [
-  tickets.enter,
-  deductions.enter,
+  tickets.save_ticket,
+  moves.add_half,
+  deductions.save_deduction,
   adjustments.propose,
   adjustments.decide,
   balances.close,
 ]
 
-claim never uses tickets.enter except [tickets.record_ticket, tickets.correct_ticket, moves.enter]
+claim never uses tickets.save_ticket except [tickets.record_ticket, tickets.correct_ticket]
+claim never uses moves.add_half except [moves.move_ticket]
 
-claim never uses moves.enter except [moves.move_ticket]
-claim never uses deductions.enter except [deductions.record_deduction, deductions.correct_deduction]
+claim never uses deductions.save_deduction except [
+  deductions.record_deduction,
+  deductions.correct_deduction,
+]
+
 claim never uses adjustments.decide except [adjustments.approve, adjustments.reject]
 
 // Whether the request's caller has been found to have this role.

@@ -1,13 +1,16 @@
-// Operators move a ticket that was put under the wrong material.
+// Operators move a ticket that was put under the wrong material. A move is two lines: a departure,
+// which corrects the ticket to 0 kg, and an arrival, which is a new ticket under the other
+// material.
 import error
 import json { Json }
 import server/db { Tx }
 import server/http { Created }
+import server/row
 import server/verbs { Verbs }
 import ./access { Operator }
 import ./books
 import ./calendar { Monday }
-import ./lines { TicketLine }
+import ./lines { TicketLine, TicketVersions }
 import ./materials { Material }
 import ./tickets
 import ./week { Kg, Reason, Ticket }
@@ -18,19 +21,33 @@ pub fn add_routes(edit router: http.Router<Text>) {
 
 data Move is Json { material: materials.Name, reason: Reason }
 
+// One of a move's lines. It goes in `own_week` unless `material` has closed that. `side` is what a
+// refusal calls the material.
+data Half { side: Literal, material: Material, own_week: Monday, line: Ticket }
+
 fn move_ticket(operator: Operator, edit tx: Tx, id: Int, move: Move) -> Created<TicketLine> {
-  // A move that's answered as done has entered one line of each sort, and no more.
+  // A move that's answered as done has added one line of each sort, and no more.
   claim books.update.calls.size <= 2
   claim if succeeds {
-    any enter(_, _, _, line) returned _ { line.corrects is not none }
-      and any enter(_, _, _, line) returned reply { line.corrects is none and reply == result }
+    any add_half(_, half) returned _ { half.line.corrects is not none }
+      and any add_half(_, half) returned _ { half.line.corrects is none }
+  }
+
+  // The reply is the ticket that now continues the one that was named.
+  claim if succeeds {
+    any lines.ticket_versions(_, named) returned found {
+      named == id and any lines.successor(_, original) returned some(arrived) {
+        original == found.original and result.value == arrived.line()
+      }
+    }
   }
 
   // One takes the ticket's latest net weight out of its own material. The other puts its latest
   // readings under the material that was asked for, in the week of its day.
-  claim before enter(_, material, own_week, line) {
+  claim before add_half(_, half) {
     any lines.ticket_versions(_, named) returned found {
       (first, last) = (found.original, (found.corrections.last() else found.original).ticket)
+      (material, own_week, line) = (half.material, half.own_week, half.line)
       named == id
         and lines.successor(_, first) returned none
         and (line.kind, line.day) == (last.kind, last.day)
@@ -52,14 +69,15 @@ fn move_ticket(operator: Operator, edit tx: Tx, id: Int, move: Move) -> Created<
     }
   }
 
-  claim before enter(_, _, _, line) {
-    line.recorded_by == operator.id and line.reason == move.reason
+  claim before add_half(_, half) {
+    half.line.recorded_by == operator.id and half.line.reason == move.reason
   }
 
   // No kilogram is made or lost on the way, and none changes its kind.
-  claim before enter(_, whose, _, second) {
-    every enter(_, other, _, first) returned _ {
-      other.name != whose.name
+  claim before add_half(_, later) {
+    every add_half(_, earlier) returned _ {
+      (first, second) = (earlier.line, later.line)
+      earlier.material.name != later.material.name
         and first.kind == second.kind
         and first.gross_kg + second.gross_kg
           == first.tare_kg + second.tare_kg + first.replaced_kg + second.replaced_kg
@@ -67,9 +85,18 @@ fn move_ticket(operator: Operator, edit tx: Tx, id: Int, move: Move) -> Created<
   }
 
   versions = lines.ticket_versions(edit tx, id)
-  (original, latest) = (versions.original, versions.latest())
-  from = materials.find(edit tx, original.material)
+  from = materials.find(edit tx, versions.original.material)
   to = materials.find(edit tx, move.material)
+  check_movable(edit tx, versions, from, to)
+
+  (first, second) = in_lock_order(halves(versions, from, to, operator.id, move.reason))
+  add_half(edit tx, first)
+  add_half(edit tx, second)
+  Created(row.required(lines.successor(edit tx, versions.original)).line())
+}
+
+inline fn check_movable(edit tx: Tx, versions: TicketVersions, from: Material, to: Material) {
+  (original, latest) = (versions.original, versions.latest())
   lines.check_not_moved(edit tx, original)
   if to.name == from.name {
     fail error.new(422, "the ticket is under that material already", code: "same_material")
@@ -90,6 +117,18 @@ fn move_ticket(operator: Operator, edit tx: Tx, id: Int, move: Move) -> Created<
     )
   }
 
+  tickets.check_grade(latest)
+}
+
+// Returns the departure and the arrival.
+fn halves(
+  versions: TicketVersions,
+  from: Material,
+  to: Material,
+  operator_id: Str,
+  reason: Str,
+) -> (Half, Half) {
+  (original, latest) = (versions.original, versions.latest())
   restated = Ticket {
     kind: latest.kind,
     day: latest.day,
@@ -97,11 +136,10 @@ fn move_ticket(operator: Operator, edit tx: Tx, id: Int, move: Move) -> Created<
     grade: latest.grade,
     gross_kg: latest.gross_kg,
     tare_kg: latest.tare_kg,
-    recorded_by: operator.id,
-    reason: move.reason,
+    recorded_by: operator_id,
+    reason,
   }
 
-  arrival = Ticket { ..restated, moved_from: from.name.value, continues: original.id.value }
   departure = Ticket {
     ..restated,
     gross_kg: 0,
@@ -111,27 +149,36 @@ fn move_ticket(operator: Operator, edit tx: Tx, id: Int, move: Move) -> Created<
     moved_to: to.name.value,
   }
 
-  // Each line locks its week. Going in order of name keeps opposite moves from deadlocking.
-  leaves_first = from.name.value < to.name.value
-  if leaves_first { _ = enter(edit tx, from, original.week, departure) }
-  arrived = enter(edit tx, to, calendar.week_of(latest.day), arrival)
-  if not leaves_first { _ = enter(edit tx, from, original.week, departure) }
-  arrived
+  arrival = Ticket { ..restated, moved_from: from.name.value, continues: original.id.value }
+  (
+    Half { side: "old", material: from, own_week: original.week, line: departure },
+    Half { side: "new", material: to, own_week: calendar.week_of(latest.day), line: arrival },
+  )
 }
 
-fn enter(edit tx: Tx, material: Material, own_week: Monday, line: Ticket) -> Created<TicketLine> {
-  claim if succeeds { week.Week.add_ticket(_, line) returned _ }
-  claim before tickets.enter(_, whose, monday, added) {
-    whose == material and added == line and books.is_amending_week(monday, material, own_week)
+// Each half locks its week. Going in order of name keeps opposite moves from deadlocking.
+fn in_lock_order(take pair: (Half, Half)) -> (Half, Half) {
+  (one, other) = take pair
+  if one.material.name.value < other.material.name.value { (one, other) } else { (other, one) }
+}
+
+fn add_half(edit tx: Tx, half: Half) {
+  claim if succeeds { week.Week.add_ticket(_, half.line) returned _ }
+  claim before week.Week.add_ticket(_, added) { added == half.line }
+  claim before books.update(_, whose, monday, _) {
+    whose == half.material and books.is_amending_week(monday, half.material, half.own_week)
   }
 
-  monday = books.week_for_amending(edit tx, material, own_week)
-  tickets.enter(edit tx, material, monday, line) catch error.Error(refusal) {
-    if refusal.client_code() != "week_full" { fail refusal }
-    side: Literal = if line.moved_to is none { "new" } else { "old" }
-    fail error.conflict(
-      "the {side} material's week has all the lines that it can hold, so move the ticket once that week has closed",
-      code: "week_full",
-    )
-  }
+  monday = books.week_for_amending(edit tx, half.material, half.own_week)
+  books.update(edit tx, half.material, monday, (stored, _) => {
+    // The week's own refusal wouldn't say which material is full, or what to do.
+    if not stored.has_room(half.line.corrects) {
+      fail error.conflict(
+        "the {half.side} material's week has all the lines that it can hold, so move the ticket once that week has closed",
+        code: "week_full",
+      )
+    }
+
+    stored.add_ticket(half.line)
+  })
 }

@@ -34,7 +34,7 @@ fn record_ticket(operator: Operator, edit tx: Tx, new: NewTicket) -> Created<Tic
   claim books.update.calls.size <= 1
 
   // A ticket goes in its material's books, in the week of its day, which isn't in the future.
-  claim before enter(_, material, monday, ticket) {
+  claim before save_ticket(_, material, monday, ticket) {
     materials.find(_, new.material) returned material
       and 0 <= calendar.days_from(monday, ticket.day) <= 6
       and any plant.today returned today {
@@ -43,7 +43,7 @@ fn record_ticket(operator: Operator, edit tx: Tx, new: NewTicket) -> Created<Tic
   }
 
   // It has the scale's readings, and counts in full.
-  claim before enter(_, _, _, ticket) {
+  claim before save_ticket(_, _, _, ticket) {
     (ticket.kind, ticket.gross_kg, ticket.tare_kg) == (new.kind, new.gross_kg, new.tare_kg)
       and ticket.corrects is none
       and ticket.replaced_kg == 0
@@ -66,7 +66,7 @@ fn record_ticket(operator: Operator, edit tx: Tx, new: NewTicket) -> Created<Tic
     recorded_by: operator.id,
   }
 
-  enter(edit tx, materials.find(edit tx, new.material), calendar.week_of(day), ticket)
+  save_ticket(edit tx, materials.find(edit tx, new.material), calendar.week_of(day), ticket)
 }
 
 // These are the weights as they should have been, and not the differences.
@@ -87,7 +87,7 @@ fn correct_ticket(
   claim books.update.calls.size <= 1
 
   // A correction names the original, and goes in its books, in an open week that's no earlier.
-  claim before enter(_, material, monday, ticket) {
+  claim before save_ticket(_, material, monday, ticket) {
     any lines.ticket_versions(_, named) returned found {
       named == id
         and ticket.corrects == found.original.id.value
@@ -97,7 +97,7 @@ fn correct_ticket(
   }
 
   // It has the new readings, and replaces the net weight of the ticket's last line.
-  claim before enter(_, _, _, ticket) {
+  claim before save_ticket(_, _, _, ticket) {
     (ticket.gross_kg, ticket.tare_kg) == (new.gross_kg, new.tare_kg)
       and ticket.recorded_by == operator.id
       and any lines.ticket_versions returned found {
@@ -108,7 +108,7 @@ fn correct_ticket(
   }
 
   // A ticket that has been moved isn't corrected.
-  claim before enter {
+  claim before save_ticket {
     any lines.ticket_versions returned found { lines.successor(_, found.original) returned none }
   }
 
@@ -130,10 +130,10 @@ fn correct_ticket(
 
   material = materials.find(edit tx, versions.original.material)
   monday = books.week_for_amending(edit tx, material, versions.original.week)
-  enter(edit tx, material, monday, correction)
+  save_ticket(edit tx, material, monday, correction)
 }
 
-pub fn enter(
+fn save_ticket(
   edit tx: Tx,
   material: Material,
   monday: Monday,
@@ -142,12 +142,15 @@ pub fn enter(
   claim before books.update(_, whose, which, _) { whose == material and which == monday }
   claim before week.Week.add_ticket(_, added) { added == ticket }
 
+  check_grade(ticket)
+  books.update(edit tx, material, monday, (stored, _) => stored.add_ticket(ticket))
+  Created(lines.just_added<StoredTicket>(edit tx).line())
+}
+
+pub fn check_grade(ticket: Ticket) {
   if (ticket.kind is :bale) != (ticket.grade is not none) {
     fail error.new(422, "a bale needs a grade, and nothing else has one", code: "bad_grade")
   }
-
-  books.update(edit tx, material, monday, (stored, _) => stored.add_ticket(ticket))
-  Created(lines.just_added<StoredTicket>(edit tx).line())
 }
 
 data History is Json {

@@ -265,9 +265,14 @@ fn Week.check_open(self) {
   }
 }
 
-fn Week.check_room(self, corrects: Int?) {
+// Whether the week's quota leaves room for an original, or for a correction of that line.
+pub fn Week.has_room(self, corrects: Int?) -> Bool {
   limit = if corrects is none { max_lines } else { max_lines_with_corrections }
-  if @tickets.size + @deductions.size >= limit {
+  @tickets.size + @deductions.size < limit
+}
+
+fn Week.check_room(self, corrects: Int?) {
+  if not @has_room(corrects) {
     fail error.conflict("that week has all the lines that it can hold", code: "week_full")
   }
 }

@@ -1,8 +1,13 @@
 # Recycling bale mass balance
 
-An HTTP service on Postgres that keeps a sorting plant's books. Operators record weigh tickets,
-graders deduct contamination and propose losses and gains, and a manager decides those and closes
-each material's week once it balances. Auditors download it all. In whole kilograms,
+This program keeps a recycling plant's books, so that the city's auditors can see that what came in
+each week either went out or is still on the floor. It's an HTTP service that stores its data in
+Postgres.
+
+Operators record a weigh ticket for each truck and bale. Graders deduct contamination, and propose
+adjustments for losses and gains that no scale weighed. A manager decides those, and closes each
+material's week once it balances. Auditors can download everything, and change nothing. In whole
+kilograms,
 
     imbalance = inbound - deductions - bales - residue - (closing stock - opening stock)
                 - approved losses + approved gains
@@ -14,7 +19,7 @@ can't tell whether one person holds both, and a manager can add a grader's accou
 
 ## Running it
 
-It needs Postgres 14 or later, and about 500 MB to change a week that's at its quota of lines
+It needs Postgres 14 or later, and about 500 MB of memory to change a week that's at its quota of lines
 (NOTES.md). This builds it, and serves it at 127.0.0.1:8080:
 
     stet build
@@ -30,21 +35,30 @@ It needs Postgres 14 or later, and about 500 MB to change a week that's at its q
 | `MANAGER_NAME`, `MANAGER_PASSWORD` | A manager to add at startup, once for each name |
 | `HOST`, `PORT`, `HOSTS` | Where it listens, and the names that it answers to |
 
-Then, in another shell:
+Then run this in another shell. The manager meg begins the books for pet with 500 kg in stock, and
+the operator olga records a load of 1,000 kg and a bale of 420 kg. meg counts 1,060 kg on the floor,
+closes the week, and downloads its balance.
 
     api() { curl -s -w '\n' -H "Authorization: Bearer $1" "127.0.0.1:8080$2" ${3:+--json "$3"}; }
     login() { curl -s 127.0.0.1:8080/login --json "$1" | sed 's/.*"token":"\([^"]*\)".*/\1/'; }
 
     meg=$(login '{"name": "meg", "password": "pick a long one"}')
-    api $meg /materials '{"name": "pet", "first_week": "2026-12-28", "opening_stock_kg": 500}'
-    api $meg /accounts '{"name": "olga", "password": "another long one", "role": "operator"}'
+    api $meg /materials '{"name": "pet", "first_week": "2026-12-28", "opening_stock_kg": 500}' >/dev/null
+    api $meg /accounts '{"name": "olga", "password": "another long one", "role": "operator"}' >/dev/null
 
     olga=$(login '{"name": "olga", "password": "another long one"}')
-    api $olga /tickets '{"material": "pet", "kind": "inbound", "day": "2026-12-29", "gross_kg": 9000, "tare_kg": 8000}'
-    api $olga /tickets '{"material": "pet", "kind": "bale", "grade": "A", "day": "2026-12-30", "gross_kg": 420, "tare_kg": 0}'
+    api $olga /tickets '{"material": "pet", "kind": "inbound", "day": "2026-12-29", "gross_kg": 9000, "tare_kg": 8000}' >/dev/null
+    api $olga /tickets '{"material": "pet", "kind": "bale", "grade": "A", "day": "2026-12-30", "gross_kg": 420, "tare_kg": 0}' >/dev/null
 
     api $meg /weeks/2026-12-28/balances/pet/close '{"closing_stock_kg": 1060}'
     api $meg /weeks/2026-12-28/balances.csv
+
+It prints the closed week and then the download, which have your own time in `closed_at`. The week
+is 20 kg short, which is within its tolerance of 50 kg.
+
+    {"material":"pet","week":"2026-12-28","status":"closed","inbound_kg":1000,"deducted_kg":0,"bales_kg":420,"residue_kg":0,"opening_stock_kg":500,"closing_stock_kg":1060,"imbalance_kg":20,"tolerance_kg":50,"closed_by":"meg","closed_at":"2027-01-07T20:46:46.931927Z","loss_kg":0,"gain_kg":0}
+    material,week,status,inbound_kg,deducted_kg,bales_kg,residue_kg,opening_stock_kg,closing_stock_kg,imbalance_kg,tolerance_kg,closed_by,closed_at,loss_kg,gain_kg
+    pet,2026-12-28,closed,1000,0,420,0,500,1060,20,50,meg,2027-01-07T20:46:46.931927Z,0,0
 
 ## Routes
 
@@ -145,93 +159,33 @@ isolation level. The database refuses a write that breaks one of these rules:
 The database doesn't know the plant's tolerance or its date, and doesn't look at anyone's role. Nor
 does it stop its own owner from dropping a table or a rule, or from setting a sequence back.
 
-## How the rules are checked
+## What is proved, and what is only tested
 
-**Proved, of every route:**
-- No ticket is stored whose tare exceeds its gross. A ticket that's added to a week counts its gross
-  minus its tare, less whatever it replaces.
-- A week closes only if its imbalance, as defined at the top, is within the tolerance that the
-  settings give it. That tolerance is recorded with the week.
-- Whatever the settings, a week closes with an imbalance of no more than `TOLERANCE_KG` or a tenth
-  of its inbound weight after deductions, whichever is larger.
-- Only a material's earliest open week closes, only once its Sunday is over, only with no adjustment
-  pending, and only from the stock that it opened with. A week that meets all of these isn't refused
-  for any of them.
+`stet prove --thorough` checks the proofs, and `stet test --thorough --scripts` runs the tests.
+
+These rules are proved of the server's own code:
+- No ticket is stored whose tare exceeds its gross. A ticket counts its gross minus its tare, less
+  whatever it replaces.
+- A week closes only if its imbalance is within the tolerance that the settings give it. Whatever
+  they are, that imbalance is at most `TOLERANCE_KG` or a tenth of the inbound weight after
+  deductions, whichever is larger.
+- Only a material's earliest open week closes, once its Sunday is over and no adjustment is pending.
 - A closed week never changes, and no ticket, deduction, proposal or decision is edited or removed.
-- An adjustment begins as pending. It counts only once it's approved, and then once, toward its own
-  week's losses or gains.
-- Every route that writes is marked as staff only, which means every role but auditor. The
-  exceptions are signing in, signing out and changing one's own password. No route that reads has
-  that mark.
-- A request changes the books, or adds, disables or enables an account, only once its caller has
-  been found to have a role other than auditor. For materials and accounts that's a manager.
+- An adjustment counts only once it's approved, and then once, in its own week.
+- Only an operator adds or moves a ticket, only a grader deducts or proposes, and only a manager
+  decides, closes a week, adds or changes a material, or adds, disables or enables an account.
+- A new ticket, deduction or correction has the weights that were sent, and is given to the week
+  that NOTES.md names. A move that succeeds makes two lines, which neither gain nor lose a kilogram.
 
-**Proved, of the nine routes that may change a week:**
-- Only an operator adds or moves a ticket, only a grader adds a deduction or proposes an adjustment,
-  and only a manager decides an adjustment or closes a week.
-- Each uses the weights, the decision or the stock count that was sent, and its sender's name.
-- A request for a ticket, a deduction, a correction or an adjustment adds one at most.
-- A proposal goes in the material and week that it names, which has begun. A decision changes only
-  the adjustment that it names. No quota keeps a pending one from being decided.
-- A newly weighed ticket goes in its material's books, in the week of its day, which isn't in the
-  future.
-- A correction names the original and replaces its latest weight. A deduction is from an inbound
-  load. Both go in the books of their ticket's material, in the ticket's week, or if that has closed,
-  the earliest open one.
-- A move that succeeds makes exactly two lines, each with its sender and its reason. One takes the
-  ticket's latest net weight out of its material, and goes in the week that a correction would. The
-  other adds the same weight to the new material, with the same kind, day, label and grade. It goes
-  in the week of that day, or if the new material has closed that, its earliest open one.
-- A ticket that's found to have been moved gets no correction, deduction or second move.
+The proofs take some things as given, so those are only tested. They are reading the settings and
+the date, signing people in, what each query finds, and that the right week is locked, loaded and
+saved with each line's details. The proofs limit what may be saved, and don't promise that a valid
+request succeeds.
 
-For a ticket, deduction, correction or move, those rules are proved of the line that the route
-makes, and its week is proved to count its kilograms correctly. That the line's other details are
-stored unchanged, such as its sender, day, reason and original, is only tested. That a failed move
-saves neither line rests on its transaction, and on the database's rule above.
+The database checks the rules for other programs on the server's writes too. It's the database, and
+not a proof, that keeps a load's deductions within its weight, and saves a move whole or not at all.
 
-**Proved, of the two routes that add or change a material:** each one that succeeds records exactly
-one opening, with the figures that it stored, its sender and any reason that was sent. The statement
-that saves it, and the list that shows it, are only tested.
-
-**Where the proofs stop.** They take these as given, so these are only tested:
-- Reading the settings, and working out the plant's date from the clock.
-- What each query finds: a material, its earliest open week and that week's opening stock, a line's
-  original and latest version, whether it has been moved, and an adjustment's week. The database
-  checks most of what depends on those, as above.
-- That the libraries sign in the right person, and keep an auditor from a route that's staff only.
-- That the week which is locked, loaded and saved is the one that the route chose.
-
-The proofs limit what may be saved, and don't promise that a valid request succeeds. They don't
-cover other programs that write to the database.
-
-**Only tested,** besides the above:
-- That valid requests are accepted, and what the replies and downloads show. A plain model of two
-  materials is compared with every balance, list, download, ticket's history and list of openings,
-  under tolerances that change as it runs.
-- That each of a week's reports has just the material that's asked for, and refuses any other name.
-- That each of them refuses a query parameter that it doesn't use.
-- That a material from before openings were kept begins with one.
-- That a week which closed before there were adjustments keeps its figures.
-- That a refused move says what to do instead, and that one which meets a fault or a full week leaves
-  no half behind.
-- That an approval with anything in its body is refused, and counts for nothing.
-- That an adjustment can be decided after its grader is disabled, and the order of refusals.
-- That an auditor gets an answer from every route that reads, and who may list the accounts.
-- That a week ends at the plant's midnight, in six time zones, including when the clocks change.
-- Requests that race or are sent again. Twenty-eight pairs, three with another program's write and
-  seven with a move, are each tried at 121 offsets or more, half a database round trip apart. Races
-  of more callers get about ten orders.
-- That a load or a deduction counts its last figure when four writers correct it at drawn times,
-  each a request or another program, at read committed or serializable.
-- That the reply to a new line is that line, whatever ids another program tries or once imported.
-- That a database with a wrong figure, an imported id or a time that can't be shown still upgrades,
-  and keeps its figures.
-- That no route saves a write whose caller is disabled or signs out while it's being sent.
-- That no password is stored, logged or sent back, and that no reply shows a password's hash.
-- That each line of a full week can be corrected.
-- A week of 40,000 lines and 1,000 adjustments, and closings that race three adjustments, through
-  the built server.
-- Eight callers changing one opening at once, and a list of 100,000, through the built server.
-- Eight callers moving loads in opposite directions, and a move that fills both of its weeks, through
-  the built server.
-- That a backup of all that restores by `pg_restore`, with the same downloads of the full week.
+Everything else is only tested. The replies, lists and downloads are compared with a plain model of
+the books. Other tests cover each role's access to each route, retries, faults, upgrades, and
+requests that race each other or another program. Scripts run the built server on a week that's at
+its quota, and restore its backups.

@@ -19,8 +19,8 @@ can't tell whether one person holds both, and a manager can add a grader's accou
 
 ## Running it
 
-It needs Postgres 14 or later, and about 500 MB of memory to change a week that's at its quota of lines
-(NOTES.md). This builds it, and serves it at 127.0.0.1:8080:
+It needs Postgres 14 or later, and about 500 MB of memory to change a week that's at its quota of
+lines (NOTES.md). This builds it, and serves it at 127.0.0.1:8080:
 
     stet build
     export TOLERANCE_KG=50 MANAGER_NAME=meg MANAGER_PASSWORD='pick a long one'
